@@ -1,0 +1,56 @@
+// What a recognizer hands over, and what can be wrong with it.
+
+// How much an arc counts. A path's weight is the product of its arcs' weights, and they needn't add
+// up to 1. `:log` is a natural logarithm, so a cost or a negated log likelihood is `:log(-cost)`.
+pub type Weight = linear(F64) | log(F64)
+
+// One alternative between two nodes. An arc with no word is a silence.
+pub data Arc { from: Int, to: Int, word: Text?, weight: Weight }
+
+// Why a lattice was refused. Arcs and nodes are named by their indexes in the caller's lists.
+pub type Problem =
+  | no_such_node(Int)
+  | empty_word(Int)
+  | bad_weight(Int)
+  | cycle(List<Int>)  // Each node has an arc to the next, and the last has one to the first.
+  | goes_backward(Int)
+  | no_path
+  | too_large
+
+pub Problem is Shown {
+  fn text(self) -> Text {
+    match self {
+      :no_such_node(node) => "node {node} has no position"
+      :empty_word(arc) => "arc {arc} has an empty word (for a silence, use none)"
+      :bad_weight(arc) => "arc {arc} has a weight that is negative, too large or not a number"
+      :cycle(nodes) => "the lattice has a cycle through nodes {nodes}"
+      :goes_backward(arc) => "arc {arc} ends at an earlier position than it starts"
+      :no_path => "no path with any weight leads from the start to the end"
+      :too_large => "the lattice has more than 2^30 nodes or arcs"
+    }
+  }
+}
+
+// This is minus infinity for a weight of zero, and NaN for a negative one.
+pub fn Arc.log_weight(self) -> F64 {
+  match @weight {
+    :linear(weight) => weight.ln()
+    :log(logarithm) => logarithm
+  }
+}
+
+pub fn check_node(node: Int, node_count: Size) fails Problem {
+  if not 0 <= node < node_count { fail :no_such_node(node) }
+}
+
+// Checks what can be seen by looking at one arc at a time.
+pub fn check_arcs(arcs: [Arc], node_count: Size) fails Problem {
+  for index, arc in arcs {
+    check_node(arc.from, node_count)
+    check_node(arc.to, node_count)
+    if arc.word == "" { fail :empty_word(index) }
+
+    log_weight = arc.log_weight()
+    if log_weight.is_nan() or log_weight == F64.infinity() { fail :bad_weight(index) }
+  }
+}
