@@ -39,6 +39,8 @@ pub fn Arc.log_weight(self) -> F64 {
   }
 }
 
+pub fn Arc.is_possible(self) -> Bool { @log_weight() > -F64.infinity() }
+
 pub fn check_node(node: Int, node_count: Size) fails Problem {
   if not 0 <= node < node_count { fail :no_such_node(node) }
 }

@@ -17,7 +17,7 @@ pub fn reading_order(positions: [Int], arcs: [Arc], start: Int, end: Int) -> Lis
     fail :goes_backward(index)
   }
 
-  possible = graph_of(positions.size, arcs, arc => arc.log_weight().is_finite())
+  possible = graph_of(positions.size, arcs, arc => arc.is_possible())
   is_after_start = possible.reached([start])
   is_before_end = possible.reversed().reached([end])
   if not is_after_start[end] { fail :no_path }

@@ -1,0 +1,80 @@
+// A lattice in the form that's searched. Its nodes are numbered in reading order, so the first is
+// the start and the last is the end, and every node and link lies on a path between those two.
+
+import graph
+import ./input { Arc, Problem }
+import ./order { reading_order }
+
+// An arc that some path uses.
+pub data Link {
+  from: u32,
+  to: u32,
+  word: u32?,  // A position in the vocabulary.
+  arc: u32,    // Its index among the caller's arcs.
+
+  // How much log weight is lost by reaching `to` along this link, and not in the best way. A path's
+  // shortfalls add up to its distance from the best path, and unlike the recognizer's own scores,
+  // they're exactly 0 along that one, whatever the rounding.
+  shortfall: F64,
+} where from < to
+
+pub type Trellis {
+  pub readonly positions: List<Int>,
+  pub readonly links: List<Link>,  // Sorted by `to`, so each is after all that can come before it.
+  pub readonly vocabulary: Map<Text, List<u32>>,  // Each word, and the links that have it.
+  incoming: graph.Network,
+}
+
+pub fn Trellis.new(positions: [Int], arcs: [Arc], start: Int, end: Int) -> Trellis fails Problem {
+  order = reading_order(positions, arcs, start, end)
+  var numbers = List<u32?>.filled(positions.size, none)
+  for number, node in order { numbers[node] = u32(number) }
+
+  var links = List<Link>()
+  for index, arc in arcs {
+    if numbers[arc.from] is some(from) and numbers[arc.to] is some(to) and arc.is_possible() {
+      links.push(Link { from, to, word: none, arc: u32(index), shortfall: 0.0 })
+    }
+  }
+
+  links.sort_by_int(link => link.to)
+  set_shortfalls(edit links, arcs, order.size)
+  vocabulary = set_words(edit links, arcs)
+  incoming = network(order.size, links.map(link => (Int(link.to), Int(link.from))))
+  Trellis { positions: order.map(node => positions[node]), links, vocabulary, incoming }
+}
+
+fn set_shortfalls(edit links: [Link], arcs: [Arc], node_count: Size) fails Problem {
+  log_weights = links.map(link => arcs[link.arc].log_weight())
+  var best = List.filled(node_count, -F64.infinity())
+  best[0] = 0.0
+  for id, link in links {
+    best[link.to] = max(best[link.to], best[link.from] + log_weights[id])
+  }
+
+  for id, edit link in links {
+    link.shortfall = best[link.to] - (best[link.from] + log_weights[id])
+    if not link.shortfall.is_finite() { fail :bad_weight(link.arc) }
+  }
+}
+
+fn set_words(edit links: [Link], arcs: [Arc]) -> Map<Text, List<u32>> {
+  var vocabulary = Map<Text, List<u32>>()
+  for id, edit link in links {
+    text = arcs[link.arc].word else continue
+    word = vocabulary.position_or_insert(text, [])
+    vocabulary.value_at(word).push(u32(id))
+    link.word = u32(word)
+  }
+
+  vocabulary
+}
+
+fn network(node_count: Size, edges: [(Int, Int)]) -> graph.Network {
+  graph.Network.from_edges(node_count, edges) else panic("reading_order checked the nodes")
+}
+
+pub fn Trellis.node_count(self) -> Size { @positions.size }
+
+// Returns the indexes in `links` of those that end at a node.
+pub fn Trellis.links_into(self, node: Size) -> [u32] { @incoming.out_edges(node) }

@@ -1,0 +1,94 @@
+// A slow, plain account of a lattice: the list of all its paths. It calls nothing of the package's.
+
+import lattices { Arc, Lattice }
+import random
+
+pub data Sample { positions: List<Int>, arcs: List<Arc>, start: Int, end: Int }
+
+// The arcs that it follows, by index, and its share of all the paths' weight.
+pub data Route { arcs: List<Int>, probability: F64 }
+
+pub fn word(from: Int, to: Int, text: Str, weight: F64 = 1.0) -> Arc {
+  Arc { from, to, word: text, weight: :linear(weight) }
+}
+
+pub fn silence(from: Int, to: Int, weight: F64 = 1.0) -> Arc {
+  Arc { from, to, word: none, weight: :linear(weight) }
+}
+
+// A lattice that runs from its first node to its last.
+pub fn lattice_of(positions: [Int], arcs: [Arc]) -> Lattice {
+  Lattice.new(positions, arcs, start: 0, end: positions.size - 1)
+}
+
+// A small lattice with few words and few weights, so that repeats and ties are common. It may have
+// silences, words of no length, parallel arcs, dead ends and arcs of no weight, in any order.
+pub fn Sample.random(seed: Int) -> Sample {
+  var rng = random.new(seed)
+  size = 1 + rng.below(9)
+  var nodes = List.filled_by(size, i => i)
+  rng.shuffle(edit nodes)
+
+  var positions = List.filled(size, 0), position = -3
+  for node in nodes {
+    position += rng.below(4)
+    positions[node] = position
+  }
+
+  // One path is sure to get through, and the other arcs fall where they may.
+  var steps = List<(Int, Int, F64)>(), at = 0
+  while at < size - 1 {
+    next = min(at + 1 + rng.below(4) / 3, size - 1)
+    steps.push((at, next, 0.5))
+    at = next
+  }
+
+  for _ in 0..rng.below(2 * size - 1) {
+    from = rng.below(size - 1)
+    to = min(from + 1 + rng.below(3), size - 1)
+    steps.push((from, to, [0.0, 0.1, 0.5, 1.0, 3.0, rng.float()][rng.below(6)]))
+  }
+
+  rng.shuffle(edit steps)
+  var arcs = List<Arc>()
+  for (from, to, weight) in steps {
+    text: Text? = match rng.below(7) {
+      0..=2 => "a"
+      3..=4 => "b"
+      else => none
+    }
+
+    arcs.push(Arc { from: nodes[from], to: nodes[to], word: text, weight: :linear(weight) })
+  }
+
+  Sample { positions, arcs, start: nodes[0], end: nodes[size - 1] }
+}
+
+pub fn Sample.lattice(self) -> Lattice { Lattice.new(@positions, @arcs, @start, @end) }
+
+pub fn Sample.routes(self) -> List<Route> {
+  var found = List<Route>()
+  var unfinished: List<Route> = [Route { arcs: [], probability: 1.0 }]
+  while unfinished.pop() is some(route) {
+    node = route.arcs.last().map(last => @arcs[last].to) else @start
+    if node == @end { found.push(route) }
+    for index, arc in @arcs {
+      if arc.from == node and arc.weight is :linear(weight) and weight > 0.0 {
+        longer = Route { arcs: route.arcs + [index], probability: route.probability * weight }
+        unfinished.push(longer)
+      }
+    }
+  }
+
+  total = probability_of(found)
+  found.map(route => Route { ..route, probability: route.probability / total })
+}
+
+pub fn probability_of(routes: [Route]) -> F64 {
+  var sum = 0.0
+  for route in routes { sum += route.probability }
+  sum
+}
+
+// The tolerance is relative, so that it doesn't excuse a wrong answer that's small.
+pub fn is_close(actual: F64, expected: F64) -> Bool { actual.is_near(expected, 1e-12 * expected) }

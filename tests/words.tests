@@ -1,0 +1,47 @@
+import lattices { Arc, Span }
+import ./model { Sample, is_close, lattice_of, probability_of, silence, word }
+
+test "a word's probability depends on the rest of its paths" {
+  arcs = [word(0, 1, "ice", 3.0), word(0, 2, "I"), word(1, 3, "cream"), word(2, 3, "scream", 9.0)]
+  words = lattice_of([0, 30, 20, 70], arcs).words()
+  expect words.map(found => "{found.text} {found.probability.to_fixed(2)}")
+    == ["I 0.75", "ice 0.25", "cream 0.25", "scream 0.75"]
+  expect words[3].span == Span { start: 20, end: 70 }
+}
+
+test "each word has the weight of the paths that pass through it" {
+  for seed in 0..1000 {
+    sample = Sample.random(seed)
+    routes = sample.routes()
+    words = sample.lattice().words()
+    for index, arc in sample.arcs {
+      through = routes.filter(route => route.arcs.has(index))
+      found = words.filter(each_word => each_word.arc == index)
+      if arc.word is some(text) and not through.is_empty() {
+        expect found.size == 1 and found[0].text == text
+        expect found[0].span.start == sample.positions[arc.from]
+        expect found[0].span.end == sample.positions[arc.to]
+        expect is_close(found[0].probability, probability_of(through))
+      } else {
+        expect found.is_empty()
+      }
+    }
+  }
+}
+
+test "scores far too small for a float's exponent keep their proportions" {
+  var arcs = List<Arc>()
+  for node in 0..2000 {
+    arcs.push(Arc { ..word(node, node + 1, "yes"), weight: :log(-5000.0 + F64(3).ln()) })
+    arcs.push(Arc { ..silence(node, node + 1), weight: :log(-5000.0) })
+  }
+
+  words = lattice_of(List.filled_by(2001, node => node), arcs).words()
+  expect words.size == 2000 and words.all(found => found.probability.is_near(0.75, 1e-9))
+}
+
+test "log weights whose sum overflows are refused" {
+  weight = each(1e308, -1e308)
+  arcs = [0, 1].map(node => Arc { ..word(node, node + 1, "far"), weight: :log(weight) })
+  expect lattice_of([0, 1, 2], arcs) fails :bad_weight(1)
+}
