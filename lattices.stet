@@ -36,6 +36,11 @@ pub fn Lattice.words(self) -> List<Word> {
   words
 }
 
+// Returns the words on the heaviest path, which is the recognizer's best guess.
+pub fn Lattice.best_transcript(self) -> List<Word> {
+  @trellis.best_path().filter_map(id => @word_on(id))
+}
+
 fn Lattice.word_on(self, id: Size) -> Word? {
   link = @trellis.links[id]
   Word {

@@ -78,3 +78,20 @@ pub fn Trellis.node_count(self) -> Size { @positions.size }
 
 // Returns the indexes in `links` of those that end at a node.
 pub fn Trellis.links_into(self, node: Size) -> [u32] { @incoming.out_edges(node) }
+
+// Returns the links of the heaviest path. Where several tie, it prefers arcs that were listed
+// first, working back from the end.
+pub fn Trellis.best_path(self) -> List<u32> {
+  var path = List<u32>(), node = @node_count() - 1
+  while node > 0 {
+    decreases node
+
+    id = @links_into(node).first_where(id => @links[id].shortfall == 0.0)
+      else panic("some link is the best way to reach a node")
+    path.push(id)
+    node = @links[id].from
+  }
+
+  path.reverse()
+  path
+}

@@ -84,6 +84,15 @@ pub fn Sample.routes(self) -> List<Route> {
   found.map(route => Route { ..route, probability: route.probability / total })
 }
 
+// The indexes of a route's arcs that aren't silences.
+pub fn Sample.spoken(self, route: Route) -> List<Int> {
+  route.arcs.filter(index => @arcs[index].word is not none)
+}
+
+pub fn best_probability(routes: [Route]) -> F64 {
+  routes.max_by(route => route.probability)?.probability else panic("a sample has a path")
+}
+
 pub fn probability_of(routes: [Route]) -> F64 {
   var sum = 0.0
   for route in routes { sum += route.probability }

@@ -1,5 +1,5 @@
 import lattices { Arc, Span }
-import ./model { Sample, is_close, lattice_of, probability_of, silence, word }
+import ./model { Sample, best_probability, is_close, lattice_of, probability_of, silence, word }
 
 test "a word's probability depends on the rest of its paths" {
   arcs = [word(0, 1, "ice", 3.0), word(0, 2, "I"), word(1, 3, "cream"), word(2, 3, "scream", 9.0)]
@@ -44,4 +44,28 @@ test "log weights whose sum overflows are refused" {
   weight = each(1e308, -1e308)
   arcs = [0, 1].map(node => Arc { ..word(node, node + 1, "far"), weight: :log(weight) })
   expect lattice_of([0, 1, 2], arcs) fails :bad_weight(1)
+}
+
+test "the best transcript follows the heaviest path, and not the likeliest words" {
+  arcs = [
+    word(0, 1, "a", 0.6),
+    word(1, 3, "nice", 0.5),
+    word(1, 3, "mice", 0.5),
+    word(0, 2, "an", 0.4),
+    word(2, 3, "ice"),
+    silence(3, 4),
+  ]
+
+  expect lattice_of([0, 1, 2, 5, 6], arcs).best_transcript().map(w => w.text) == ["an", "ice"]
+  expect lattice_of([0], []).best_transcript().is_empty()
+}
+
+test "no path is heavier than the best transcript's" {
+  for seed in 0..1000 {
+    sample = Sample.random(seed)
+    routes = sample.routes()
+    best = sample.lattice().best_transcript().map(found => found.arc)
+    heaviest = routes.filter(route => is_close(route.probability, best_probability(routes)))
+    expect heaviest.any(route => sample.spoken(route) == best)
+  }
 }
