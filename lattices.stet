@@ -4,6 +4,7 @@ pub module
 
 import ./core/flow { Flow, at_most_one }
 import ./core/input
+import ./core/readings { find_readings }
 import ./core/span
 import ./core/trellis { Trellis }
 
@@ -39,6 +40,12 @@ pub fn Lattice.words(self) -> List<Word> {
 // Returns the words on the heaviest path, which is the recognizer's best guess.
 pub fn Lattice.best_transcript(self) -> List<Word> {
   @trellis.best_path().filter_map(id => @word_on(id))
+}
+
+// Whether some path has the phrase's words in a row, with nothing but silence between them.
+pub fn Lattice.contains(self, phrase: [Text]) -> Bool {
+  words = @trellis.look_up(phrase) else return false
+  not find_readings(@trellis, words).is_empty()
 }
 
 fn Lattice.word_on(self, id: Size) -> Word? {

@@ -23,6 +23,7 @@ pub type Trellis {
   pub readonly links: List<Link>,  // Sorted by `to`, so each is after all that can come before it.
   pub readonly vocabulary: Map<Text, List<u32>>,  // Each word, and the links that have it.
   incoming: graph.Network,
+  outgoing: graph.Network,
 }
 
 pub fn Trellis.new(positions: [Int], arcs: [Arc], start: Int, end: Int) -> Trellis fails Problem {
@@ -41,7 +42,8 @@ pub fn Trellis.new(positions: [Int], arcs: [Arc], start: Int, end: Int) -> Trell
   set_shortfalls(edit links, arcs, order.size)
   vocabulary = set_words(edit links, arcs)
   incoming = network(order.size, links.map(link => (Int(link.to), Int(link.from))))
-  Trellis { positions: order.map(node => positions[node]), links, vocabulary, incoming }
+  outgoing = network(order.size, links.map(link => (Int(link.from), Int(link.to))))
+  Trellis { positions: order.map(node => positions[node]), links, vocabulary, incoming, outgoing }
 }
 
 fn set_shortfalls(edit links: [Link], arcs: [Arc], node_count: Size) fails Problem {
@@ -78,6 +80,18 @@ pub fn Trellis.node_count(self) -> Size { @positions.size }
 
 // Returns the indexes in `links` of those that end at a node.
 pub fn Trellis.links_into(self, node: Size) -> [u32] { @incoming.out_edges(node) }
+
+// Returns the indexes in `links` of those that start at a node.
+pub fn Trellis.links_from(self, node: Size) -> [u32] { @outgoing.out_edges(node) }
+
+// Returns each word's position in the vocabulary, or none if the phrase can't be here, because it
+// has a word that no link has, or no words at all.
+pub fn Trellis.look_up(self, phrase: [Text]) -> List<u32>? {
+  if phrase.is_empty() { return none }
+  var words = List<u32>()
+  for text in phrase { words.push(u32(try @vocabulary.position(text))) }
+  words
+}
 
 // Returns the links of the heaviest path. Where several tie, it prefers arcs that were listed
 // first, working back from the end.

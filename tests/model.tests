@@ -1,6 +1,6 @@
 // A slow, plain account of a lattice: the list of all its paths. It calls nothing of the package's.
 
-import lattices { Arc, Lattice }
+import lattices { Arc, Lattice, Span }
 import random
 
 pub data Sample { positions: List<Int>, arcs: List<Arc>, start: Int, end: Int }
@@ -88,6 +88,36 @@ pub fn Sample.routes(self) -> List<Route> {
 pub fn Sample.spoken(self, route: Route) -> List<Int> {
   route.arcs.filter(index => @arcs[index].word is not none)
 }
+
+// Where a route says a phrase, once for each time, even if those share words.
+pub fn Sample.occurrences(self, route: Route, phrase: [Text]) -> List<Span> {
+  spoken = @spoken(route).map(index => @arcs[index])
+  var spans = List<Span>()
+  for first in 0..=spoken.size - phrase.size {
+    run = spoken[first..first + phrase.size]
+    if run.filter_map(arc => arc.word) == phrase {
+      spans.push(Span { start: @positions[run[0].from], end: @positions[run[run.size - 1].to] })
+    }
+  }
+
+  spans
+}
+
+// Some of these overlap themselves, and some begin again partway through.
+pub const phrases: List<List<Text>> = [
+  ["a"],
+  ["b"],
+  ["c"],
+  ["a", "a"],
+  ["a", "b"],
+  ["b", "a"],
+  ["a", "a", "a"],
+  ["a", "a", "b"],
+  ["a", "b", "a"],
+  ["b", "a", "a"],
+  ["a", "b", "a", "b"],
+  ["a", "a", "b", "a", "a"],
+]
 
 pub fn best_probability(routes: [Route]) -> F64 {
   routes.max_by(route => route.probability)?.probability else panic("a sample has a path")
