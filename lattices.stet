@@ -2,9 +2,11 @@
 
 pub module
 
+import ./core/counting { Counter }
 import ./core/flow { Flow, at_most_one }
 import ./core/input
-import ./core/readings { find_readings }
+import ./core/places { Ending, combine }
+import ./core/readings { follow }
 import ./core/span
 import ./core/trellis { Trellis }
 
@@ -16,6 +18,18 @@ pub type Span = span.Span
 // A word that the recognizer considered, with the share of all the weight that passes through its
 // arc. `arc` is an index into the arcs that the lattice was made from.
 pub data Word { text: Text, span: Span, probability: F64, arc: Int }
+
+// A place where a phrase may have been said.
+pub data Hit {
+  // Where the phrase lies on the heaviest path that has it here. Other readings overlap this one.
+  span: Span,
+
+  // The share of all the weight that's on paths which have the phrase here at least once.
+  probability: F64,
+
+  // The mean number of occurrences here. It's more than the probability if some path has several.
+  expected_count: F64,
+}
 
 // One document's alternative readings. Each path from its start to its end is a transcript.
 pub type Lattice { trellis: Trellis, flow: Flow }
@@ -45,14 +59,37 @@ pub fn Lattice.best_transcript(self) -> List<Word> {
 // Whether some path has the phrase's words in a row, with nothing but silence between them.
 pub fn Lattice.contains(self, phrase: [Text]) -> Bool {
   words = @trellis.look_up(phrase) else return false
-  not find_readings(@trellis, words).is_empty()
+  not follow(@trellis, words).readings.is_empty()
+}
+
+// Returns the places where a phrase may have been said, likeliest first, and then earliest first.
+pub fn Lattice.find(self, phrase: [Text]) -> List<Hit> {
+  words = @trellis.look_up(phrase) else return []
+  search = follow(@trellis, words)
+  if search.readings.is_empty() { return [] }
+
+  endings = search.readings.map(reading => Ending {
+    node: reading.to,
+    span: @trellis.span(reading.from, reading.to),
+    shortfall: reading.shortfall + @trellis.shortfalls[reading.to],
+  })
+
+  counter = Counter.new(@trellis, @flow, words, search.reached)
+  var hits = combine(endings).map(place => Hit {
+    span: place.span,
+    probability: counter.probability(place.nodes),
+    expected_count: counter.expected_count(place.nodes),
+  })
+
+  hits.sort_with((a, b) => a.probability > b.probability)
+  hits
 }
 
 fn Lattice.word_on(self, id: Size) -> Word? {
   link = @trellis.links[id]
   Word {
     text: @trellis.vocabulary.key_at(try link.word),
-    span: Span { start: @trellis.positions[link.from], end: @trellis.positions[link.to] },
+    span: @trellis.span(link.from, link.to),
     probability: at_most_one(@flow.through[link.to] * @flow.shares[id]),
     arc: link.arc,
   }

@@ -13,28 +13,42 @@ pub data Reading { from: u32, to: u32, shortfall: F64 }
 // The best reading to each node that has one.
 type Frontier = SortedMap<u32, Reading>
 
-// Returns the best reading of the phrase to each node where one ends, in the nodes' order.
-pub fn find_readings(trellis: Trellis, phrase: [u32]) -> List<Reading> {
+pub data Search {
+  // The best reading of the whole phrase to each node where one ends, in the nodes' order.
+  readings: List<Reading>,
+
+  // Every node that a reading of any start of the phrase reaches, in order.
+  reached: List<u32>,
+}
+
+pub fn follow(trellis: Trellis, phrase: [u32]) -> Search {
   require not phrase.is_empty()
 
-  var frontier = Frontier.new()
+  var frontier = Frontier.new(), reached = Set<u32>()
   for id in trellis.vocabulary.value_at(phrase[0]) {
     link = trellis.links[id]
     offer(edit frontier, Reading { from: link.from, to: link.to, shortfall: link.shortfall })
   }
 
-  for word in phrase[1..] { frontier = advance(trellis, frontier, word) }
+  for word in phrase[1..] { frontier = advance(trellis, frontier, word, edit reached) }
 
-  frontier.values()
+  reached.extend(frontier.keys())
+  Search { readings: frontier.values(), reached: reached.keys().sorted() }
 }
 
 // Extends readings over any silences, and then by one word.
-fn advance(trellis: Trellis, take waiting: Frontier, word: u32) -> Frontier {
+fn advance(
+  trellis: Trellis,
+  take waiting: Frontier,
+  word: u32,
+  edit reached: Set<u32>,
+) -> Frontier {
   var advanced = Frontier.new()
 
   // Links only lead to later nodes, so nothing can improve on the first reading that's waiting.
   while waiting.pop_first() is some(entry) {
     reading = entry.value
+    reached.add(reading.to)
     for id in trellis.links_from(reading.to) {
       link = trellis.links[id]
       if link.word is none {

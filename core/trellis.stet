@@ -4,6 +4,7 @@
 import graph
 import ./input { Arc, Problem }
 import ./order { reading_order }
+import ./span { Span }
 
 // An arc that some path uses.
 pub data Link {
@@ -22,6 +23,9 @@ pub type Trellis {
   pub readonly positions: List<Int>,
   pub readonly links: List<Link>,  // Sorted by `to`, so each is after all that can come before it.
   pub readonly vocabulary: Map<Text, List<u32>>,  // Each word, and the links that have it.
+
+  // For each node, how far the best path through it falls short of the best path of all.
+  pub readonly shortfalls: List<F64>,
   incoming: graph.Network,
   outgoing: graph.Network,
 }
@@ -41,9 +45,14 @@ pub fn Trellis.new(positions: [Int], arcs: [Arc], start: Int, end: Int) -> Trell
   links.sort_by_int(link => link.to)
   set_shortfalls(edit links, arcs, order.size)
   vocabulary = set_words(edit links, arcs)
-  incoming = network(order.size, links.map(link => (Int(link.to), Int(link.from))))
-  outgoing = network(order.size, links.map(link => (Int(link.from), Int(link.to))))
-  Trellis { positions: order.map(node => positions[node]), links, vocabulary, incoming, outgoing }
+  Trellis {
+    positions: order.map(node => positions[node]),
+    shortfalls: node_shortfalls(links, order.size),
+    incoming: network(order.size, links.map(link => (Int(link.to), Int(link.from)))),
+    outgoing: network(order.size, links.map(link => (Int(link.from), Int(link.to)))),
+    links,
+    vocabulary,
+  }
 }
 
 fn set_shortfalls(edit links: [Link], arcs: [Arc], node_count: Size) fails Problem {
@@ -58,6 +67,16 @@ fn set_shortfalls(edit links: [Link], arcs: [Arc], node_count: Size) fails Probl
     link.shortfall = best[link.to] - (best[link.from] + log_weights[id])
     if not link.shortfall.is_finite() { fail :bad_weight(link.arc) }
   }
+}
+
+fn node_shortfalls(links: [Link], node_count: Size) -> List<F64> {
+  var shortfalls = List.filled(node_count, F64.infinity())
+  shortfalls[node_count - 1] = 0.0
+  for link in reverse links {
+    shortfalls[link.from] = min(shortfalls[link.from], link.shortfall + shortfalls[link.to])
+  }
+
+  shortfalls
 }
 
 fn set_words(edit links: [Link], arcs: [Arc]) -> Map<Text, List<u32>> {
@@ -77,6 +96,10 @@ fn network(node_count: Size, edges: [(Int, Int)]) -> graph.Network {
 }
 
 pub fn Trellis.node_count(self) -> Size { @positions.size }
+
+pub fn Trellis.span(self, from: Size, to: Size) -> Span {
+  Span { start: @positions[from], end: @positions[to] }
+}
 
 // Returns the indexes in `links` of those that end at a node.
 pub fn Trellis.links_into(self, node: Size) -> [u32] { @incoming.out_edges(node) }

@@ -89,18 +89,22 @@ pub fn Sample.spoken(self, route: Route) -> List<Int> {
   route.arcs.filter(index => @arcs[index].word is not none)
 }
 
-// Where a route says a phrase, once for each time, even if those share words.
-pub fn Sample.occurrences(self, route: Route, phrase: [Text]) -> List<Span> {
+// The arcs with which a route says a phrase, once for each time, even if those share words.
+pub fn Sample.runs(self, route: Route, phrase: [Text]) -> List<List<Arc>> {
   spoken = @spoken(route).map(index => @arcs[index])
-  var spans = List<Span>()
+  var runs = List<List<Arc>>()
   for first in 0..=spoken.size - phrase.size {
     run = spoken[first..first + phrase.size]
-    if run.filter_map(arc => arc.word) == phrase {
-      spans.push(Span { start: @positions[run[0].from], end: @positions[run[run.size - 1].to] })
-    }
+    if run.filter_map(arc => arc.word) == phrase { runs.push(run) }
   }
 
-  spans
+  runs
+}
+
+pub fn Sample.occurrences(self, route: Route, phrase: [Text]) -> List<Span> {
+  @runs(route, phrase).map(run => {
+    Span { start: @positions[run[0].from], end: @positions[run[run.size - 1].to] }
+  })
 }
 
 // Some of these overlap themselves, and some begin again partway through.

@@ -1,0 +1,92 @@
+// Adds up the weight of the paths that say a phrase.
+//
+// Adding up the readings at a place gives the expected number of occurrences there. That isn't a
+// probability, since a path may say the phrase there twice. For that, the paths are followed across
+// the place, and each is set aside as soon as it has been counted.
+
+import ./flow { Flow, at_most_one }
+import ./matcher { Matcher }
+import ./trellis { Trellis }
+
+// Of the paths through some node, the fraction that reach it with the matcher in one state.
+data Portion { state: Size, fraction: F64 }
+
+// The paths through a node that no reading reaches.
+const unmatched: List<Portion> = [Portion { state: 0, fraction: 1.0 }]
+
+pub type Counter {
+  trellis: read Trellis,
+  flow: read Flow,
+  matcher: Matcher,
+
+  // How all the paths divide among the states, at each node that isn't `unmatched`.
+  portions: Map<u32, List<Portion>>,
+}
+
+// `reached` has to list, in order, each node that a reading of any start of the phrase reaches.
+pub fn Counter.new(trellis: Trellis, flow: Flow, phrase: [u32], reached: [u32]) -> Counter {
+  var counter = Counter { trellis, flow, matcher: Matcher.new(phrase), portions: Map() }
+  none_counted = Map<u32, List<Portion>>()
+  for node in reached {
+    arrivals = counter.arrivals(node, none_counted)
+    counter.portions[node] = arrivals
+  }
+
+  counter
+}
+
+// The mean number of times that a path finishes the phrase at one of these nodes.
+pub fn Counter.expected_count(self, ends: [u32]) -> F64 {
+  var sum = 0.0
+  for node in ends { sum += @weight_finishing(node, @portions[node]) }
+  sum
+}
+
+// The probability that a path finishes the phrase at any of these nodes, which are in order.
+pub fn Counter.probability(self, ends: [u32]) -> F64 {
+  require not ends.is_empty()
+
+  var uncounted = Map<u32, List<Portion>>(), sum = 0.0, next_end = 0
+  for node in ends[0]..=ends[ends.size - 1] {
+    var arrivals = @arrivals(node, uncounted)
+    if node == ends[next_end] {
+      sum += @weight_finishing(node, arrivals)
+      arrivals.retain(portion => portion.state != @matcher.complete())
+      next_end += 1
+    }
+
+    uncounted[node] = arrivals
+  }
+
+  at_most_one(sum)
+}
+
+fn Counter.weight_finishing(self, node: u32, portions: [Portion]) -> F64 {
+  finishing = portions.first_where(portion => portion.state == @matcher.complete()) else return 0.0
+  finishing.fraction * @flow.through[node]
+}
+
+// Divides the paths that reach a node among the states. From a node in `uncounted`, it only follows
+// the paths that are listed there.
+fn Counter.arrivals(self, node: u32, uncounted: Map<u32, List<Portion>>) -> List<Portion> {
+  var arrivals = List<Portion>()
+  for id in @trellis.links_into(node) {
+    link = @trellis.links[id]
+    for portion in uncounted.get(link.from) else @portions.get(link.from) else unmatched {
+      state = @matcher.step(portion.state, link.word)
+      add(edit arrivals, Portion { state, fraction: portion.fraction * @flow.shares[id] })
+    }
+  }
+
+  arrivals
+}
+
+// Keeps the portions sorted by state, with one for each.
+fn add(edit portions: List<Portion>, more: Portion) {
+  at = portions.partition_point(portion => portion.state < more.state)
+  if at < portions.size and portions[at].state == more.state {
+    portions[at].fraction += more.fraction
+  } else {
+    portions.insert(at, more)
+  }
+}

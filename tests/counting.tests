@@ -1,0 +1,36 @@
+import random
+import ../core/counting { Counter }
+import ../core/flow { Flow }
+import ../core/order { reading_order }
+import ../core/readings { follow }
+import ../core/trellis { Trellis }
+import ./model { Sample, is_close, phrases }
+
+test "whichever endings make up a place, each path with one is counted once" {
+  var rng = random.new(1)
+  for seed in 0..1000 {
+    sample = Sample.random(seed)
+    routes = sample.routes()
+    order = reading_order(sample.positions, sample.arcs, sample.start, sample.end)
+    trellis = Trellis.new(sample.positions, sample.arcs, sample.start, sample.end)
+    flow = Flow.new(trellis)
+    for phrase in phrases {
+      words = trellis.look_up(phrase) else continue
+      search = follow(trellis, words)
+      ends = search.readings.map(reading => reading.to).filter(_ => rng.chance(0.7))
+      if ends.is_empty() { continue }
+
+      var probability = 0.0, expected_count = 0.0
+      for route in routes {
+        count = sample.runs(route, phrase)
+          .count(run => ends.any(end => order[end] == run[run.size - 1].to))
+        if count > 0 { probability += route.probability }
+        expected_count += route.probability * F64(count)
+      }
+
+      counter = Counter.new(trellis, flow, words, search.reached)
+      expect is_close(counter.probability(ends), probability)
+      expect is_close(counter.expected_count(ends), expected_count)
+    }
+  }
+}

@@ -1,0 +1,103 @@
+import lattices { Arc, Hit, Span }
+import ./model { Sample, is_close, lattice_of, phrases, probability_of, silence, word }
+
+// Each hit's span, probability and expected count.
+fn described(hits: [Hit]) -> List<Text> {
+  hits.map(hit => {
+    "{hit.span.start}-{hit.span.end} {hit.probability.to_fixed(2)} {hit.expected_count.to_fixed(2)}"
+  })
+}
+
+test "readings with different boundaries add up to one hit" {
+  arcs = [
+    word(0, 1, "new", 0.3),
+    word(1, 4, "york"),
+    word(0, 2, "new", 0.25),
+    silence(2, 3),
+    word(3, 4, "york"),
+    word(0, 4, "newark", 0.45),
+  ]
+
+  lattice = lattice_of([0, 20, 15, 25, 60], arcs)
+  expect lattice.best_transcript().map(found => found.text) == ["newark"]
+  expect described(lattice.find(["new", "york"])) == ["0-60 0.55 0.55"]
+}
+
+test "a path that says a word twice in one place is counted once" {
+  arcs = [word(0, 2, "no", 0.5), word(0, 1, "no", 0.3), word(1, 2, "no"), word(0, 2, "know", 0.2)]
+  expect described(lattice_of([0, 5, 10], arcs).find(["no"])) == ["0-10 0.80 1.10"]
+}
+
+test "a phrase that overlaps itself is counted once" {
+  arcs = [word(0, 1, "very"), word(1, 2, "very"), word(2, 3, "very"), word(2, 3, "vary")]
+  expect described(lattice_of([0, 1, 2, 3], arcs).find(["very", "very"])) == ["0-2 1.00 1.50"]
+}
+
+test "a repeated word is two hits, even if the boundary between them is in doubt" {
+  arcs = [word(0, 1, "no", 0.6), word(1, 3, "no"), word(0, 2, "no", 0.4), word(2, 3, "no")]
+  hits = lattice_of([0, 10, each(8, 12), 20], arcs).find(["no"])
+  expect described(hits) == ["0-10 1.00 1.00", "10-20 1.00 1.00"]
+}
+
+test "the likeliest hit comes first" {
+  arcs = [word(0, 1, "tea"), word(0, 1, "tee", 3.0), word(1, 2, "tea", 3.0), word(1, 2, "t")]
+  expect described(lattice_of([0, 1, 2], arcs).find(["tea"])) == ["1-2 0.75 0.75", "0-1 0.25 0.25"]
+}
+
+test "a reading too unlikely for a float is still found" {
+  arcs = [word(0, 1, "likely"), Arc { ..word(0, 1, "remote"), weight: :log(-5000.0) }]
+  expect lattice_of([0, 1], arcs).find(["remote"]).map(hit => hit.probability) == [0.0]
+}
+
+test "hits are real readings, ranked and apart, and account for every occurrence" {
+  for seed in 0..500 {
+    sample = Sample.random(seed)
+    routes = sample.routes()
+    lattice = sample.lattice()
+    for phrase in phrases {
+      hits = lattice.find(phrase)
+      var found = 0.0, expected = 0.0
+      for i, hit in hits {
+        expect routes.any(route => sample.occurrences(route, phrase).has(hit.span))
+        expect 0.0 < hit.probability <= 1.0
+        expect hits[..i].all(earlier => earlier.probability >= hit.probability)
+        expect hits[..i].all(earlier => not earlier.span.overlaps(hit.span))
+        found += hit.expected_count
+      }
+
+      for route in routes {
+        expected += route.probability * F64(sample.occurrences(route, phrase).size)
+      }
+
+      expect is_close(found, expected)
+    }
+  }
+}
+
+test "with all its nodes at one position, a lattice's hit has the paths that say the phrase" {
+  for seed in 0..500 {
+    placed = Sample.random(seed)
+    sample = Sample { ..placed, positions: placed.positions.map(_ => 0) }
+    routes = sample.routes()
+    for phrase in phrases {
+      saying = routes.filter(route => not sample.occurrences(route, phrase).is_empty())
+      hits = sample.lattice().find(phrase)
+      expect hits.size == min(saying.size, 1)
+      expect hits.all(hit => is_close(hit.probability, probability_of(saying)))
+    }
+  }
+}
+
+test "every phrase in the best transcript is found where it was said" {
+  for seed in 0..500 {
+    lattice = Sample.random(seed).lattice()
+    best = lattice.best_transcript()
+    for last in 0..best.size {
+      for first in 0..=last {
+        span = Span { start: best[first].span.start, end: best[last].span.end }
+        hits = lattice.find(best[first..=last].map(found => found.text))
+        expect hits.any(hit => hit.span.overlaps(span))
+      }
+    }
+  }
+}
