@@ -41,6 +41,16 @@ pub fn Lattice.new(positions: [Int], arcs: [Arc], start: Int, end: Int) -> Latti
   Lattice { flow: Flow.new(trellis), trellis }
 }
 
+// Returns a smaller lattice, with just the arcs that lie on a path whose log weight is within
+// `beam` of the best path's. The best transcript always stays. Probabilities become shares of
+// what's left.
+pub fn Lattice.pruned(self, beam: F64) -> Lattice {
+  require beam >= 0.0
+
+  trellis = @trellis.pruned(beam)
+  Lattice { flow: Flow.new(trellis), trellis }
+}
+
 // Returns every word that's on some path, in order of where it ends.
 pub fn Lattice.words(self) -> List<Word> {
   var words = List<Word>()
@@ -88,7 +98,7 @@ pub fn Lattice.find(self, phrase: [Text]) -> List<Hit> {
 fn Lattice.word_on(self, id: Size) -> Word? {
   link = @trellis.links[id]
   Word {
-    text: @trellis.vocabulary.key_at(try link.word),
+    text: try @trellis.text_of(link),
     span: @trellis.span(link.from, link.to),
     probability: at_most_one(@flow.through[link.to] * @flow.shares[id]),
     arc: link.arc,

@@ -95,6 +95,30 @@ fn network(node_count: Size, edges: [(Int, Int)]) -> graph.Network {
   graph.Network.from_edges(node_count, edges) else panic("reading_order checked the nodes")
 }
 
+// Keeps the links that lie on a path which falls short of the best by no more than `beam`.
+pub fn Trellis.pruned(self, beam: F64) -> Trellis {
+  require beam >= 0.0
+
+  kept = @links.filter(link => link.shortfall + @shortfalls[link.to] <= beam)
+
+  // Shortfalls give every path the same proportions that the original weights did.
+  arcs = kept.map(link => Arc {
+    from: link.from,
+    to: link.to,
+    word: @text_of(link),
+    weight: :log(-link.shortfall),
+  })
+
+  var pruned = Trellis.new(@positions, arcs, 0, @node_count() - 1) catch problem {
+    panic("the best path has no shortfall, so it's always kept, but {problem}")
+  }
+
+  for edit link in pruned.links { link.arc = kept[link.arc].arc }
+  pruned
+}
+
+pub fn Trellis.text_of(self, link: Link) -> Str? { @vocabulary.key_at(try link.word) }
+
 pub fn Trellis.node_count(self) -> Size { @positions.size }
 
 pub fn Trellis.span(self, from: Size, to: Size) -> Span {
