@@ -2,6 +2,7 @@
 
 pub module
 
+import unicode
 import ./core/counting { Counter }
 import ./core/flow { Flow, at_most_one }
 import ./core/input
@@ -103,4 +104,75 @@ fn Lattice.word_on(self, id: Size) -> Word? {
     probability: at_most_one(@flow.through[link.to] * @flow.shares[id]),
     arc: link.arc,
   }
+}
+
+// Lattices under names of your choosing, which can be searched together.
+pub type Index {
+  documents: Map<Text, Lattice>,
+
+  // For each word, the positions in `documents` of those that have it, in order.
+  postings: Map<Text, List<Size>>,
+}
+
+// A hit, and the document that it's in.
+pub data Location { document: Text, span: Span, probability: F64 }
+
+// The mean number of times that a document's paths say a phrase.
+pub data DocumentCount { document: Text, expected_count: F64 }
+
+// Both lists are ranked, highest first. Ties go to the document that was added first, and then to
+// the earlier place. A document with no location has no count.
+pub data Results { locations: List<Location>, counts: List<DocumentCount> }
+
+pub data NameInUse { name: Text }
+
+NameInUse is Shown {
+  fn text(self) -> Text { "the index already has a document named {@name}" }
+}
+
+pub fn Index.new() -> Index { Index { documents: Map(), postings: Map() } }
+
+pub fn Index.add(edit self, name: Str, take lattice: Lattice) fails NameInUse {
+  if @documents.has(name) { fail NameInUse { name } }
+  for word, _ in lattice.trellis.vocabulary {
+    @postings.get_or_insert(word, []).push(@documents.size)
+  }
+
+  _ = @documents.put(name, lattice)
+}
+
+pub fn Index.get(self, name: Str) -> read Lattice? { @documents.get(name) }
+
+// Searches for words that are separated by white space. They have to be spelled just as they are in
+// the lattices, including their case.
+pub fn Index.search(self, phrase: Str) -> Results {
+  @search_words(unicode.words(phrase).map(word => "{word}"))
+}
+
+// Like `search`, but takes a list, so that a word can contain a space.
+pub fn Index.search_words(self, phrase: [Text]) -> Results {
+  var locations = List<Location>(), counts = List<DocumentCount>()
+  for position in @candidates(phrase) {
+    document = @documents.key_at(position)
+    hits = @documents.value_at(position).find(phrase)
+    if hits.is_empty() { continue }
+
+    var expected_count = 0.0
+    for hit in hits {
+      locations.push(Location { document, span: hit.span, probability: hit.probability })
+      expected_count += hit.expected_count
+    }
+
+    counts.push(DocumentCount { document, expected_count })
+  }
+
+  locations.sort_with((a, b) => a.probability > b.probability)
+  counts.sort_with((a, b) => a.expected_count > b.expected_count)
+  Results { locations, counts }
+}
+
+// Returns the documents that have the phrase's rarest word.
+fn Index.candidates(self, phrase: [Text]) -> [Size] {
+  rarest = phrase.min_by(word => @postings.get(word)?.size else 0) else return []
+  @postings.get(rarest) else return []
 }
