@@ -18,8 +18,8 @@ pub fn reading_order(positions: [Int], arcs: [Arc], start: Int, end: Int) -> Lis
   }
 
   possible = graph_of(positions.size, arcs, arc => arc.is_possible())
-  is_after_start = possible.reached([start])
-  is_before_end = possible.reversed().reached([end])
+  is_after_start = possible.reached([start])          // allow(slow-guard): the list has one item
+  is_before_end = possible.reversed().reached([end])  // allow(slow-guard): so has this one
   if not is_after_start[end] { fail :no_path }
 
   order.retain(node => is_after_start[node] and is_before_end[node])
