@@ -38,6 +38,8 @@ pub type Lattice { trellis: Trellis, flow: Flow }
 // Node n is at `positions[n]`, in any unit, such as milliseconds or pixels along a line. Nodes and
 // arcs can be in any order, and those that are on no path from start to end are ignored.
 pub fn Lattice.new(positions: [Int], arcs: [Arc], start: Int, end: Int) -> Lattice fails Problem {
+  claim if input.has_cycle(arcs) { fails }
+
   trellis = Trellis.new(positions, arcs, start, end)
   Lattice { flow: Flow.new(trellis), trellis }
 }

@@ -56,3 +56,16 @@ pub fn check_arcs(arcs: [Arc], node_count: Size) fails Problem {
     if log_weight.is_nan() or log_weight == F64.infinity() { fail :bad_weight(index) }
   }
 }
+
+// Whether there's a way to follow one or more arcs and come back to the same node.
+pub spec fn has_cycle(arcs: [Arc]) -> Bool {
+  any walk: List<Size> { is_cycle(arcs, walk) }
+}
+
+// A walk is a list of indexes into `arcs`.
+pub spec fn is_cycle(arcs: [Arc], walk: [Size]) -> Bool {
+  walk.size > 0
+    and (every index in walk { index < arcs.size })
+    and (every i in 1..walk.size { arcs[walk[i - 1]].to == arcs[walk[i]].from })
+    and arcs[walk[walk.size - 1]].to == arcs[walk[0]].from
+}

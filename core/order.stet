@@ -1,12 +1,14 @@
 // Puts a lattice's nodes in reading order.
 
 import graph
-import ./input { Arc, Problem, check_arcs, check_node }
+import ./input { Arc, Problem, check_arcs, check_node, has_cycle, is_cycle }
 
 // Returns the nodes that lie on some path from start to end, sorted by position, and so that every
 // arc leads to a later one. A path can't use an arc whose weight is zero.
 pub fn reading_order(positions: [Int], arcs: [Arc], start: Int, end: Int) -> List<u32>
     fails Problem {
+  claim if has_cycle(arcs) { fails }
+
   check_node(start, positions.size)
   check_node(end, positions.size)
   check_arcs(arcs, positions.size)
@@ -17,7 +19,7 @@ pub fn reading_order(positions: [Int], arcs: [Arc], start: Int, end: Int) -> Lis
     fail :goes_backward(index)
   }
 
-  possible = graph_of(positions.size, arcs, arc => arc.is_possible())
+  possible = graph_of(positions.size, arcs.filter_map(possible_edge))
   is_after_start = possible.reached([start])          // allow(slow-guard): the list has one item
   is_before_end = possible.reversed().reached([end])  // allow(slow-guard): so has this one
   if not is_after_start[end] { fail :no_path }
@@ -30,13 +32,52 @@ pub fn reading_order(positions: [Int], arcs: [Arc], start: Int, end: Int) -> Lis
 
 // Returns all the nodes, each after those that it leads to.
 fn reverse_toposort(node_count: Size, arcs: [Arc]) -> List<u32> fails Problem {
-  graph_of(node_count, arcs, _ => true).reverse_toposort() catch graph.Cycle(found) {
-    fail :cycle(found.nodes.map(node => Int(node)))
+  claim if succeeds { not has_cycle(arcs) }
+
+  edges = arcs.map(arc => (arc.from, arc.to))
+  all = graph_of(node_count, edges)
+  order = all.reverse_toposort() catch found { fail :cycle(found.nodes.map(node => Int(node))) }
+
+  prove every n in 0..all.node_count {
+    any k in 0..order.size { order[k] == u32(n) }
   }
+
+  prove every n in 0..node_count { order.has(u32(n)) }
+  prove every i in 0..arcs.size { rank(order, arcs[i].to) < rank(order, arcs[i].from) } by {
+    prove edges[i] == (arcs[i].from, arcs[i].to)
+    prove 0 <= arcs[i].from < node_count and 0 <= arcs[i].to < node_count
+    prove all.node_count == node_count
+    prove order.has(u32(arcs[i].from))
+    prove rank(order, arcs[i].from) < order.size
+    prove order[rank(order, arcs[i].from)] == arcs[i].from
+    prove any k in 0..rank(order, arcs[i].from) { order[k] == arcs[i].to }
+  }
+
+  prove every walk: List<Size> { not is_cycle(arcs, walk) } by {
+    if is_cycle(arcs, walk) { ranks_fall(arcs, order, walk, walk.size - 1) }
+  }
+
+  order
 }
 
-fn graph_of(node_count: Size, arcs: [Arc], should_keep: fn(Arc) -> Bool) -> graph.Graph
-    fails Problem {
-  edges = arcs.filter_map(arc => if should_keep(arc) { (arc.from, arc.to) } else { none })
+fn possible_edge(arc: Arc) -> (Int, Int)? {
+  if arc.is_possible() { (arc.from, arc.to) } else { none }
+}
+
+fn graph_of(node_count: Size, edges: [(Int, Int)]) -> graph.Graph fails Problem {
   graph.Graph.from_edges(node_count, edges) else fail :too_large
+}
+
+spec fn rank(order: [u32], node: Int) -> Int {
+  order.find_where(each => each == node) else order.size
+}
+
+// If every arc leads to a lower rank then so does every walk, which therefore can't come back.
+proof fn ranks_fall(arcs: [Arc], order: [u32], walk: [Size], last: Int) {
+  require every arc in arcs { rank(order, arc.to) < rank(order, arc.from) }
+  require is_cycle(arcs, walk), 0 <= last < walk.size
+
+  claim rank(order, arcs[walk[last]].to) < rank(order, arcs[walk[0]].from)
+
+  if last > 0 { ranks_fall(arcs, order, walk, last - 1) }
 }

@@ -2,7 +2,7 @@
 // the start and the last is the end, and every node and link lies on a path between those two.
 
 import graph
-import ./input { Arc, Problem }
+import ./input { Arc, Problem, has_cycle }
 import ./order { reading_order }
 import ./span { Span }
 
@@ -31,6 +31,8 @@ pub type Trellis {
 }
 
 pub fn Trellis.new(positions: [Int], arcs: [Arc], start: Int, end: Int) -> Trellis fails Problem {
+  claim if has_cycle(arcs) { fails }
+
   order = reading_order(positions, arcs, start, end)
   var numbers = List<u32?>.filled(positions.size, none)
   for number, node in order { numbers[node] = u32(number) }
