@@ -25,7 +25,7 @@ pub fn follow(trellis: Trellis, phrase: [u32]) -> Search {
   require not phrase.is_empty()
 
   var frontier = Frontier.new(), reached = Set<u32>()
-  for id in trellis.vocabulary.value_at(phrase[0]) {
+  for id in trellis.links_with(phrase[0]) {
     link = trellis.links[id]
     offer(edit frontier, Reading { from: link.from, to: link.to, shortfall: link.shortfall })
   }

@@ -29,6 +29,8 @@ pub type Trellis {
   incoming: graph.Network,
   outgoing: graph.Network,
 }
+  claim lists_links_by_start(@outgoing, @links)
+  claim lists_links_by_word(@vocabulary, @links)
 
 pub fn Trellis.new(positions: [Int], arcs: [Arc], start: Int, end: Int) -> Trellis fails Problem {
   claim if has_cycle(arcs) { fails }
@@ -51,7 +53,7 @@ pub fn Trellis.new(positions: [Int], arcs: [Arc], start: Int, end: Int) -> Trell
     positions: order.map(node => positions[node]),
     shortfalls: node_shortfalls(links, order.size),
     incoming: network(order.size, links.map(link => (Int(link.to), Int(link.from)))),
-    outgoing: network(order.size, links.map(link => (Int(link.from), Int(link.to)))),
+    outgoing: group_by_start(links, order.size),
     links,
     vocabulary,
   }
@@ -82,15 +84,28 @@ fn node_shortfalls(links: [Link], node_count: Size) -> List<F64> {
 }
 
 fn set_words(edit links: [Link], arcs: [Arc]) -> Map<Text, List<u32>> {
+  claim lists_links_by_word(result, links)
+
   var vocabulary = Map<Text, List<u32>>()
-  for id, edit link in links {
-    text = arcs[link.arc].word else continue
-    word = vocabulary.position_or_insert(text, [])
-    vocabulary.value_at(word).push(u32(id))
-    link.word = u32(word)
+  for id in 0..links.size {
+    invariant lists_links_by_word(vocabulary, links[..id])
+
+    if arcs[links[id].arc].word is some(text) {
+      word = vocabulary.position_or_insert(text, [])
+      vocabulary.value_at(word).push(u32(id))
+      links[id].word = u32(word)
+    } else {
+      links[id].word = none
+    }
   }
 
   vocabulary
+}
+
+fn group_by_start(links: [Link], node_count: Size) -> graph.Network {
+  claim lists_links_by_start(result, links)
+
+  network(node_count, links.map(link => (Int(link.from), Int(link.to))))
 }
 
 fn network(node_count: Size, edges: [(Int, Int)]) -> graph.Network {
@@ -131,7 +146,28 @@ pub fn Trellis.span(self, from: Size, to: Size) -> Span {
 pub fn Trellis.links_into(self, node: Size) -> [u32] { @incoming.out_edges(node) }
 
 // Returns the indexes in `links` of those that start at a node.
-pub fn Trellis.links_from(self, node: Size) -> [u32] { @outgoing.out_edges(node) }
+pub fn Trellis.links_from(self, node: Size) -> [u32] {
+  claim every id in result { id < @links.size and @links[id].from == node }
+  claim every id, link in @links {
+    if link.from == node {
+      any listed in result { listed == id }
+    }
+  }
+
+  @outgoing.out_edges(node)
+}
+
+// Returns the indexes in `links` of those that have a word.
+pub fn Trellis.links_with(self, word: u32) -> [u32] {
+  claim every id in result { id < @links.size and @links[id].word == word }
+  claim every id, link in @links {
+    if link.word == word {
+      any listed in result { listed == id }
+    }
+  }
+
+  @vocabulary.value_at(word)
+}
 
 // Returns each word's position in the vocabulary, or none if the phrase can't be here, because it
 // has a word that no link has, or no words at all.
@@ -157,4 +193,27 @@ pub fn Trellis.best_path(self) -> List<u32> {
 
   path.reverse()
   path
+}
+
+spec fn lists_links_by_start(outgoing: graph.Network, links: [Link]) -> Bool {
+  (every node in 0..outgoing.graph.node_count {
+    every id in outgoing.out_edges(node) { id < links.size and links[id].from == node }
+  })
+    and every id, link in links {
+      link.from < outgoing.graph.node_count
+        and any listed in outgoing.out_edges(link.from) { listed == id }
+    }
+}
+
+spec fn lists_links_by_word(vocabulary: Map<Text, List<u32>>, links: [Link]) -> Bool {
+  (every word in 0..vocabulary.size {
+    every id in vocabulary.value_at(word) {
+      id < links.size and links[id].word is some(own) and own == word
+    }
+  })
+    and every id, link in links {
+      if link.word is some(word) {
+        word < vocabulary.size and any listed in vocabulary.value_at(word) { listed == id }
+      }
+    }
 }
