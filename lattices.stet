@@ -70,24 +70,18 @@ pub fn Lattice.best_transcript(self) -> List<Word> {
 }
 
 // Whether some path has the phrase's words in a row, with nothing but silence between them.
-pub fn Lattice.contains(self, phrase: [Text]) -> Bool {
-  words = @trellis.look_up(phrase) else return false
-  not follow(@trellis, words).readings.is_empty()
-}
+pub fn Lattice.contains(self, phrase: [Text]) -> Bool { follow(@trellis, phrase) is not none }
 
 // Returns the places where a phrase may have been said, likeliest first, and then earliest first.
 pub fn Lattice.find(self, phrase: [Text]) -> List<Hit> {
-  words = @trellis.look_up(phrase) else return []
-  search = follow(@trellis, words)
-  if search.readings.is_empty() { return [] }
-
+  search = follow(@trellis, phrase) else return []
   endings = search.readings.map(reading => Ending {
     node: reading.to,
     span: @trellis.span(reading.from, reading.to),
     shortfall: reading.shortfall + @trellis.shortfalls[reading.to],
   })
 
-  counter = Counter.new(@trellis, @flow, words, search.reached)
+  counter = Counter.new(@trellis, @flow, search.words, search.reached)
   var hits = combine(endings).map(place => Hit {
     span: place.span,
     probability: counter.probability(place.nodes),

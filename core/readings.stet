@@ -3,17 +3,15 @@
 // A reading is a chain of links that has the phrase's words in order, with any number of silences
 // between them. There can be exponentially many, so just the best one to each node is kept.
 
-import sorted { SortedMap }
+part readings_proof
+
+import ./frontier { Frontier, Reading }
+import ./meaning { has_word, is_silent, reads, says_next }
 import ./trellis { Link, Trellis }
 
-// A reading from the start of its first word to the node that it has reached, with the sum of its
-// links' shortfalls.
-pub data Reading { from: u32, to: u32, shortfall: F64 }
-
-// The best reading to each node that has one.
-type Frontier = SortedMap<u32, Reading>
-
 pub data Search {
+  words: List<u32>,  // The phrase, as positions in the vocabulary.
+
   // The best reading of the whole phrase to each node where one ends, in the nodes' order.
   readings: List<Reading>,
 
@@ -21,19 +19,57 @@ pub data Search {
   reached: List<u32>,
 }
 
-pub fn follow(trellis: Trellis, phrase: [u32]) -> Search {
-  require not phrase.is_empty()
-
-  var frontier = Frontier.new(), reached = Set<u32>()
-  for id in trellis.links_with(phrase[0]) {
-    link = trellis.links[id]
-    offer(edit frontier, Reading { from: link.from, to: link.to, shortfall: link.shortfall })
+// Returns none if the phrase has no reading.
+pub fn follow(trellis: Trellis, phrase: [Text]) -> Search? {
+  // Each reading that's found is real, and none of the nodes where a real one ends is missed.
+  claim if result is some(search) {
+    search.readings.size > 0 and every reading in search.readings {
+      reads(trellis, phrase, phrase.size, reading.from, reading.to)
+    }
   }
 
-  for word in phrase[1..] { frontier = advance(trellis, frontier, word, edit reached) }
+  claim every from: u32 {
+    every to: u32 {
+      if reads(trellis, phrase, phrase.size, from, to) {
+        result is some(search) and any reading in search.readings { reading.to == to }
+      }
+    }
+  }
 
-  reached.extend(frontier.keys())
-  Search { readings: frontier.values(), reached: reached.keys().sorted() }
+  proof needs_every_word(trellis, phrase, phrase.size)
+  words = try trellis.look_up(phrase)
+  var frontier = begin(trellis, words[0]), reached = Set<u32>()
+  for count in 1..words.size {
+    invariant has_the_readings(frontier, trellis, phrase, count)
+
+    frontier = advance(trellis, frontier, words[count], edit reached)
+  }
+
+  readings = frontier.readings()
+  if readings.is_empty() { return none }
+  for reading in readings { reached.add(reading.to) }
+
+  Search { words, readings, reached: reached.keys().sorted() }
+}
+
+// Starts a reading at each link that has the word.
+fn begin(trellis: Trellis, word: u32) -> Frontier {
+  claim has_only_word(result, trellis.links, word)
+  claim every link in trellis.links {
+    if has_word(link, word) { result.has(link.to) }
+  }
+
+  var frontier = Frontier.new()
+  ids = trellis.links_with(word)
+  for done, id in ids {
+    invariant has_only_word(frontier, trellis.links, word)
+    invariant every i in 0..done { frontier.has(trellis.links[ids[i]].to) }
+
+    link = trellis.links[id]
+    frontier.offer(Reading { from: link.from, to: link.to, shortfall: link.shortfall })
+  }
+
+  frontier
 }
 
 // Extends readings over any silences, and then by one word.
@@ -43,35 +79,71 @@ fn advance(
   word: u32,
   edit reached: Set<u32>,
 ) -> Frontier {
-  var advanced = Frontier.new()
+  spec links = trellis.links
+  spec before = old waiting
 
-  // Links only lead to later nodes, so nothing can improve on the first reading that's waiting.
-  while waiting.pop_first() is some(entry) {
-    reading = entry.value
-    reached.add(reading.to)
-    for id in trellis.links_from(reading.to) {
-      link = trellis.links[id]
-      if link.word is none {
-        offer(edit waiting, reading.along(link))
-      } else if link.word == word {
-        offer(edit advanced, reading.along(link))
-      }
+  claim extends_by_word(links, before, word, result)
+  claim every from: u32 {
+    every to: u32 {
+      if before.has(from) and says_next(links, from, word, to) { result.has(to) }
     }
   }
 
+  var advanced = Frontier.new()
+  spec var seen: [u32] = []
+
+  // Links only lead to later nodes, so nothing can improve on the first reading that's waiting.
+  while waiting.take_first() is some(reading) {
+    invariant extends_by_silence(links, before, waiting)
+    invariant extends_by_word(links, before, word, advanced)
+    invariant every node: u32 {
+      if before.has(node) { seen.has(node) or waiting.has(node) }
+    }
+
+    invariant every link in links {
+      if seen.has(link.from) { is_followed(link, word, seen, waiting, advanced) }
+    }
+
+    reached.add(reading.to)
+    spec (was_waiting, was_advanced) = (waiting, advanced)
+    extend(trellis, reading, word, edit waiting, edit advanced)
+    proof gains_silence(links, before, reading, was_waiting, waiting)
+    proof gains_word(links, before, reading, word, was_advanced, advanced)
+    spec seen = seen + [reading.to]
+  }
+
+  proof silence_stays_within(links, seen)
   advanced
 }
 
-fn Reading.along(self, link: Link) -> Reading {
-  Reading { from: @from, to: link.to, shortfall: @shortfall + link.shortfall }
-}
+// Extends a reading along each link that comes next, if that's a silence or has the word.
+fn extend(
+  trellis: Trellis,
+  reading: Reading,
+  word: u32,
+  edit waiting: Frontier,
+  edit advanced: Frontier,
+) {
+  claim gains(trellis.links, reading, none, old waiting, waiting)
+  claim gains(trellis.links, reading, word, old advanced, advanced)
+  claim every link in trellis.links {
+    if link.from == reading.to { is_followed(link, word, [], waiting, advanced) }
+  }
 
-fn offer(edit frontier: Frontier, reading: Reading) {
-  if frontier.get(reading.to) is some(kept) and not reading.is_better_than(kept) { return }
-  _ = frontier.put(reading.to, reading)
-}
+  ids = trellis.links_from(reading.to)
+  for done, id in ids {
+    invariant gains(trellis.links, reading, none, old waiting, waiting)
+    invariant gains(trellis.links, reading, word, old advanced, advanced)
+    invariant every i in 0..done {
+      is_followed(trellis.links[ids[i]], word, [], waiting, advanced)
+    }
 
-// Of two equally good readings that end together, the shorter is the more exact location.
-fn Reading.is_better_than(self, other: Reading) -> Bool {
-  @shortfall < other.shortfall or (@shortfall == other.shortfall and @from > other.from)
+    link = trellis.links[id]
+    longer = Reading { ..reading, to: link.to, shortfall: reading.shortfall + link.shortfall }
+    if link.word is none {
+      waiting.offer(longer)
+    } else if link.word == word {
+      advanced.offer(longer)
+    }
+  }
 }

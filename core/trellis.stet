@@ -172,9 +172,17 @@ pub fn Trellis.links_with(self, word: u32) -> [u32] {
 // Returns each word's position in the vocabulary, or none if the phrase can't be here, because it
 // has a word that no link has, or no words at all.
 pub fn Trellis.look_up(self, phrase: [Text]) -> List<u32>? {
+  claim (result is none) == (phrase.size == 0 or any text in phrase { not @vocabulary.has(text) })
+  claim if result is some(words) { @are_words_of(words, phrase) }
+
   if phrase.is_empty() { return none }
   var words = List<u32>()
-  for text in phrase { words.push(u32(try @vocabulary.position(text))) }
+  for done, text in phrase {
+    invariant @are_words_of(words, phrase[..done])
+
+    words.push(u32(try @vocabulary.position(text)))
+  }
+
   words
 }
 
@@ -193,6 +201,11 @@ pub fn Trellis.best_path(self) -> List<u32> {
 
   path.reverse()
   path
+}
+
+pub spec fn Trellis.are_words_of(self, words: [u32], phrase: [Text]) -> Bool {
+  words.size == phrase.size
+    and every i, text in phrase { @vocabulary.position(text) == Int(words[i]) }
 }
 
 spec fn lists_links_by_start(outgoing: graph.Network, links: [Link]) -> Bool {

@@ -15,8 +15,7 @@ test "whichever endings make up a place, each path with one is counted once" {
     trellis = Trellis.new(sample.positions, sample.arcs, sample.start, sample.end)
     flow = Flow.new(trellis)
     for phrase in phrases {
-      words = trellis.look_up(phrase) else continue
-      search = follow(trellis, words)
+      search = follow(trellis, phrase) else continue
       ends = search.readings.map(reading => reading.to).filter(_ => rng.chance(0.7))
       if ends.is_empty() { continue }
 
@@ -28,7 +27,7 @@ test "whichever endings make up a place, each path with one is counted once" {
         expected_count += route.probability * F64(count)
       }
 
-      counter = Counter.new(trellis, flow, words, search.reached)
+      counter = Counter.new(trellis, flow, search.words, search.reached)
       expect is_close(counter.probability(ends), probability)
       expect is_close(counter.expected_count(ends), expected_count)
     }

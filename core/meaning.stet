@@ -1,0 +1,37 @@
+// What it means for a lattice to have a phrase. The claims are written in these terms, and none of
+// this is compiled.
+
+import ./trellis { Link, Trellis }
+
+// Whether connected links lead from one node to the other, starting with the phrase's first word
+// and ending with word number `count`, with only silences between the words.
+pub spec fn reads(trellis: Trellis, phrase: [Text], count: Int, from: u32, to: u32) -> Bool {
+  decreases count
+
+  if not 1 <= count <= phrase.size { return false }
+  word = trellis.vocabulary.position(phrase[count - 1]) else return false
+  if count == 1 {
+    any link in trellis.links { link.from == from and link.to == to and has_word(link, word) }
+  } else {
+    any middle: u32 {
+      reads(trellis, phrase, count - 1, from, middle) and says_next(trellis.links, middle, word, to)
+    }
+  }
+}
+
+// Whether any number of silences and then the word lead from one node to the other.
+pub spec fn says_next(links: [Link], from: u32, word: Int, to: u32) -> Bool {
+  any link in links {
+    link.to == to and has_word(link, word) and is_silent(links, from, link.from)
+  }
+}
+
+pub spec fn is_silent(links: [Link], from: u32, to: u32) -> Bool {
+  decreases to
+
+  from == to or any link in links {
+    link.to == to and link.word is none and is_silent(links, from, link.from)
+  }
+}
+
+pub spec fn has_word(link: Link, word: Int) -> Bool { link.word is some(own) and own == word }
