@@ -6,6 +6,7 @@ import unicode
 import ./core/counting { Counter }
 import ./core/flow { Flow, at_most_one }
 import ./core/input
+import ./core/meaning { reads }
 import ./core/places { Ending, combine }
 import ./core/readings { follow }
 import ./core/span
@@ -74,6 +75,12 @@ pub fn Lattice.contains(self, phrase: [Text]) -> Bool { follow(@trellis, phrase)
 
 // Returns the places where a phrase may have been said, likeliest first, and then earliest first.
 pub fn Lattice.find(self, phrase: [Text]) -> List<Hit> {
+  claim result.is_empty() == not @says(phrase)
+  claim every hit in result { @says_at(phrase, hit.span) }
+  claim every i in 0..result.size {
+    every j in 0..i { are_apart(result[i].span, result[j].span) }
+  }
+
   search = follow(@trellis, phrase) else return []
   endings = search.readings.map(reading => Ending {
     node: reading.to,
@@ -91,6 +98,26 @@ pub fn Lattice.find(self, phrase: [Text]) -> List<Hit> {
   hits.sort_with((a, b) => a.probability > b.probability)
   hits
 }
+
+// Whether connected arcs have the phrase's words, with only silences between them.
+pub spec fn Lattice.says(self, phrase: [Text]) -> Bool {
+  any from: u32 {
+    any to: u32 { reads(@trellis, phrase, phrase.size, from, to) }
+  }
+}
+
+// The same, where the first word starts at the span's start and the last ends at its end.
+pub spec fn Lattice.says_at(self, phrase: [Text], span: Span) -> Bool {
+  any from: u32 {
+    any to: u32 {
+      reads(@trellis, phrase, phrase.size, from, to)
+        and @trellis.positions.get(from) == span.start
+        and @trellis.positions.get(to) == span.end
+    }
+  }
+}
+
+spec fn are_apart(a: Span, b: Span) -> Bool { a != b and (a.end <= b.start or b.end <= a.start) }
 
 fn Lattice.word_on(self, id: Size) -> Word? {
   link = @trellis.links[id]

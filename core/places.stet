@@ -16,9 +16,21 @@ pub data Place { span: Span, nodes: List<u32> }
 
 // Takes endings in their nodes' order, and returns places in the order of their positions.
 pub fn combine(endings: [Ending]) -> List<Place> {
+  claim every place in result {
+    any ending in endings { ending.span == place.span }
+  }
+
+  claim every i in 0..result.size {
+    every j in 0..i { not result[i].span.overlaps(result[j].span) }
+  }
+
+  claim endings.is_empty() or not result.is_empty()
+
   spans = mark_places(endings)
   var places = spans.map(span => Place { span, nodes: [] })
   for ending in endings {
+    invariant places.size == spans.size and every i, place in places { place.span == spans[i] }
+
     places[place_for(ending.span, spans)].nodes.push(ending.node)
   }
 
@@ -27,15 +39,50 @@ pub fn combine(endings: [Ending]) -> List<Place> {
 
 // Takes each ending's span, best first, unless it overlaps one that's already taken.
 fn mark_places(endings: [Ending]) -> List<Span> {
+  claim every span in result {
+    any ending in endings { ending.span == span }
+  }
+
+  claim every i in 0..result.size {
+    every j in 0..i { not result[i].overlaps(result[j]) }
+  }
+
+  claim endings.is_empty() or not result.is_empty()
+
   var by_end = SortedMap<Int, Span>.new()
-  for ending in endings.sorted_by(ending => ending.shortfall) {
-    span = ending.span
-    var later = by_end.iter().greater_than(span.start)
-    is_taken = by_end.has(span.end) or (later.next() is some(next) and next.value.overlaps(span))
-    if not is_taken { _ = by_end.put(span.end, span) }
+  ranked = endings.sorted_by(ending => ending.shortfall)
+  for done, ending in ranked {
+    invariant are_apart(by_end)
+    invariant every entry in by_end.entries() {
+      any each in endings { each.span == entry.value }
+    }
+
+    invariant done == 0 or by_end.size > 0
+
+    if is_free(ending.span, by_end) { _ = by_end.put(ending.span.end, ending.span) }
   }
 
   by_end.values()
+}
+
+// Since the spans that are taken are apart, only the first to end after this one starts can be in
+// its way.
+fn is_free(span: Span, by_end: SortedMap<Int, Span>) -> Bool {
+  proved require are_apart(by_end)
+
+  claim result == every entry in by_end.entries() { not entry.value.overlaps(span) }
+
+  if by_end.has(span.end) { return false }
+  var later = by_end.iter().greater_than(span.start)
+  next = later.next() else return true
+  not next.value.overlaps(span)
+}
+
+spec fn are_apart(by_end: SortedMap<Int, Span>) -> Bool {
+  by_end.is_valid() and every a in by_end.entries() {
+    a.key == a.value.end
+      and every b in by_end.entries() { a.key == b.key or not a.value.overlaps(b.value) }
+  }
 }
 
 // Of the places on either side of a span's end, chooses the one that it overlaps more. If it
