@@ -6,7 +6,7 @@ import unicode
 import ./core/counting { Counter }
 import ./core/flow { Flow, at_most_one }
 import ./core/input
-import ./core/meaning { reads }
+import ./core/meaning { needs_every_word, reads }
 import ./core/places { Ending, combine }
 import ./core/readings { follow }
 import ./core/span
@@ -136,6 +136,9 @@ pub type Index {
   // For each word, the positions in `documents` of those that have it, in order.
   postings: Map<Text, List<Size>>,
 }
+  claim every position in 0..@documents.size {
+    is_posted(@postings, @documents.value_at(position), position)
+  }
 
 // A hit, and the document that it's in.
 pub data Location { document: Text, span: Span, probability: F64 }
@@ -156,8 +159,24 @@ NameInUse is Shown {
 pub fn Index.new() -> Index { Index { documents: Map(), postings: Map() } }
 
 pub fn Index.add(edit self, name: Str, take lattice: Lattice) fails NameInUse {
+  claim fails == (old @documents).has(name)
+  claim every other: Text {
+    other == name or identical(@get(other), (old self).get(other))
+  }
+
+  claim if succeeds { identical(@get(name), some(old lattice)) } else { identical(self, old self) }
+
   if @documents.has(name) { fail NameInUse { name } }
   for word, _ in lattice.trellis.vocabulary {
+    invariant every position in 0..@documents.size {
+      is_posted(@postings, @documents.value_at(position), position)
+    }
+
+    invariant every known, _ in lattice.trellis.vocabulary {
+      _rest.has(known)
+        or (@postings.get(known) is some(positions) and positions.has(@documents.size))
+    }
+
     @postings.get_or_insert(word, []).push(@documents.size)
   }
 
@@ -174,19 +193,41 @@ pub fn Index.search(self, phrase: Str) -> Results {
 
 // Like `search`, but takes a list, so that a word can contain a space.
 pub fn Index.search_words(self, phrase: [Text]) -> Results {
+  claim every at in result.locations {
+    @get(at.document) is some(lattice) and lattice.says_at(phrase, at.span)
+  }
+
+  claim every position in 0..@documents.size {
+    if @documents.value_at(position).says(phrase) {
+      any at in result.locations { at.document == @documents.key_at(position) }
+    }
+  }
+
   var locations = List<Location>(), counts = List<DocumentCount>()
-  for position in @candidates(phrase) {
+  candidates = @candidates(phrase)
+  for done, position in candidates {
+    invariant every at in locations {
+      @get(at.document) is some(lattice) and lattice.says_at(phrase, at.span)
+    }
+
+    invariant every earlier in candidates[..done] {
+      earlier < @documents.size
+        and if @documents.value_at(earlier).says(phrase) {
+          any at in locations { at.document == @documents.key_at(earlier) }
+        }
+    }
+
     document = @documents.key_at(position)
     hits = @documents.value_at(position).find(phrase)
     if hits.is_empty() { continue }
 
-    var expected_count = 0.0
-    for hit in hits {
-      locations.push(Location { document, span: hit.span, probability: hit.probability })
-      expected_count += hit.expected_count
-    }
+    locations.append(hits.map(hit => Location {
+      document,
+      span: hit.span,
+      probability: hit.probability,
+    }))
 
-    counts.push(DocumentCount { document, expected_count })
+    counts.push(DocumentCount { document, expected_count: hits.sum(hit => hit.expected_count) })
   }
 
   locations.sort_with((a, b) => a.probability > b.probability)
@@ -196,6 +237,25 @@ pub fn Index.search_words(self, phrase: [Text]) -> Results {
 
 // Returns the documents that have the phrase's rarest word.
 fn Index.candidates(self, phrase: [Text]) -> [Size] {
+  claim every position in 0..@documents.size {
+    if @documents.value_at(position).says(phrase) { result.has(position) }
+  }
+
+  prove every position in 0..@documents.size {
+    if @documents.value_at(position).says(phrase) {
+      phrase.size > 0
+        and every word in phrase { @documents.value_at(position).trellis.vocabulary.has(word) }
+    }
+  } by {
+    needs_every_word(@documents.value_at(position).trellis, phrase, phrase.size)
+  }
+
   rarest = phrase.min_by(word => @postings.get(word)?.size else 0) else return []
   @postings.get(rarest) else return []
+}
+
+spec fn is_posted(postings: Map<Text, List<Size>>, lattice: Lattice, position: Int) -> Bool {
+  every word, _ in lattice.trellis.vocabulary {
+    postings.get(word) is some(positions) and any listed in positions { listed == position }
+  }
 }

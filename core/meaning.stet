@@ -35,3 +35,18 @@ pub spec fn is_silent(links: [Link], from: u32, to: u32) -> Bool {
 }
 
 pub spec fn has_word(link: Link, word: Int) -> Bool { link.word is some(own) and own == word }
+
+// A phrase has no reading unless all of its words are in the vocabulary.
+pub proof fn needs_every_word(trellis: Trellis, phrase: [Text], count: Int) {
+  decreases count
+
+  claim every from: u32 {
+    every to: u32 {
+      if reads(trellis, phrase, count, from, to) {
+        1 <= count <= phrase.size and every i in 0..count { trellis.vocabulary.has(phrase[i]) }
+      }
+    }
+  }
+
+  if count > 1 { needs_every_word(trellis, phrase, count - 1) }
+}

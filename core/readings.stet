@@ -6,7 +6,7 @@
 part readings_proof
 
 import ./frontier { Frontier, Reading }
-import ./meaning { has_word, is_silent, reads, says_next }
+import ./meaning { has_word, is_silent, needs_every_word, reads, says_next }
 import ./trellis { Link, Trellis }
 
 pub data Search {

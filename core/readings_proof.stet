@@ -144,18 +144,3 @@ proof fn silence_stays_within_to(links: [Link], seen: [u32], from: u32, to: u32)
   )
   if last is some(link) { silence_stays_within_to(links, seen, from, link.from) }
 }
-
-// A phrase has no reading unless all of its words are in the vocabulary.
-proof fn needs_every_word(trellis: Trellis, phrase: [Text], count: Int) {
-  decreases count
-
-  claim every from: u32 {
-    every to: u32 {
-      if reads(trellis, phrase, count, from, to) {
-        1 <= count <= phrase.size and every i in 0..count { trellis.vocabulary.has(phrase[i]) }
-      }
-    }
-  }
-
-  if count > 1 { needs_every_word(trellis, phrase, count - 1) }
-}
