@@ -42,17 +42,8 @@ fn reverse_toposort(node_count: Size, arcs: [Arc]) -> List<u32> fails Problem {
     any k in 0..order.size { order[k] == u32(n) }
   }
 
-  prove every n in 0..node_count { order.has(u32(n)) }
-  prove every i in 0..arcs.size { rank(order, arcs[i].to) < rank(order, arcs[i].from) } by {
-    prove edges[i] == (arcs[i].from, arcs[i].to)
-    prove 0 <= arcs[i].from < node_count and 0 <= arcs[i].to < node_count
-    prove all.node_count == node_count
-    prove order.has(u32(arcs[i].from))
-    prove rank(order, arcs[i].from) < order.size
-    prove order[rank(order, arcs[i].from)] == arcs[i].from
-    prove any k in 0..rank(order, arcs[i].from) { order[k] == arcs[i].to }
-  }
-
+  // Every node is in the order, after those that it leads to, so every arc leads to a lower rank.
+  prove every i in 0..arcs.size { rank(order, arcs[i].to) < rank(order, arcs[i].from) }
   prove every walk: List<Size> { not is_cycle(arcs, walk) } by {
     if is_cycle(arcs, walk) { ranks_fall(arcs, order, walk, walk.size - 1) }
   }

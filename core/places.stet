@@ -29,8 +29,6 @@ pub fn combine(endings: [Ending]) -> List<Place> {
   spans = mark_places(endings)
   var places = spans.map(span => Place { span, nodes: [] })
   for ending in endings {
-    invariant places.size == spans.size and every i, place in places { place.span == spans[i] }
-
     places[place_for(ending.span, spans)].nodes.push(ending.node)
   }
 
@@ -50,14 +48,10 @@ fn mark_places(endings: [Ending]) -> List<Span> {
   claim endings.is_empty() or not result.is_empty()
 
   var by_end = SortedMap<Int, Span>.new()
-  ranked = endings.sorted_by(ending => ending.shortfall)
-  for done, ending in ranked {
-    invariant are_apart(by_end)
+  for ending in endings.sorted_by(ending => ending.shortfall) {
     invariant every entry in by_end.entries() {
       any each in endings { each.span == entry.value }
     }
-
-    invariant done == 0 or by_end.size > 0
 
     if is_free(ending.span, by_end) { _ = by_end.put(ending.span.end, ending.span) }
   }

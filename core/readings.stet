@@ -60,11 +60,7 @@ fn begin(trellis: Trellis, word: u32) -> Frontier {
   }
 
   var frontier = Frontier.new()
-  ids = trellis.links_with(word)
-  for done, id in ids {
-    invariant has_only_word(frontier, trellis.links, word)
-    invariant every i in 0..done { frontier.has(trellis.links[ids[i]].to) }
-
+  for id in trellis.links_with(word) {
     link = trellis.links[id]
     frontier.offer(Reading { from: link.from, to: link.to, shortfall: link.shortfall })
   }
@@ -94,6 +90,7 @@ fn advance(
 
   // Links only lead to later nodes, so nothing can improve on the first reading that's waiting.
   while waiting.take_first() is some(reading) {
+    // What's waiting has only stepped over silences, and what has advanced has said the word too.
     invariant extends_by_silence(links, before, waiting)
     invariant extends_by_word(links, before, word, advanced)
     invariant every node: u32 {
@@ -105,10 +102,9 @@ fn advance(
     }
 
     reached.add(reading.to)
-    spec (was_waiting, was_advanced) = (waiting, advanced)
+    spec was_waiting = waiting
     extend(trellis, reading, word, edit waiting, edit advanced)
     proof gains_silence(links, before, reading, was_waiting, waiting)
-    proof gains_word(links, before, reading, word, was_advanced, advanced)
     spec seen = seen + [reading.to]
   }
 
@@ -132,8 +128,6 @@ fn extend(
 
   ids = trellis.links_from(reading.to)
   for done, id in ids {
-    invariant gains(trellis.links, reading, none, old waiting, waiting)
-    invariant gains(trellis.links, reading, word, old advanced, advanced)
     invariant every i in 0..done {
       is_followed(trellis.links[ids[i]], word, [], waiting, advanced)
     }

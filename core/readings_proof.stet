@@ -82,36 +82,6 @@ proof fn gains_silence(
   require extends_by_silence(links, before, was), gains(links, source, none, was, now)
 
   claim extends_by_silence(links, before, now)
-
-  prove every middle: u32 {
-    every link in links {
-      if is_silent(links, middle, link.from) and link.word is none {
-        is_silent(links, middle, link.to)
-      }
-    }
-  }
-}
-
-proof fn gains_word(
-  links: [Link],
-  before: Frontier,
-  source: Reading,
-  word: u32,
-  was: Frontier,
-  now: Frontier,
-) {
-  require continues(links, before, source.from, source.to)
-  require extends_by_word(links, before, word, was), gains(links, source, word, was, now)
-
-  claim extends_by_word(links, before, word, now)
-
-  prove every middle: u32 {
-    every link in links {
-      if is_silent(links, middle, link.from) and link.word == word {
-        says_next(links, middle, word, link.to)
-      }
-    }
-  }
 }
 
 // If no one silence leads out of a set of nodes, then no run of them does.

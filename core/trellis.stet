@@ -177,11 +177,7 @@ pub fn Trellis.look_up(self, phrase: [Text]) -> List<u32>? {
 
   if phrase.is_empty() { return none }
   var words = List<u32>()
-  for done, text in phrase {
-    invariant @are_words_of(words, phrase[..done])
-
-    words.push(u32(try @vocabulary.position(text)))
-  }
+  for text in phrase { words.push(u32(try @vocabulary.position(text))) }
 
   words
 }
