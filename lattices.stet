@@ -23,7 +23,7 @@ pub data Word { text: Text, span: Span, probability: F64, arc: Int }
 
 // A place where a phrase may have been said.
 pub data Hit {
-  // Where the phrase lies on the heaviest path that has it here. Other readings overlap this one.
+  // Where the phrase lies on the heaviest path that has it here.
   span: Span,
 
   // The share of all the weight that's on paths which have the phrase here at least once.
@@ -71,7 +71,11 @@ pub fn Lattice.best_transcript(self) -> List<Word> {
 }
 
 // Whether some path has the phrase's words in a row, with nothing but silence between them.
-pub fn Lattice.contains(self, phrase: [Text]) -> Bool { follow(@trellis, phrase) is not none }
+pub fn Lattice.contains(self, phrase: [Text]) -> Bool {
+  claim result == @says(phrase)
+
+  follow(@trellis, phrase) is not none
+}
 
 // Returns the places where a phrase may have been said, likeliest first, and then earliest first.
 pub fn Lattice.find(self, phrase: [Text]) -> List<Hit> {

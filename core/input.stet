@@ -32,14 +32,14 @@ pub Problem is Shown {
 }
 
 // This is minus infinity for a weight of zero, and NaN for a negative one.
-pub fn Arc.log_weight(self) -> F64 {
+internal fn Arc.log_weight(self) -> F64 {
   match @weight {
     :linear(weight) => weight.ln()
     :log(logarithm) => logarithm
   }
 }
 
-pub fn Arc.is_possible(self) -> Bool { @log_weight() > -F64.infinity() }
+internal fn Arc.is_possible(self) -> Bool { @log_weight() > -F64.infinity() }
 
 pub fn check_node(node: Int, node_count: Size) fails Problem {
   if not 0 <= node < node_count { fail :no_such_node(node) }

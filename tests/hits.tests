@@ -39,6 +39,18 @@ test "a repeated word is two hits, even if the boundary between them is in doubt
   expect described(hits) == ["0-10 1.00 1.00", "10-20 1.00 1.00"]
 }
 
+test "readings that end at one node stay together, and go where the best of them does" {
+  arcs = [
+    word(0, 2, "no", 0.5),
+    word(2, 4, "way"),
+    word(0, 1, "oh", 0.3),
+    word(1, 4, "no"),
+    word(0, 3, "well", 0.2),
+    word(3, 4, "no"),
+  ]
+  expect described(lattice_of([0, 5, 10, 12, 20], arcs).find(["no"])) == ["0-10 1.00 1.00"]
+}
+
 test "the likeliest hit comes first" {
   arcs = [word(0, 1, "tea"), word(0, 1, "tee", 3.0), word(1, 2, "tea", 3.0), word(1, 2, "t")]
   expect described(lattice_of([0, 1, 2], arcs).find(["tea"])) == ["1-2 0.75 0.75", "0-1 0.25 0.25"]
