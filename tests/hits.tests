@@ -8,6 +8,10 @@ fn described(hits: [Hit]) -> List<Text> {
   })
 }
 
+fn hits_on(paths: [(F64, Str)], phrase: [Text]) -> List<Text> {
+  described(Sample.of_paths(paths).lattice().find(phrase))
+}
+
 test "readings with different boundaries add up to one hit" {
   arcs = [
     word(0, 1, "new", 0.3),
@@ -49,6 +53,48 @@ test "readings that end at one node stay together, and go where the best of them
     word(3, 4, "no"),
   ]
   expect described(lattice_of([0, 5, 10, 12, 20], arcs).find(["no"])) == ["0-10 1.00 1.00"]
+}
+
+test "a sliver of overlap doesn't join a mention to the one before it" {
+  paths = [(0.55, "0 five 300 nine 600"), (0.45, "0 nine 290 five 600")]
+  expect hits_on(paths, ["five"]) == ["0-300 0.55 0.55", "290-600 0.45 0.45"]
+}
+
+test "a sliver of overlap doesn't join a mention to the one after it" {
+  paths = [(0.55, "0 nine 300 five 600"), (0.45, "0 five 310 nine 600")]
+  expect hits_on(paths, ["five"]) == ["300-600 0.55 0.55", "0-310 0.45 0.45"]
+}
+
+test "a repeat that the best guess missed has its own hit" {
+  paths = [(0.55, "0 five 300 nine 600"), (0.45, "0 five 290 five 600")]
+  expect hits_on(paths, ["five"]) == ["0-300 1.00 1.00", "290-600 0.45 0.45"]
+}
+
+test "sharing exactly half of the shorter span is enough, and less isn't" {
+  best = (0.55, "0 five 300 nine 600")
+  expect hits_on([best, (0.45, "0 oh 150 five 600")], ["five"]) == ["0-300 1.00 1.00"]
+  expect hits_on([best, (0.45, "0 oh 151 five 600")], ["five"])
+    == ["0-300 0.55 0.55", "151-600 0.45 0.45"]
+}
+
+test "phrases of several words can overlap a little too" {
+  paths = [(0.6, "0 new 200 york 500 newark 1000"), (0.4, "0 newark 480 new 700 - 750 york 1000")]
+  expect hits_on(paths, ["new", "york"]) == ["0-500 0.60 0.60", "480-1000 0.40 0.40"]
+}
+
+test "a reading that grazes a mention on each side marks its own place" {
+  paths = [(0.7, "0 no 300 way 600 no 900"), (0.3, "0 oh 280 no 620 oh 900")]
+  expect hits_on(paths, ["no"]) == ["0-300 0.70 0.70", "600-900 0.70 0.70", "280-620 0.30 0.30"]
+}
+
+test "a short reading inside a long one is in the same place" {
+  paths = [(0.5, "0 no 600"), (0.3, "0 no 100 no 600"), (0.2, "0 know 600")]
+  expect hits_on(paths, ["no"]) == ["0-600 0.80 1.10"]
+}
+
+test "a reading that shares as much with each of two places joins the earlier" {
+  paths = [(0.7, "0 no 300 no 600"), (0.3, "0 oh 200 no 400 oh 600")]
+  expect hits_on(paths, ["no"]) == ["0-300 1.00 1.00", "300-600 0.70 0.70"]
 }
 
 test "the likeliest hit comes first" {

@@ -55,6 +55,20 @@ test "a word with a space in it can be found" {
     == [Location { document: "note", span: Span { start: 0, end: 4 }, probability: 1.0 }]
 }
 
+test "locations can overlap a little, and a document's count has each occurrence once" {
+  best = (0.55, "0 five 300 nine 600")
+  var index = Index.new()
+  index.add("swapped", Sample.of_paths([best, (0.45, "0 nine 290 five 600")]).lattice())
+  index.add("repeated", Sample.of_paths([best, (0.45, "0 five 290 five 600")]).lattice())
+  results = index.search("five")
+  expect results.counts.map(count => "{count.document} {count.expected_count.to_fixed(2)}")
+    == ["repeated 1.45", "swapped 1.00"]
+  expect results.locations
+      .filter(at => at.document == "swapped")
+      .map(at => "{at.span.start}-{at.span.end} {at.probability.to_fixed(2)}")
+    == ["0-300 0.55", "290-600 0.45"]
+}
+
 test "an index has each document's hits, and the count that its paths give" {
   samples = List.filled_by(200, seed => Sample.random(seed))
   var index = Index.new()

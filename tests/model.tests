@@ -21,6 +21,32 @@ pub fn lattice_of(positions: [Int], arcs: [Arc]) -> Lattice {
   Lattice.new(positions, arcs, start: 0, end: positions.size - 1)
 }
 
+// Paths that share only the start and the end. Each has a weight, and its words between their
+// positions, as in "0 new 200 - 250 york 500", where the dash is a silence.
+pub fn Sample.of_paths(paths: [(F64, Str)]) -> Sample {
+  var sample = Sample { positions: [0, 0], arcs: [], start: 0, end: 1 }
+  for (weight, text) in paths {
+    parts = text.words().list()
+    var from = sample.start
+    for at in 0..parts.size by 2 {
+      position = parts[at].to_int() else panic("a position is a number")
+      if at == 0 {
+        sample.positions[from] = position
+        continue
+      }
+
+      to = if at == parts.size - 1 { sample.end } else { sample.positions.size }
+      sample.positions.grow_to(to + 1, 0)
+      sample.positions[to] = position
+      arc = word(from, to, parts[at - 1], if from == sample.start { weight } else { 1.0 })
+      sample.arcs.push(if arc.word == "-" { Arc { ..arc, word: none } } else { arc })
+      from = to
+    }
+  }
+
+  sample
+}
+
 // A small lattice with few words and few weights, so that repeats and ties are common. It may have
 // silences, words of no length, parallel arcs, dead ends and arcs of no weight, in any order.
 pub fn Sample.random(seed: Int) -> Sample {
