@@ -6,7 +6,7 @@ import unicode
 import ./core/counting { Counter }
 import ./core/flow { Flow, at_most_one }
 import ./core/input
-import ./core/meaning { needs_every_word, reads }
+import ./core/meaning { is_same_place, needs_every_word, reads }
 import ./core/places { Ending, combine }
 import ./core/readings { follow }
 import ./core/span
@@ -85,6 +85,15 @@ pub fn Lattice.find(self, phrase: [Text]) -> List<Hit> {
     every j in 0..i { are_apart(result[i].span, result[j].span) }
   }
 
+  // No mention is lost: wherever the phrase can end, a reading that ends there has a hit.
+  claim every from: u32 {
+    every to: u32 {
+      if reads(@trellis, phrase, phrase.size, from, to) {
+        any hit in result { @says_around(phrase, hit.span, to) }
+      }
+    }
+  }
+
   search = follow(@trellis, phrase) else return []
   endings = search.readings.map(reading => Ending {
     node: reading.to,
@@ -118,6 +127,17 @@ pub spec fn Lattice.says_at(self, phrase: [Text], span: Span) -> Bool {
         and @trellis.positions.get(from) == span.start
         and @trellis.positions.get(to) == span.end
     }
+  }
+}
+
+// Whether some reading that ends at a node covers the same place as the span.
+spec fn Lattice.says_around(self, phrase: [Text], span: Span, to: u32) -> Bool {
+  any from: u32 {
+    reads(@trellis, phrase, phrase.size, from, to)
+      and @trellis.positions.get(from) is some(start)
+      and @trellis.positions.get(to) is some(end)
+      and start <= end
+      and is_same_place(span, Span { start, end })
   }
 }
 

@@ -1,6 +1,7 @@
-// What it means for a lattice to have a phrase. The claims are written in these terms, and none of
-// this is compiled.
+// What it means for a lattice to have a phrase, and for spans to cover the same place. The claims
+// are written in these terms, and none of this is compiled.
 
+import ./span { Span }
 import ./trellis { Link, Trellis }
 
 // Whether connected links lead from one node to the other, starting with the phrase's first word
@@ -35,6 +36,14 @@ pub spec fn is_silent(links: [Link], from: u32, to: u32) -> Bool {
 }
 
 pub spec fn has_word(link: Link, word: Int) -> Bool { link.word is some(own) and own == word }
+
+// Spans cover the same place if they end together, or if they do more than touch and share at least
+// half of the shorter one's length.
+pub spec fn is_same_place(a: Span, b: Span) -> Bool {
+  in_common = min(a.end, b.end) - max(a.start, b.start)
+  shorter = min(a.end - a.start, b.end - b.start)
+  a.end == b.end or (a.start < b.end and b.start < a.end and 2 * in_common >= shorter)
+}
 
 // A phrase has no reading unless all of its words are in the vocabulary.
 pub proof fn needs_every_word(trellis: Trellis, phrase: [Text], count: Int) {

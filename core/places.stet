@@ -5,6 +5,7 @@
 // overlaps.
 
 import sorted { SortedMap }
+import ./meaning { is_same_place }
 import ./span { Span }
 
 // A node where the phrase can end, with the span of the best reading that ends there, and how far
@@ -22,6 +23,21 @@ pub fn combine(endings: [Ending]) -> List<Place> {
 
   claim every i in 0..result.size {
     every j in 0..i { not result[i].span.overlaps(result[j].span) }
+  }
+
+  // No ending is lost, and none adds its weight to a place where it wasn't said.
+  claim every ending in endings {
+    any place in result {
+      place.nodes.has(ending.node) and is_same_place(place.span, ending.span)
+    }
+  }
+
+  claim every place in result {
+    every node in place.nodes {
+      any ending in endings {
+        ending.node == node and is_same_place(place.span, ending.span)
+      }
+    }
   }
 
   claim endings.is_empty() or not result.is_empty()

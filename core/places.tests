@@ -1,3 +1,5 @@
+import ../tests/model { are_one_place, in_common }
+
 // Each row has a start, an end and a shortfall. Its index is its node.
 fn endings_of(rows: [(Int, Int, F64)]) -> List<Ending> {
   var endings = List<Ending>()
@@ -53,4 +55,28 @@ test "places are apart, and each ending is in one that it overlaps" (
     homes = places.filter(place => place.nodes.has(ending.node))
     expect homes.size == 1 and homes[0].span.overlaps(ending.span)
   }
+}
+
+test "places are those that comparing every pair of spans gives" (
+  rows: List<(Small, Small, Small)>,
+) {
+  spans = rows.map(((a, b, shortfall)) => (Int(min(a, b)), Int(max(a, b)), F64(shortfall)))
+  endings = endings_of(spans.sorted_by(row => row.1))
+  var places = List<Place>()
+  for ending in endings.sorted_by(ending => (ending.shortfall, ending.node)) {
+    if not places.any(place => are_one_place(place.span, ending.span)) {
+      places.push(Place { span: ending.span, nodes: [] })
+    }
+  }
+
+  places.sort_by(place => place.span.end)
+  for Ending { node, span, .. } in endings {
+    before = places.find_last_where(at => at.span.end < span.end and are_one_place(at.span, span))
+    after = places.find_where(at => at.span.end >= span.end and are_one_place(at.span, span))
+    choices = [before, after].filter_map(choice => choice)
+    home = choices.min_by(i => (-in_common(places[i].span, span), i)) else panic("it has a place")
+    places[home].nodes.push(node)
+  }
+
+  expect combine(endings) == places
 }

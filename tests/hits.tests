@@ -1,5 +1,8 @@
 import lattices { Arc, Hit, Span }
-import ./model { Sample, is_close, lattice_of, phrases, probability_of, silence, word }
+import random
+import ./model {
+  Sample, are_one_place, is_close, lattice_of, phrases, probability_of, silence, word,
+}
 
 // Each hit's span, probability and expected count.
 fn described(hits: [Hit]) -> List<Text> {
@@ -132,6 +135,38 @@ test "hits are real readings, ranked and apart, and account for every occurrence
   }
 }
 
+test "however boundaries shift, each digit has one hit, with just the paths that hear it there" {
+  digits = ["one", "five", "nine"]
+  for seed in 0..300 {
+    // Each path hears a digit in each of ten slots of 300 ms, whose edges are up to 50 ms off.
+    var rng = random.new(seed), paths = List<(F64, Text)>()
+    var weights = Map<(Int, Int), F64>(), total = 0.0
+    for _ in 0..2 + rng.below(3) {
+      weight = 0.1 + rng.float()
+      var text = "0"
+      for slot in 0..10 {
+        digit = rng.below(digits.size)
+        text.add(" {digits[digit]} {300 * slot + 250 + rng.below(101)}")
+        weights.get_or_insert((digit, slot), 0.0) += weight
+      }
+
+      paths.push((weight, "{text} - 3100"))
+      total += weight
+    }
+
+    lattice = Sample.of_paths(paths.map(path => (path.0, path.1[..]))).lattice()
+    for digit, text in digits {
+      hits = lattice.find([text])
+      for slot in 0..10 {
+        here = hits.filter(hit => hit.span.start < 300 * slot + 150 < hit.span.end)
+        weight = weights.get((digit, slot)) else 0.0
+        expect here.size == Int(weight > 0.0)
+        expect here.all(hit => is_close(hit.probability, weight / total))
+      }
+    }
+  }
+}
+
 test "with all its nodes at one position, a lattice's hit has the paths that say the phrase" {
   for seed in 0..500 {
     placed = Sample.random(seed)
@@ -154,7 +189,7 @@ test "every phrase in the best transcript is found where it was said" {
       for first in 0..=last {
         span = Span { start: best[first].span.start, end: best[last].span.end }
         hits = lattice.find(best[first..=last].map(found => found.text))
-        expect hits.any(hit => hit.span.overlaps(span))
+        expect hits.any(hit => are_one_place(hit.span, span))
       }
     }
   }

@@ -133,6 +133,21 @@ pub fn Sample.occurrences(self, route: Route, phrase: [Text]) -> List<Span> {
   })
 }
 
+// The length that two spans share, found by counting it.
+pub fn in_common(a: Span, b: Span) -> Int {
+  var count = 0
+  for unit in a.start..a.end {
+    if b.start <= unit < b.end { count += 1 }
+  }
+
+  count
+}
+
+pub fn are_one_place(a: Span, b: Span) -> Bool {
+  do_overlap = a.end == b.end or (a.start < b.end and b.start < a.end)
+  do_overlap and 2 * in_common(a, b) >= min(in_common(a, a), in_common(b, b))
+}
+
 // Some of these overlap themselves, and some begin again partway through.
 pub const phrases: List<List<Text>> = [
   ["a"],
