@@ -82,7 +82,7 @@ pub fn Lattice.find(self, phrase: [Text]) -> List<Hit> {
   claim result.is_empty() == not @says(phrase)
   claim every hit in result { @says_at(phrase, hit.span) }
   claim every i in 0..result.size {
-    every j in 0..i { are_apart(result[i].span, result[j].span) }
+    every j in 0..i { not is_same_place(result[i].span, result[j].span) }
   }
 
   // No mention is lost: wherever the phrase can end, a reading that ends there has a hit.
@@ -140,8 +140,6 @@ spec fn Lattice.says_around(self, phrase: [Text], span: Span, to: u32) -> Bool {
       and is_same_place(span, Span { start, end })
   }
 }
-
-spec fn are_apart(a: Span, b: Span) -> Bool { a != b and (a.end <= b.start or b.end <= a.start) }
 
 fn Lattice.word_on(self, id: Size) -> Word? {
   link = @trellis.links[id]

@@ -1,8 +1,7 @@
 // Combines the readings of a phrase that cover the same place.
 //
-// Joining all that overlap would let one long, unlikely reading chain separate mentions into one.
-// So the best readings mark the places first, and each of the others joins a place that it
-// overlaps.
+// Joining all such readings would let a long, unlikely one chain separate mentions together. So the
+// best readings mark the places first, and each of the others joins a place that it covers.
 
 import sorted { SortedMap }
 import ./meaning { is_same_place }
@@ -22,7 +21,7 @@ pub fn combine(endings: [Ending]) -> List<Place> {
   }
 
   claim every i in 0..result.size {
-    every j in 0..i { not result[i].span.overlaps(result[j].span) }
+    every j in 0..i { not is_same_place(result[i].span, result[j].span) }
   }
 
   // No ending is lost, and none adds its weight to a place where it wasn't said.
@@ -51,20 +50,34 @@ pub fn combine(endings: [Ending]) -> List<Place> {
   places
 }
 
-// Takes each ending's span, best first, unless it overlaps one that's already taken.
+// Takes each ending's span, best first, unless it covers the same place as one that's already
+// taken.
+//
+// Ties have to stay in their nodes' order. An ending may have a shorter span than the best
+// transcript does, and a place that ended later could cover the one without covering the other.
 fn mark_places(endings: [Ending]) -> List<Span> {
   claim every span in result {
     any ending in endings { ending.span == span }
   }
 
   claim every i in 0..result.size {
-    every j in 0..i { not result[i].overlaps(result[j]) }
+    every j in 0..i {
+      result[j].end < result[i].end and not is_same_place(result[i], result[j])
+    }
   }
 
-  claim endings.is_empty() or not result.is_empty()
+  claim every ending in endings {
+    any span in result { is_same_place(span, ending.span) }
+  }
 
   var by_end = SortedMap<Int, Span>.new()
-  for ending in endings.sorted_by(ending => ending.shortfall) {
+  best_first = endings.sorted_by(ending => ending.shortfall)
+  for done, ending in best_first {
+    invariant are_apart(by_end)
+    invariant every earlier in best_first[..done] {
+      any entry in by_end.entries() { is_same_place(entry.value, earlier.span) }
+    }
+
     invariant every entry in by_end.entries() {
       any each in endings { each.span == entry.value }
     }
@@ -72,35 +85,37 @@ fn mark_places(endings: [Ending]) -> List<Span> {
     if is_free(ending.span, by_end) { _ = by_end.put(ending.span.end, ending.span) }
   }
 
+  proof by_end.is_ascending_when_valid()
   by_end.values()
 }
 
-// Since the spans that are taken are apart, only the first to end after this one starts can be in
-// its way.
+// No span that's taken lies inside another, so if this one covers the same place as any, it does as
+// the nearest on one side of its end.
 fn is_free(span: Span, by_end: SortedMap<Int, Span>) -> Bool {
   proved require are_apart(by_end)
 
-  claim result == every entry in by_end.entries() { not entry.value.overlaps(span) }
+  claim result == every entry in by_end.entries() { not is_same_place(entry.value, span) }
 
-  if by_end.has(span.end) { return false }
-  var later = by_end.iter().greater_than(span.start)
-  next = later.next() else return true
-  not next.value.overlaps(span)
+  var later = by_end.iter().at_least(span.end)
+  if later.next() is some(next) and span.covers_same_place(next.value) { return false }
+  var earlier = by_end.iter().less_than(span.end).descending()
+  previous = earlier.next() else return true
+  not span.covers_same_place(previous.value)
 }
 
 spec fn are_apart(by_end: SortedMap<Int, Span>) -> Bool {
   by_end.is_valid() and every a in by_end.entries() {
     a.key == a.value.end
-      and every b in by_end.entries() { a.key == b.key or not a.value.overlaps(b.value) }
+      and every b in by_end.entries() { a.key == b.key or not is_same_place(a.value, b.value) }
   }
 }
 
-// Of the places on either side of a span's end, chooses the one that it overlaps more. If it
-// overlaps any place, it overlaps one of those.
+// Of the places on either side of a span's end, chooses the one that it covers, or if it covers
+// both, the one that it overlaps more. If it covers any place, it covers one of those.
 fn place_for(span: Span, places: [Span]) -> Int {
   after = places.partition_point(place => place.end < span.end)
-  if after == 0 or not span.overlaps(places[after - 1]) { return after }
-  if after == places.size or not span.overlaps(places[after]) { return after - 1 }
+  if after == 0 or not span.covers_same_place(places[after - 1]) { return after }
+  if after == places.size or not span.covers_same_place(places[after]) { return after - 1 }
 
   is_more_after = span.shared_length(places[after]) > span.shared_length(places[after - 1])
   if is_more_after { after } else { after - 1 }

@@ -8,6 +8,7 @@ fn main() {
   long_phrase()
   silence_everywhere()
   one_crowded_place()
+  slivers_everywhere()
 }
 
 // An archive of 10,000 utterances, with 3 million arcs and a few very common words.
@@ -97,6 +98,34 @@ fn one_crowded_place() {
   lattice = Lattice.new(List.filled(slots + 1, 0), arcs, 0, slots)
   hits = timed("search a million arcs in one place", () => lattice.find(["a", "b", "a"]))
   check(hits.size == 1 and hits[0].probability.is_near(0.5, 1e-9), "each path is counted once")
+}
+
+// Two paths take turns to hear "five", and each mention overlaps both of its neighbors by 10 ms.
+fn slivers_everywhere() {
+  slots = 500_000
+  end = 2 * slots - 1
+  var positions = List.filled(end + 1, 0), arcs = List<Arc>()
+  positions[end] = 300 * slots
+  for path, share in [0.55, 0.45] {
+    var from = 0
+    for slot in 0..slots {
+      is_five = slot % 2 == path
+      to = if slot == slots - 1 { end } else { 2 * slot + 1 + path }
+      if to != end {
+        positions[to] = 300 * (slot + 1) + if is_five { 5 } else { -5 }
+      }
+
+      word = if is_five { "five" } else { "nine" }
+      arcs.push(Arc { from, to, word, weight: :linear(if slot == 0 { share } else { 1.0 }) })
+      from = to
+    }
+  }
+
+  lattice = Lattice.new(positions, arcs, 0, end)
+  hits = timed("search a million arcs that overlap by slivers", () => lattice.find(["five"]))
+  check(hits.size == slots, "a hit for each mention")
+  check(hits[..slots / 2].all(hit => hit.probability.is_near(0.55, 1e-9)), "the best path's hits")
+  check(hits[slots / 2..].all(hit => hit.probability.is_near(0.45, 1e-9)), "the other path's hits")
 }
 
 fn timed<T: Owned, E>(job: Str, run: fn() -> T fails E) -> T fails E {

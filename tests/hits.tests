@@ -100,6 +100,22 @@ test "a reading that shares as much with each of two places joins the earlier" {
   expect hits_on(paths, ["no"]) == ["0-300 1.00 1.00", "300-600 0.70 0.70"]
 }
 
+test "the best transcript keeps its hit when it ties with a shorter reading and a later one" {
+  arcs = [
+    word(0, 3, "no"),
+    word(0, 1, "oh"),
+    word(1, 3, "no"),
+    silence(3, 4),
+    word(0, 2, "oh"),
+    word(2, 4, "no"),
+  ]
+
+  // 92-200 is the same place as 90-100, but not as 0-100, so it mustn't be the one to mark it.
+  lattice = lattice_of([0, 90, 92, 100, 200], arcs)
+  expect lattice.best_transcript().map(found => found.span) == [Span { start: 0, end: 100 }]
+  expect described(lattice.find(["no"])) == ["90-100 1.00 1.00"]
+}
+
 test "the likeliest hit comes first" {
   arcs = [word(0, 1, "tea"), word(0, 1, "tee", 3.0), word(1, 2, "tea", 3.0), word(1, 2, "t")]
   expect described(lattice_of([0, 1, 2], arcs).find(["tea"])) == ["1-2 0.75 0.75", "0-1 0.25 0.25"]
@@ -122,7 +138,7 @@ test "hits are real readings, ranked and apart, and account for every occurrence
         expect routes.any(route => sample.occurrences(route, phrase).has(hit.span))
         expect 0.0 < hit.probability <= 1.0
         expect hits[..i].all(earlier => earlier.probability >= hit.probability)
-        expect hits[..i].all(earlier => not earlier.span.overlaps(hit.span))
+        expect hits[..i].all(earlier => not are_one_place(earlier.span, hit.span))
         found += hit.expected_count
       }
 
