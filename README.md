@@ -50,10 +50,24 @@ demo/main.stet is a longer example. Build it with `stet build demo/main.stet -o 
 - **If there are several final nodes,** join each to one end by a silence with its final weight.
 
 ## What a hit means
-Readings of a phrase that cover the same place are one hit, and its span is that of the best one.
-Its probability is the share of all the weight on paths that say the phrase there *at least once*.
-An expected count includes every occurrence. So if 50% of the weight hears "no" and 30% hears
+Two spans *cover the same place* when they overlap and share at least half of the shorter one's
+length. Exactly half is enough. So spans that only touch are separate, and those that end together,
+or lie one inside the other, are one place.
+
+The best readings of a phrase mark the places, and each place is a hit with that reading's span. A
+reading that covers the same place as none of them marks its own, and one that could join two goes
+to the one that it overlaps more. So two hits may overlap a little, as 0–300 and 290–600 do, but
+they never cover the same place.
+
+A hit's probability is the share of all the weight on paths that say the phrase there *at least
+once*. An expected count includes every occurrence. So if 50% of the weight hears "no" and 30% hears
 "no no" in the same place, the hit's probability is 0.8 and the expected count is 1.1.
+
+## Limits
+- **Readings that end at one node stay together,** and go where the best of them does, even where a
+  shorter one lies outside that hit, or a longer one mostly does.
+- **After pruning, probabilities are shares of what's left,** so they can rise.
+- **No silence is too long to step over,** so a phrase's words may be far apart.
 
 The index is in memory, and isn't saved. Three million arcs in 10,000 documents take about a second
 to index and 500 MB. Searching them takes about a millisecond for a typical phrase, and 150 ms for
@@ -66,7 +80,9 @@ These are about calls that return. It isn't proved that no call panics.
   with only silences between them.
 - If a lattice has such arcs, `find` returns a hit, `contains` is true, and `search_words` has a
   location in that document. If it doesn't, they report nothing there.
-- No two of the hits that `find` returns overlap.
+- No two of the hits that `find` returns cover the same place.
+- For each node where the phrase can end, `find` returns a hit that covers the same place as one of
+  the readings that end there.
 - Adding a document changes no other, and fails only if its name is in use.
 
 The proofs about searching are in terms of the arcs that a Lattice keeps. That those are just the
@@ -75,6 +91,7 @@ given arcs that lie on a path from start to end, with their words and positions,
 ## What's only tested
 Hundreds of small random lattices are compared with a list of all their paths. That covers the
 probabilities and expected counts, that each path is counted once, the best transcript, that each of
-its phrases is found where it was said, ranking and pruning. Other tests cover which readings are
-combined, splitting a phrase into words, and which lattices are accepted. test/large.stet checks
-lattices of up to a million arcs.
+its phrases has a hit that covers the same place, ranking and pruning. Other tests cover which
+readings mark the places and which place the others join, digits whose boundaries shift, that an
+index has the same hits as `find`, splitting a phrase into words, and which lattices are accepted.
+test/large.stet checks lattices of up to a million arcs.
