@@ -4,12 +4,13 @@ import ../core/flow { Flow }
 import ../core/order { reading_order }
 import ../core/readings { follow }
 import ../core/trellis { Trellis }
-import ./model { Sample, is_close, phrases }
+import ./model { Sample, Scale, is_close, phrases }
 
 test "whichever endings make up a place, each path with one is counted once" {
+  scale = each(Scale.all)
   var rng = random.new(1)
   for seed in 0..1000 {
-    sample = Sample.random(seed)
+    sample = Sample.random(seed, scale)
     routes = sample.routes()
     order = reading_order(sample.positions, sample.arcs, sample.start, sample.end)
     trellis = Trellis.new(sample.positions, sample.arcs, sample.start, sample.end)

@@ -1,7 +1,7 @@
 import lattices { Arc, Hit, Span }
 import random
 import ./model {
-  Sample, are_one_place, is_close, lattice_of, phrases, probability_of, silence, word,
+  Sample, Scale, are_one_place, is_close, lattice_of, phrases, probability_of, silence, word,
 }
 
 // Each hit's span, probability and expected count.
@@ -127,8 +127,9 @@ test "a reading too unlikely for a float is still found" {
 }
 
 test "hits are real readings, ranked and apart, and account for every occurrence" {
+  scale = each(Scale.all)
   for seed in 0..500 {
-    sample = Sample.random(seed)
+    sample = Sample.random(seed, scale)
     routes = sample.routes()
     lattice = sample.lattice()
     for phrase in phrases {
@@ -184,8 +185,9 @@ test "however boundaries shift, each digit has one hit, with just the paths that
 }
 
 test "with all its nodes at one position, a lattice's hit has the paths that say the phrase" {
+  scale = each(Scale.all)
   for seed in 0..500 {
-    placed = Sample.random(seed)
+    placed = Sample.random(seed, scale)
     sample = Sample { ..placed, positions: placed.positions.map(_ => 0) }
     routes = sample.routes()
     for phrase in phrases {
@@ -198,8 +200,9 @@ test "with all its nodes at one position, a lattice's hit has the paths that say
 }
 
 test "every phrase in the best transcript is found where it was said" {
+  scale = each(Scale.all)
   for seed in 0..500 {
-    lattice = Sample.random(seed).lattice()
+    lattice = Sample.random(seed, scale).lattice()
     best = lattice.best_transcript()
     for last in 0..best.size {
       for first in 0..=last {

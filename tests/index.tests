@@ -1,5 +1,5 @@
 import lattices { Arc, Index, Lattice, Location, NameInUse, Results, Span }
-import ./model { Sample, is_close, lattice_of, phrases, word }
+import ./model { Sample, Scale, is_close, lattice_of, phrases, word }
 
 // Says "green tea" with the first probability, and then again with the second.
 fn tea_lattice(first: F64, second: F64) -> Lattice {
@@ -70,7 +70,8 @@ test "locations can overlap a little, and a document's count has each occurrence
 }
 
 test "an index has each document's hits, and the count that its paths give" {
-  samples = List.filled_by(200, seed => Sample.random(seed))
+  scale = each(Scale.all)
+  samples = List.filled_by(200, seed => Sample.random(seed, scale))
   var index = Index.new()
   for number, sample in samples { index.add("{number}", sample.lattice()) }
 
@@ -80,8 +81,9 @@ test "an index has each document's hits, and the count that its paths give" {
     expect results.counts.map(count => -count.expected_count).is_sorted()
     for number, sample in samples {
       document = "{number}"
-      expect results.locations.filter(at => at.document == document).map(at => at.span)
-        == sample.lattice().find(phrase).map(hit => hit.span)
+      locations = results.locations.filter(at => at.document == document)
+      expect locations.map(at => (at.span, at.probability))
+        == sample.lattice().find(phrase).map(hit => (hit.span, hit.probability))
 
       var expected = 0.0
       for route in sample.routes() {

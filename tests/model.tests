@@ -1,12 +1,18 @@
 // A slow, plain account of a lattice: the list of all its paths. It calls nothing of the package's.
 
-import lattices { Arc, Lattice, Span }
+import lattices { Arc, Lattice, Span, Weight }
 import random
 
 pub data Sample { positions: List<Int>, arcs: List<Arc>, start: Int, end: Int }
 
-// The arcs that it follows, by index, and its share of all the paths' weight.
-pub data Route { arcs: List<Int>, probability: F64 }
+// The arcs that it follows, by index, the log of its weight, and its share of all the paths'
+// weight.
+pub data Route { arcs: List<Int>, log_weight: F64, probability: F64 }
+
+// How a random lattice's weights are written. `:log` is like a recognizer's scores, whose
+// exponentials are too small for a float. They're multiples of a half, so their sums are exact, and
+// so are the ties between them.
+pub type Scale = linear | log | mixed
 
 pub fn word(from: Int, to: Int, text: Str, weight: F64 = 1.0) -> Arc {
   Arc { from, to, word: text, weight: :linear(weight) }
@@ -49,7 +55,7 @@ pub fn Sample.of_paths(paths: [(F64, Str)]) -> Sample {
 
 // A small lattice with few words and few weights, so that repeats and ties are common. It may have
 // silences, words of no length, parallel arcs, dead ends and arcs of no weight, in any order.
-pub fn Sample.random(seed: Int) -> Sample {
+pub fn Sample.random(seed: Int, scale: Scale) -> Sample {
   var rng = random.new(seed)
   size = 1 + rng.below(9)
   var nodes = List.filled_by(size, i => i)
@@ -84,7 +90,13 @@ pub fn Sample.random(seed: Int) -> Sample {
       else => none
     }
 
-    arcs.push(Arc { from: nodes[from], to: nodes[to], word: text, weight: :linear(weight) })
+    written: Weight = match scale {
+      :linear => :linear(weight)
+      :log => :log((2.0 * weight.ln()).round() / 2.0 - 900.0 * F64(to - from))
+      :mixed => if rng.chance(0.5) { :linear(weight) } else { :log(weight.ln()) }
+    }
+
+    arcs.push(Arc { from: nodes[from], to: nodes[to], word: text, weight: written })
   }
 
   Sample { positions, arcs, start: nodes[0], end: nodes[size - 1] }
@@ -94,20 +106,29 @@ pub fn Sample.lattice(self) -> Lattice { Lattice.new(@positions, @arcs, @start, 
 
 pub fn Sample.routes(self) -> List<Route> {
   var found = List<Route>()
-  var unfinished: List<Route> = [Route { arcs: [], probability: 1.0 }]
+  var unfinished: List<Route> = [Route { arcs: [], log_weight: 0.0, probability: 0.0 }]
   while unfinished.pop() is some(route) {
     node = route.arcs.last().map(last => @arcs[last].to) else @start
     if node == @end { found.push(route) }
     for index, arc in @arcs {
-      if arc.from == node and arc.weight is :linear(weight) and weight > 0.0 {
-        longer = Route { arcs: route.arcs + [index], probability: route.probability * weight }
-        unfinished.push(longer)
+      log_weight = route.log_weight + log_of(arc.weight)
+      if arc.from == node and log_weight > -F64.infinity() {
+        unfinished.push(Route { ..route, arcs: route.arcs + [index], log_weight })
       }
     }
   }
 
+  best = best_log_weight(found)
+  for edit route in found { route.probability = (route.log_weight - best).exp() }
   total = probability_of(found)
   found.map(route => Route { ..route, probability: route.probability / total })
+}
+
+fn log_of(weight: Weight) -> F64 {
+  match weight {
+    :linear(plain) => plain.ln()
+    :log(logarithm) => logarithm
+  }
 }
 
 // The indexes of a route's arcs that aren't silences.
@@ -166,6 +187,10 @@ pub const phrases: List<List<Text>> = [
 
 pub fn best_probability(routes: [Route]) -> F64 {
   routes.max_by(route => route.probability)?.probability else panic("a sample has a path")
+}
+
+pub fn best_log_weight(routes: [Route]) -> F64 {
+  routes.map(route => route.log_weight).max() else panic("a sample has a path")
 }
 
 pub fn probability_of(routes: [Route]) -> F64 {

@@ -1,4 +1,4 @@
-import ./model { Sample, lattice_of, phrases, silence, word }
+import ./model { Sample, Scale, lattice_of, phrases, silence, word }
 
 test "words that are next to each other in time, but on different paths, aren't a phrase" {
   arcs = [word(0, 1, "red"), word(1, 3, "wine"), word(0, 2, "bread"), word(2, 3, "line")]
@@ -21,8 +21,9 @@ test "a phrase that leads to a dead end isn't on a path" {
 test "an empty phrase is nowhere" { expect not lattice_of([0, 1], [silence(0, 1)]).contains([]) }
 
 test "a lattice contains just the phrases that its paths do" {
+  scale = each(Scale.all)
   for seed in 0..500 {
-    sample = Sample.random(seed)
+    sample = Sample.random(seed, scale)
     routes = sample.routes()
     lattice = sample.lattice()
     for phrase in phrases {

@@ -1,4 +1,4 @@
-import ./model { Sample, best_probability, is_close, lattice_of, probability_of, word }
+import ./model { Sample, Scale, best_log_weight, is_close, lattice_of, probability_of, word }
 
 test "pruning drops unlikely words, and shares their weight among the rest" {
   arcs = [word(0, 1, "tail", 0.05), word(0, 1, "sail", 0.6), word(0, 1, "sale", 0.2)]
@@ -9,8 +9,9 @@ test "pruning drops unlikely words, and shares their weight among the rest" {
 }
 
 test "no beam is narrow enough to change the best transcript" {
+  scale = each(Scale.all)
   for seed in 0..1000 {
-    lattice = Sample.random(seed).lattice()
+    lattice = Sample.random(seed, scale).lattice()
     best = lattice.best_transcript().map(found => found.arc)
     for beam in [0.0, 1.0] {
       expect lattice.pruned(beam).best_transcript().map(found => found.arc) == best
@@ -19,12 +20,13 @@ test "no beam is narrow enough to change the best transcript" {
 }
 
 test "pruning keeps the arcs of the paths within the beam, in the same proportions" {
+  scale = each(Scale.all)
   beam = each(0.01, 1.0, 3.0, F64.infinity())
   for seed in 0..500 {
-    sample = Sample.random(seed)
+    sample = Sample.random(seed, scale)
     routes = sample.routes()
-    least = best_probability(routes) * (-beam).exp()
-    kept = routes.filter(route => route.probability >= least).flat_map(route => route.arcs)
+    least = best_log_weight(routes) - beam
+    kept = routes.filter(route => route.log_weight >= least).flat_map(route => route.arcs)
     left = routes.filter(route => route.arcs.all(arc => kept.has(arc)))
 
     words = sample.lattice().pruned(beam).words()

@@ -1,5 +1,7 @@
 import lattices { Arc, Span }
-import ./model { Sample, best_probability, is_close, lattice_of, probability_of, silence, word }
+import ./model {
+  Sample, Scale, best_probability, is_close, lattice_of, probability_of, silence, word,
+}
 
 test "a word's probability depends on the rest of its paths" {
   arcs = [word(0, 1, "ice", 3.0), word(0, 2, "I"), word(1, 3, "cream"), word(2, 3, "scream", 9.0)]
@@ -10,8 +12,9 @@ test "a word's probability depends on the rest of its paths" {
 }
 
 test "each word has the weight of the paths that pass through it" {
+  scale = each(Scale.all)
   for seed in 0..1000 {
-    sample = Sample.random(seed)
+    sample = Sample.random(seed, scale)
     routes = sample.routes()
     words = sample.lattice().words()
     for index, arc in sample.arcs {
@@ -61,8 +64,9 @@ test "the best transcript follows the heaviest path, and not the likeliest words
 }
 
 test "no path is heavier than the best transcript's" {
+  scale = each(Scale.all)
   for seed in 0..1000 {
-    sample = Sample.random(seed)
+    sample = Sample.random(seed, scale)
     routes = sample.routes()
     best = sample.lattice().best_transcript().map(found => found.arc)
     heaviest = routes.filter(route => is_close(route.probability, best_probability(routes)))
