@@ -1,0 +1,105 @@
+// Works out a phrase's hits from the list of all the paths, and compares them with `find`'s.
+
+import lattices { Hit, Span }
+import ../core/order { reading_order }
+import ./model { Route, Sample, are_one_place, in_common, is_close, lattice_of, phrases, word }
+
+// One time that a path says the phrase, with the node where it finishes.
+data Occurrence { node: Int, span: Span, log_weight: F64 }
+
+fn occurrences_on(sample: Sample, route: Route, phrase: [Text]) -> List<Occurrence> {
+  sample.runs(route, phrase).map(run => {
+    node = run[run.size - 1].to
+    span = Span { start: sample.positions[run[0].from], end: sample.positions[node] }
+    Occurrence { node, span, log_weight: route.log_weight }
+  })
+}
+
+// For each node where the phrase can end, the occurrence on the heaviest path, or in a tie the
+// shortest. No rule orders the nodes that share a position, so the order is the package's.
+fn best_endings(sample: Sample, all: [Occurrence]) -> List<Occurrence> {
+  reading_order(sample.positions, sample.arcs, sample.start, sample.end).filter_map(node => {
+    all.filter(one => one.node == node).min_by(one => (-one.log_weight, -one.span.start))
+  })
+}
+
+// The places' spans, in order of position.
+fn places_of(endings: [Occurrence]) -> List<Span> {
+  var places = List<Span>()
+  for ending in endings.sorted_by(ending => -ending.log_weight) {
+    if not places.any(place => are_one_place(place, ending.span)) { places.push(ending.span) }
+  }
+
+  places.sorted_by(place => place.end)
+}
+
+fn home_of(span: Span, places: [Span]) -> Span {
+  covered = places.filter(place => are_one_place(place, span))
+  before = covered.last_where(place => place.end < span.end)
+  after = covered.first_where(place => place.end >= span.end)
+  [before, after].filter_map(place => place).min_by(place => -in_common(place, span))
+    else panic("each ending covers a place")
+}
+
+// The hits in order of position.
+fn plain_hits(sample: Sample, phrase: [Text]) -> List<Hit> {
+  routes = sample.routes()
+  endings = best_endings(sample, routes.flat_map(route => occurrences_on(sample, route, phrase)))
+  places = places_of(endings)
+  places.map(span => {
+    nodes = endings.filter(ending => home_of(ending.span, places) == span).map(end => end.node)
+    var hit = Hit { span, probability: 0.0, expected_count: 0.0 }
+    for route in routes {
+      count = occurrences_on(sample, route, phrase).count(one => nodes.has(one.node))
+      if count > 0 { hit.probability += route.probability }
+      hit.expected_count += route.probability * F64(count)
+    }
+
+    hit
+  })
+}
+
+// Only `:log` weights tie exactly. With the others, rounding would decide which reading is best.
+test "each hit has the span, probability and count that the list of paths gives" {
+  var crowded = 0
+  for seed in 0..2000 {
+    sample = Sample.random(seed, :log)
+    lattice = sample.lattice()
+    for phrase in phrases {
+      hits = lattice.find(phrase)
+      expect hits.map(hit => (-hit.probability, hit.span.end)).is_sorted()
+
+      expected = plain_hits(sample, phrase)
+      by_position = hits.sorted_by(hit => hit.span.end)
+      expect by_position.map(hit => hit.span) == expected.map(hit => hit.span)
+      for i, hit in by_position {
+        expect is_close(hit.probability, expected[i].probability)
+        expect is_close(hit.expected_count, expected[i].expected_count)
+      }
+
+      if hits.size > 1 { crowded += 1 }
+    }
+  }
+
+  expect crowded > 1000  // Or else the samples have become too simple to test this.
+}
+
+test "an unlikely reading doesn't mark the place, even if the best path passes its end" {
+  arcs = [
+    word(0, 1, "no", 0.1),
+    word(0, 1, "oh", 0.9),
+    word(0, 2, "no", 0.5),
+    word(1, 3, "way"),
+    word(2, 3, "way"),
+  ]
+
+  hits = lattice_of([0, 280, 300, 600], arcs).find(["no"])
+  expect hits.map(hit => hit.span) == [Span { start: 0, end: 300 }]
+  expect is_close(hits[0].probability, 0.4)
+}
+
+test "a likely reading doesn't mark the place if what follows it is unlikely" {
+  arcs = [word(0, 1, "no", 0.9), word(0, 2, "no", 0.5), word(1, 3, "way", 0.1), word(2, 3, "way")]
+  hits = lattice_of([0, 280, 300, 600], arcs).find(["no"])
+  expect hits.map(hit => hit.span) == [Span { start: 0, end: 300 }]
+}
