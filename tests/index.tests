@@ -69,6 +69,8 @@ test "locations can overlap a little, and a document's count has each occurrence
     == ["0-300 0.55", "290-600 0.45"]
 }
 
+fn number_of(document: Str) -> Int { document.to_int() else panic("its name is a number") }
+
 test "an index has each document's hits, and the count that its paths give" {
   scale = each(Scale.all)
   samples = List.filled_by(200, seed => Sample.random(seed, scale))
@@ -77,8 +79,14 @@ test "an index has each document's hits, and the count that its paths give" {
 
   for phrase in phrases {
     results = index.search(phrase.join(" "))
-    expect results.locations.map(at => -at.probability).is_sorted()
-    expect results.counts.map(count => -count.expected_count).is_sorted()
+
+    // Documents are named by the order in which they were added, which settles ties.
+    expect results.locations
+      .map(at => (-at.probability, number_of(at.document), at.span.end))
+      .is_sorted()
+    expect results.counts
+      .map(count => (-count.expected_count, number_of(count.document)))
+      .is_sorted()
     for number, sample in samples {
       document = "{number}"
       locations = results.locations.filter(at => at.document == document)

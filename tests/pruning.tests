@@ -1,4 +1,9 @@
-import ./model { Sample, Scale, best_log_weight, is_close, lattice_of, probability_of, word }
+import lattices { Span }
+import sim
+import tasks
+import ./model {
+  Sample, Scale, best_log_weight, is_close, lattice_of, phrases, probability_of, word,
+}
 
 test "pruning drops unlikely words, and shares their weight among the rest" {
   arcs = [word(0, 1, "tail", 0.05), word(0, 1, "sail", 0.6), word(0, 1, "sale", 0.2)]
@@ -36,4 +41,50 @@ test "pruning keeps the arcs of the paths within the beam, in the same proportio
       expect is_close(found.probability, probability_of(through) / probability_of(left))
     }
   }
+}
+
+// Taking an arc's weight away removes it, and leaves the others with the indexes that they had.
+fn within(sample: Sample, beam: F64) -> Sample {
+  routes = sample.routes()
+  least = best_log_weight(routes) - beam
+  var narrowed = sample
+  for index, edit arc in narrowed.arcs {
+    is_kept = routes.any(route => route.log_weight >= least and route.arcs.has(index))
+    if not is_kept { arc.weight = :linear(0.0) }
+  }
+
+  narrowed
+}
+
+test "a lattice that's pruned twice has the words and counts of the paths that are left" {
+  (first, second) = each((3.0, 1.0), (1.0, 3.0), (0.5, 0.5), (F64.infinity(), 0.0))
+  for seed in 0..500 {
+    sample = Sample.random(seed, :log)
+    pruned = sample.lattice().pruned(first).pruned(second)
+    left = within(within(sample, first), second)
+    routes = left.routes()
+    words = pruned.words()
+    expect Set.of(words.map(found => found.arc)) == Set.of(routes.flat_map(r => left.spoken(r)))
+    for found in words {
+      arc = sample.arcs[found.arc]
+      expect found.text == arc.word
+      expect found.span == Span { start: sample.positions[arc.from], end: sample.positions[arc.to] }
+    }
+
+    for phrase in phrases {
+      var expected = 0.0
+      for route in routes {
+        expected += route.probability * F64(left.occurrences(route, phrase).size)
+      }
+
+      expect is_close(pruned.find(phrase).sum(hit => hit.expected_count), expected)
+    }
+  }
+}
+
+test "a negative or NaN beam panics" {
+  beam = each(-1e-300, F64.nan())
+  lattice = lattice_of([0, 1], [word(0, 1, "only")])
+  sim.allow_panics(1)
+  expect tasks.isolated(() => lattice.pruned(beam).words().size) fails tasks.StopReport { .. }
 }

@@ -1,6 +1,7 @@
 import lattices { Arc, Span }
 import ./model {
-  Sample, Scale, best_probability, is_close, lattice_of, probability_of, silence, word,
+  Sample, Scale, best_log_weight, best_probability, is_close, lattice_of, probability_of, silence,
+  word,
 }
 
 test "a word's probability depends on the rest of its paths" {
@@ -71,5 +72,29 @@ test "no path is heavier than the best transcript's" {
     best = sample.lattice().best_transcript().map(found => found.arc)
     heaviest = routes.filter(route => is_close(route.probability, best_probability(routes)))
     expect heaviest.any(route => sample.spoken(route) == best)
+  }
+}
+
+test "where paths tie for best, the arc that was listed first wins, working back from the end" {
+  var tied = 0
+  for seed in 0..2000 {
+    sample = Sample.random(seed, :log)
+    routes = sample.routes()
+    heaviest = routes.filter(route => route.log_weight == best_log_weight(routes))
+    winner = heaviest.min_by(route => route.arcs.reversed()) else panic("a sample has a path")
+    expect sample.lattice().best_transcript().map(found => found.arc) == sample.spoken(winner)
+    if heaviest.size > 1 { tied += 1 }
+  }
+
+  expect tied > 100  // Or else the samples have become too simple to test this.
+}
+
+test "words are in order of where they end, and the best transcript's are among them" {
+  scale = each(Scale.all)
+  for seed in 0..500 {
+    lattice = Sample.random(seed, scale).lattice()
+    words = lattice.words()
+    expect words.map(found => found.span.end).is_sorted()
+    expect lattice.best_transcript().all(found => words.has(found))
   }
 }
