@@ -39,7 +39,14 @@ internal fn Arc.log_weight(self) -> F64 {
   }
 }
 
-internal fn Arc.is_possible(self) -> Bool { @log_weight() > -F64.infinity() }
+internal fn Arc.is_possible(self) -> Bool {
+  claim result == has_weight(self)
+
+  match @weight {
+    :linear(weight) => weight > 0.0
+    :log(logarithm) => logarithm > -F64.infinity()
+  }
+}
 
 pub fn check_node(node: Int, node_count: Size) fails Problem {
   if not 0 <= node < node_count { fail :no_such_node(node) }
@@ -47,14 +54,34 @@ pub fn check_node(node: Int, node_count: Size) fails Problem {
 
 // Checks what can be seen by looking at one arc at a time.
 pub fn check_arcs(arcs: [Arc], node_count: Size) fails Problem {
+  claim succeeds == every arc in arcs { is_well_formed(arc, node_count) }
+
   for index, arc in arcs {
     check_node(arc.from, node_count)
     check_node(arc.to, node_count)
     if arc.word == "" { fail :empty_word(index) }
 
-    log_weight = arc.log_weight()
-    if log_weight.is_nan() or log_weight == F64.infinity() { fail :bad_weight(index) }
+    is_usable = match arc.weight {
+      :linear(weight) => weight >= 0.0 and weight.is_finite()
+      :log(logarithm) => logarithm < F64.infinity()
+    }
+
+    if not is_usable { fail :bad_weight(index) }
   }
+}
+
+// Its nodes exist, its word isn't empty, and its weight isn't negative, infinite or NaN.
+pub spec fn is_well_formed(arc: Arc, node_count: Int) -> Bool {
+  0 <= arc.from < node_count
+    and 0 <= arc.to < node_count
+    and arc.word != ""
+    and (if arc.weight is :linear(weight) { 0.0 <= weight <= F64.max_value() })
+    and if arc.weight is :log(logarithm) { logarithm <= F64.max_value() }
+}
+
+pub spec fn has_weight(arc: Arc) -> Bool {
+  (arc.weight is :linear(weight) and weight > 0.0)
+    or (arc.weight is :log(logarithm) and logarithm >= F64.min_value())
 }
 
 // Whether there's a way to follow one or more arcs and come back to the same node.

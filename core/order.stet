@@ -2,12 +2,24 @@
 
 import graph
 import ./input { Arc, Problem, check_arcs, check_node, has_cycle, is_cycle }
+import ./reach { reached }
+import ./walks { is_on_path, is_valid }
 
 // Returns the nodes that lie on some path from start to end, sorted by position, and so that every
 // arc leads to a later one. A path can't use an arc whose weight is zero.
 pub fn reading_order(positions: [Int], arcs: [Arc], start: Int, end: Int) -> List<u32>
     fails Problem {
   claim if has_cycle(arcs) { fails }
+  claim if succeeds { is_valid(positions, arcs, start, end) }
+  claim if succeeds {
+    every node in result { node < positions.size and is_on_path(arcs, start, node, end) }
+  }
+
+  claim if succeeds {
+    every node in 0..positions.size {
+      if is_on_path(arcs, start, node, end) { result.has(u32(node)) }
+    }
+  }
 
   check_node(start, positions.size)
   check_node(end, positions.size)
@@ -19,9 +31,8 @@ pub fn reading_order(positions: [Int], arcs: [Arc], start: Int, end: Int) -> Lis
     fail :goes_backward(index)
   }
 
-  possible = graph_of(positions.size, arcs.filter_map(possible_edge))
-  is_after_start = possible.reached([start])          // allow(slow-guard): the list has one item
-  is_before_end = possible.reversed().reached([end])  // allow(slow-guard): so has this one
+  is_after_start = reached(arcs, positions.size, start, :forward)
+  is_before_end = reached(arcs, positions.size, end, :backward)
   if not is_after_start[end] { fail :no_path }
 
   order.retain(node => is_after_start[node] and is_before_end[node])
@@ -35,7 +46,7 @@ fn reverse_toposort(node_count: Size, arcs: [Arc]) -> List<u32> fails Problem {
   claim if succeeds { not has_cycle(arcs) }
 
   edges = arcs.map(arc => (arc.from, arc.to))
-  all = graph_of(node_count, edges)
+  all = graph.Graph.from_edges(node_count, edges) else fail :too_large
   order = all.reverse_toposort() catch found { fail :cycle(found.nodes.map(node => Int(node))) }
 
   prove every n in 0..all.node_count {
@@ -49,14 +60,6 @@ fn reverse_toposort(node_count: Size, arcs: [Arc]) -> List<u32> fails Problem {
   }
 
   order
-}
-
-fn possible_edge(arc: Arc) -> (Int, Int)? {
-  if arc.is_possible() { (arc.from, arc.to) } else { none }
-}
-
-fn graph_of(node_count: Size, edges: [(Int, Int)]) -> graph.Graph fails Problem {
-  graph.Graph.from_edges(node_count, edges) else fail :too_large
 }
 
 spec fn rank(order: [u32], node: Int) -> Int {
