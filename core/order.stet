@@ -10,7 +10,7 @@ import ./walks { is_on_path, is_valid }
 pub fn reading_order(positions: [Int], arcs: [Arc], start: Int, end: Int) -> List<u32>
     fails Problem {
   claim if has_cycle(arcs) { fails }
-  claim if succeeds { is_valid(positions, arcs, start, end) }
+  claim succeeds == is_valid(positions, arcs, start, end)
   claim if succeeds {
     every node in result { node < positions.size and is_on_path(arcs, start, node, end) }
   }
@@ -43,11 +43,18 @@ pub fn reading_order(positions: [Int], arcs: [Arc], start: Int, end: Int) -> Lis
 
 // Returns all the nodes, each after those that it leads to.
 fn reverse_toposort(node_count: Size, arcs: [Arc]) -> List<u32> fails Problem {
-  claim if succeeds { not has_cycle(arcs) }
+  proved require every arc in arcs { 0 <= arc.from < node_count and 0 <= arc.to < node_count }
+
+  claim succeeds == (node_count <= 1 << 30 and arcs.size <= 1 << 30 and not has_cycle(arcs))
 
   edges = arcs.map(arc => (arc.from, arc.to))
   all = graph.Graph.from_edges(node_count, edges) else fail :too_large
-  order = all.reverse_toposort() catch found { fail :cycle(found.nodes.map(node => Int(node))) }
+  order = all.reverse_toposort() catch found {
+    // The graph package doesn't prove this, and no lattice should be refused for a cycle it lacks.
+    if not goes_round(all, found.nodes) { panic("the cycle that was found is real") }
+    proof round_is_cycle(arcs, found.nodes)
+    fail :cycle(found.nodes.map(node => Int(node)))
+  }
 
   prove every n in 0..all.node_count {
     any k in 0..order.size { order[k] == u32(n) }
@@ -60,6 +67,46 @@ fn reverse_toposort(node_count: Size, arcs: [Arc]) -> List<u32> fails Problem {
   }
 
   order
+}
+
+// Whether each node has an edge to the next, and the last has one to the first.
+fn goes_round(all: graph.Graph, nodes: [u32]) -> Bool {
+  claim if result {
+    nodes.size > 0 and every i in 0..nodes.size { all.has_edge(nodes[i], next_of(nodes, i)) }
+  }
+
+  for i, node in nodes {
+    invariant every j in 0..i { all.has_edge(nodes[j], next_of(nodes, j)) }
+
+    next = nodes.get(i + 1) else nodes[0]
+    if node >= all.node_count or not all.successors(node).has(next) { return false }
+  }
+
+  not nodes.is_empty()
+}
+
+spec fn next_of(nodes: [u32], i: Int) -> u32 {
+  if i + 1 < nodes.size { nodes[i + 1] } else { nodes[0] }
+}
+
+spec fn arc_between(arcs: [Arc], from: Int, to: Int) -> Size {
+  Size.of(arcs.find_where(arc => arc.from == from and arc.to == to) else 0) else 0
+}
+
+proof fn round_is_cycle(arcs: [Arc], nodes: [u32]) {
+  require 0 < nodes.size <= 1 << 48, arcs.size <= 1 << 30
+  require every i in 0..nodes.size {
+    any arc in arcs { arc.from == nodes[i] and arc.to == next_of(nodes, i) }
+  }
+
+  claim has_cycle(arcs)
+
+  walk = range_list(0, nodes.size).map(i => arc_between(arcs, nodes[i], next_of(nodes, i)))
+  prove every i in 0..nodes.size {
+    walk[i] < arcs.size and arcs[walk[i]].from == nodes[i] and arcs[walk[i]].to == next_of(nodes, i)
+  }
+
+  prove is_cycle(arcs, walk)
 }
 
 spec fn rank(order: [u32], node: Int) -> Int {
