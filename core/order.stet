@@ -1,9 +1,11 @@
 // Puts a lattice's nodes in reading order.
 
+part order_proof
+
 import graph
 import ./input { Arc, Problem, check_arcs, check_node, has_cycle, is_cycle }
 import ./reach { reached }
-import ./walks { is_on_path, is_valid }
+import ./walks { has_arc_into, has_arc_out_of, is_on_path, is_valid, leads_to_itself }
 
 // Returns the nodes that lie on some path from start to end, sorted by position, and so that every
 // arc leads to a later one. A path can't use an arc whose weight is zero.
@@ -11,15 +13,7 @@ pub fn reading_order(positions: [Int], arcs: [Arc], start: Int, end: Int) -> Lis
     fails Problem {
   claim if has_cycle(arcs) { fails }
   claim succeeds == is_valid(positions, arcs, start, end)
-  claim if succeeds {
-    every node in result { node < positions.size and is_on_path(arcs, start, node, end) }
-  }
-
-  claim if succeeds {
-    every node in 0..positions.size {
-      if is_on_path(arcs, start, node, end) { result.has(u32(node)) }
-    }
-  }
+  claim if succeeds { is_reading_order(result, positions, arcs, start, end) }
 
   check_node(start, positions.size)
   check_node(end, positions.size)
@@ -36,9 +30,50 @@ pub fn reading_order(positions: [Int], arcs: [Arc], start: Int, end: Int) -> Lis
   if not is_after_start[end] { fail :no_path }
 
   order.retain(node => is_after_start[node] and is_before_end[node])
+  prove runs_backward(order, arcs)
   order.reverse()
+  prove runs_forward(order, arcs)
+  prove has_path_nodes(order, arcs, positions.size, start, end)
+  spec unsorted = order
   order.sort_by_int(node => positions[node])  // It's stable, so arcs of no length stay in order.
+  prove every j in 0..order.size {
+    every i in 0..j { not has_arc(arcs, order[j], order[i]) }
+  } by {
+    tied_items_kept_order(order, unsorted, i, j, (a, b) => positions[a] < positions[b])
+  }
+
+  prove runs_forward(order, arcs)
+  proof leads_to_itself(arcs, start)
+  prove order.has(u32(start))
+  proof ends_are_outermost(order, arcs, positions.size, start, end)
   order
+}
+
+pub spec fn is_reading_order(
+  order: [u32],
+  positions: [Int],
+  arcs: [Arc],
+  start: Int,
+  end: Int,
+) -> Bool {
+  0 < order.size <= positions.size <= 1 << 30
+    and order[0] == start
+    and order[order.size - 1] == end
+    and has_path_nodes(order, arcs, positions.size, start, end)
+    and runs_forward(order, arcs)
+    and every j in 0..order.size {
+      every i in 0..j { positions[order[i]] <= positions[order[j]] }
+    }
+}
+
+// Whether it lists just the nodes that are on a path.
+spec fn has_path_nodes(order: [u32], arcs: [Arc], node_count: Size, start: Int, end: Int) -> Bool {
+  (every node in order { node < node_count and is_on_path(arcs, start, node, end) })
+    and every node in 0..node_count {
+      if is_on_path(arcs, start, node, end) {
+        any listed in order { listed == node }
+      }
+    }
 }
 
 // Returns all the nodes, each after those that it leads to.
@@ -46,6 +81,16 @@ fn reverse_toposort(node_count: Size, arcs: [Arc]) -> List<u32> fails Problem {
   proved require every arc in arcs { 0 <= arc.from < node_count and 0 <= arc.to < node_count }
 
   claim succeeds == (node_count <= 1 << 30 and arcs.size <= 1 << 30 and not has_cycle(arcs))
+  claim if succeeds { result.size == node_count and runs_backward(result, arcs) }
+  claim if succeeds {
+    every node in result { node < node_count }
+  }
+
+  claim if succeeds {
+    every node in 0..node_count {
+      any listed in result { listed == node }
+    }
+  }
 
   edges = arcs.map(arc => (arc.from, arc.to))
   all = graph.Graph.from_edges(node_count, edges) else fail :too_large
@@ -59,6 +104,8 @@ fn reverse_toposort(node_count: Size, arcs: [Arc]) -> List<u32> fails Problem {
   prove every n in 0..all.node_count {
     any k in 0..order.size { order[k] == u32(n) }
   }
+
+  proof has_no_repeats(order)
 
   // Every node is in the order, after those that it leads to, so every arc leads to a lower rank.
   prove every i in 0..arcs.size { rank(order, arcs[i].to) < rank(order, arcs[i].from) }
@@ -83,42 +130,4 @@ fn goes_round(all: graph.Graph, nodes: [u32]) -> Bool {
   }
 
   not nodes.is_empty()
-}
-
-spec fn next_of(nodes: [u32], i: Int) -> u32 {
-  if i + 1 < nodes.size { nodes[i + 1] } else { nodes[0] }
-}
-
-spec fn arc_between(arcs: [Arc], from: Int, to: Int) -> Size {
-  Size.of(arcs.find_where(arc => arc.from == from and arc.to == to) else 0) else 0
-}
-
-proof fn round_is_cycle(arcs: [Arc], nodes: [u32]) {
-  require 0 < nodes.size <= 1 << 48, arcs.size <= 1 << 30
-  require every i in 0..nodes.size {
-    any arc in arcs { arc.from == nodes[i] and arc.to == next_of(nodes, i) }
-  }
-
-  claim has_cycle(arcs)
-
-  walk = range_list(0, nodes.size).map(i => arc_between(arcs, nodes[i], next_of(nodes, i)))
-  prove every i in 0..nodes.size {
-    walk[i] < arcs.size and arcs[walk[i]].from == nodes[i] and arcs[walk[i]].to == next_of(nodes, i)
-  }
-
-  prove is_cycle(arcs, walk)
-}
-
-spec fn rank(order: [u32], node: Int) -> Int {
-  order.find_where(each => each == node) else order.size
-}
-
-// If every arc leads to a lower rank then so does every walk, which therefore can't come back.
-proof fn ranks_fall(arcs: [Arc], order: [u32], walk: [Size], last: Int) {
-  require every arc in arcs { rank(order, arc.to) < rank(order, arc.from) }
-  require is_cycle(arcs, walk), 0 <= last < walk.size
-
-  claim rank(order, arcs[walk[last]].to) < rank(order, arcs[walk[0]].from)
-
-  if last > 0 { ranks_fall(arcs, order, walk, last - 1) }
 }

@@ -81,6 +81,49 @@ pub proof fn leads_on(arcs: [Arc], from: Int, via: Int, to: Int) {
   }
 }
 
+pub spec fn is_arc_on_path(arcs: [Arc], start: Int, arc: Arc, end: Int) -> Bool {
+  has_weight(arc)
+    and is_on_path(arcs, start, arc.from, end)
+    and is_on_path(arcs, start, arc.to, end)
+}
+
+pub proof fn has_arc_into(arcs: [Arc], start: Int, node: Int, end: Int) {
+  require is_on_path(arcs, start, node, end)
+
+  claim node == start
+    or any arc in arcs { arc.to == node and is_arc_on_path(arcs, start, arc, end) }
+
+  prove every walk: Walk {
+    if walk.steps.size > 0 and is_walk(arcs, walk.steps, start, node) {
+      is_arc_on_path(arcs, start, arcs[walk.steps[walk.steps.size - 1]], end)
+    }
+  } by {
+    last = walk.steps.size - 1
+    before = arcs[walk.steps[last]].from
+    walk_leads(arcs, Walk { steps: walk.steps[..last] }, start, before)
+    arc_leads(arcs, walk.steps[last])
+    leads_on(arcs, before, node, end)
+  }
+}
+
+pub proof fn has_arc_out_of(arcs: [Arc], start: Int, node: Int, end: Int) {
+  require is_on_path(arcs, start, node, end)
+
+  claim node == end
+    or any arc in arcs { arc.from == node and is_arc_on_path(arcs, start, arc, end) }
+
+  prove every walk: Walk {
+    if walk.steps.size > 0 and is_walk(arcs, walk.steps, node, end) {
+      is_arc_on_path(arcs, start, arcs[walk.steps[0]], end)
+    }
+  } by {
+    after = arcs[walk.steps[0]].to
+    walk_leads(arcs, Walk { steps: walk.steps[1..] }, after, end)
+    arc_leads(arcs, walk.steps[0])
+    leads_on(arcs, start, node, after)
+  }
+}
+
 // Whether no arc leads from a node whose flag is `inside` to one whose flag isn't.
 pub spec fn is_closed(arcs: [Arc], flags: [Bool], inside: Bool) -> Bool {
   every arc in arcs {
