@@ -1,10 +1,13 @@
 // A lattice in the form that's searched. Its nodes are numbered in reading order, so the first is
 // the start and the last is the end, and every node and link lies on a path between those two.
 
+part trellis_proof
+
 import graph
-import ./input { Arc, Problem, has_cycle }
-import ./order { reading_order }
+import ./input { Arc, Problem, has_cycle, has_weight }
+import ./order { is_reading_order, reading_order }
 import ./span { Span }
+import ./walks { has_arc_into, has_arc_out_of, is_arc_on_path, is_valid }
 
 // An arc that some path uses.
 pub data Link {
@@ -29,27 +32,28 @@ pub type Trellis {
   incoming: graph.Network,
   outgoing: graph.Network,
 }
+  claim 0 < @positions.size <= 1 << 30, @links.size <= 1 << 30
+  claim every j in 0..@positions.size {
+    every i in 0..j { @positions[i] <= @positions[j] }
+  }
+  claim join_the_nodes(@links, @positions.size)
   claim lists_links_by_start(@outgoing, @links)
   claim lists_links_by_word(@vocabulary, @links)
 
 pub fn Trellis.new(positions: [Int], arcs: [Arc], start: Int, end: Int) -> Trellis fails Problem {
   claim if has_cycle(arcs) { fails }
-
-  order = reading_order(positions, arcs, start, end)
-  var numbers = List<u32?>.filled(positions.size, none)
-  for number, node in order { numbers[node] = u32(number) }
-
-  var links = List<Link>()
-  for index, arc in arcs {
-    if numbers[arc.from] is some(from) and numbers[arc.to] is some(to) and arc.is_possible() {
-      links.push(Link { from, to, word: none, arc: u32(index), shortfall: 0.0 })
-    }
+  claim if succeeds { is_valid(positions, arcs, start, end) }
+  claim if succeeds {
+    any nodes: List<u32> { result.is_made_from(nodes, positions, arcs, start, end) }
   }
 
-  links.sort_by_int(link => link.to)
+  order = reading_order(positions, arcs, start, end)
+  var links = links_between(order, positions, arcs, start, end)
   set_shortfalls(edit links, arcs, order.size)
   vocabulary = set_words(edit links, arcs)
-  Trellis {
+  prove join_the_nodes(links, order.size)
+  prove are_path_arcs(links, order, arcs, start, end)
+  trellis = Trellis {
     positions: order.map(node => positions[node]),
     shortfalls: node_shortfalls(links, order.size),
     incoming: network(order.size, links.map(link => (Int(link.to), Int(link.from)))),
@@ -57,9 +61,75 @@ pub fn Trellis.new(positions: [Int], arcs: [Arc], start: Int, end: Int) -> Trell
     links,
     vocabulary,
   }
+
+  prove trellis.is_made_from(order, positions, arcs, start, end)
+  trellis
+}
+
+// Whether it has just the nodes and arcs that lie on a path, with their positions and words. Its
+// node n is the caller's `nodes[n]`.
+pub spec fn Trellis.is_made_from(
+  self,
+  nodes: [u32],
+  positions: [Int],
+  arcs: [Arc],
+  start: Int,
+  end: Int,
+) -> Bool {
+  is_reading_order(nodes, positions, arcs, start, end)
+    and @positions.size == nodes.size
+    and (every number, node in nodes { @positions[number] == positions[node] })
+    and are_path_arcs(@links, nodes, arcs, start, end)
+    and every link in @links { has_text(link, @vocabulary, arcs[link.arc].word) }
+}
+
+// Makes a link for each arc that's on a path, and leaves its word and shortfall to be set.
+fn links_between(order: [u32], positions: [Int], arcs: [Arc], start: Int, end: Int) -> List<Link> {
+  proved require is_valid(positions, arcs, start, end)
+  proved require is_reading_order(order, positions, arcs, start, end)
+
+  claim result.size <= arcs.size
+  claim are_path_arcs(result, order, arcs, start, end)
+  claim join_the_nodes(result, order.size)
+
+  var numbers = List<u32?>.filled(positions.size, none)
+  for number, node in order {
+    invariant numbers.size == positions.size
+    invariant every earlier in 0..number { numbers[order[earlier]] == u32(earlier) }
+    invariant every each in 0..numbers.size {
+      if numbers[each] is some(given) { given < number and order[given] == each }
+    }
+
+    numbers[node] = u32(number)
+  }
+
+  var links = List<Link>()
+  for index, arc in arcs {
+    invariant links.size <= index
+    invariant every link in links { link.arc < index and stands_for_arc(link, order, arcs) }
+    invariant every j in 0..links.size {
+      every i in 0..j { links[i].arc != links[j].arc }
+    }
+
+    invariant every earlier in 0..index {
+      if is_arc_on_path(arcs, start, arcs[earlier], end) {
+        any link in links { link.arc == earlier }
+      }
+    }
+
+    if numbers[arc.from] is some(from) and numbers[arc.to] is some(to) and arc.is_possible() {
+      links.push(Link { from, to, word: none, arc: u32(index), shortfall: 0.0 })
+    }
+  }
+
+  links.sort_by_int(link => link.to)
+  proof no_node_is_a_dead_end(links, order, positions, arcs, start, end)
+  links
 }
 
 fn set_shortfalls(edit links: [Link], arcs: [Arc], node_count: Size) fails Problem {
+  claim have_same_ends(links, old links)
+
   log_weights = links.map(link => arcs[link.arc].log_weight())
   var best = List.filled(node_count, -F64.infinity())
   best[0] = 0.0
@@ -84,11 +154,18 @@ fn node_shortfalls(links: [Link], node_count: Size) -> List<F64> {
 }
 
 fn set_words(edit links: [Link], arcs: [Arc]) -> Map<Text, List<u32>> {
+  proved require every link in links { link.arc < arcs.size }
+
   claim lists_links_by_word(result, links)
+  claim have_same_ends(links, old links)
+  claim every id, link in links { identical(link.shortfall, (old links)[id].shortfall) }
+  claim every link in links { has_text(link, result, arcs[link.arc].word) }
 
   var vocabulary = Map<Text, List<u32>>()
   for id in 0..links.size {
     invariant lists_links_by_word(vocabulary, links[..id])
+    invariant have_same_ends(links, old links)
+    invariant every link in links[..id] { has_text(link, vocabulary, arcs[link.arc].word) }
 
     if arcs[links[id].arc].word is some(text) {
       word = vocabulary.position_or_insert(text, [])
@@ -202,27 +279,4 @@ pub fn Trellis.best_path(self) -> List<u32> {
 pub spec fn Trellis.are_words_of(self, words: [u32], phrase: [Text]) -> Bool {
   words.size == phrase.size
     and every i, text in phrase { @vocabulary.position(text) == Int(words[i]) }
-}
-
-spec fn lists_links_by_start(outgoing: graph.Network, links: [Link]) -> Bool {
-  (every node in 0..outgoing.graph.node_count {
-    every id in outgoing.out_edges(node) { id < links.size and links[id].from == node }
-  })
-    and every id, link in links {
-      link.from < outgoing.graph.node_count
-        and any listed in outgoing.out_edges(link.from) { listed == id }
-    }
-}
-
-spec fn lists_links_by_word(vocabulary: Map<Text, List<u32>>, links: [Link]) -> Bool {
-  (every word in 0..vocabulary.size {
-    every id in vocabulary.value_at(word) {
-      id < links.size and links[id].word is some(own) and own == word
-    }
-  })
-    and every id, link in links {
-      if link.word is some(word) {
-        word < vocabulary.size and any listed in vocabulary.value_at(word) { listed == id }
-      }
-    }
 }

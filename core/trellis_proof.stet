@@ -1,0 +1,102 @@
+// The invariants and lemmas which show that a trellis is a faithful copy of the caller's paths.
+
+part of trellis
+
+// Whether the links are just the arcs that lie on a path, once each. Node n is the caller's
+// `nodes[n]`.
+spec fn are_path_arcs(links: [Link], nodes: [u32], arcs: [Arc], start: Int, end: Int) -> Bool {
+  (every link in links { stands_for_arc(link, nodes, arcs) })
+    and (every index, arc in arcs {
+      if is_arc_on_path(arcs, start, arc, end) {
+        any link in links { link.arc == index }
+      }
+    })
+    and every j in 0..links.size {
+      every i in 0..j { links[i].arc != links[j].arc }
+    }
+}
+
+spec fn stands_for_arc(link: Link, nodes: [u32], arcs: [Arc]) -> Bool {
+  link.arc < arcs.size
+    and link.to < nodes.size
+    and has_weight(arcs[link.arc])
+    and arcs[link.arc].from == nodes[link.from]
+    and arcs[link.arc].to == nodes[link.to]
+}
+
+spec fn has_text(link: Link, vocabulary: Map<Text, List<u32>>, text: Text?) -> Bool {
+  if link.word is some(word) {
+    word < vocabulary.size and text == vocabulary.key_at(word)
+  } else {
+    text is none
+  }
+}
+
+// The links are in order of where they end, and no node is a dead end in either direction.
+spec fn join_the_nodes(links: [Link], node_count: Int) -> Bool {
+  (every link in links { link.to < node_count })
+    and (every j in 0..links.size {
+      every i in 0..j { links[i].to <= links[j].to }
+    })
+    and (every node in 1..node_count {
+      any link in links { link.to == node }
+    })
+    and every node in 0..node_count - 1 {
+      any link in links { link.from == node }
+    }
+}
+
+spec fn have_same_ends(links: [Link], before: [Link]) -> Bool {
+  links.size == before.size and every id in 0..links.size {
+    links[id].from == before[id].from
+      and links[id].to == before[id].to
+      and links[id].arc == before[id].arc
+  }
+}
+
+proof fn no_node_is_a_dead_end(
+  links: [Link],
+  nodes: [u32],
+  positions: [Int],
+  arcs: [Arc],
+  start: Int,
+  end: Int,
+) {
+  require is_reading_order(nodes, positions, arcs, start, end)
+  require are_path_arcs(links, nodes, arcs, start, end)
+
+  claim every node in 1..nodes.size {
+    any link in links { link.to == node }
+  } by {
+    has_arc_into(arcs, start, nodes[node], end)
+  }
+
+  claim every node in 0..nodes.size - 1 {
+    any link in links { link.from == node }
+  } by {
+    has_arc_out_of(arcs, start, nodes[node], end)
+  }
+}
+
+spec fn lists_links_by_start(outgoing: graph.Network, links: [Link]) -> Bool {
+  (every node in 0..outgoing.graph.node_count {
+    every id in outgoing.out_edges(node) { id < links.size and links[id].from == node }
+  })
+    and every id, link in links {
+      link.from < outgoing.graph.node_count
+        and any listed in outgoing.out_edges(link.from) { listed == id }
+    }
+}
+
+spec fn lists_links_by_word(vocabulary: Map<Text, List<u32>>, links: [Link]) -> Bool {
+  (every word in 0..vocabulary.size {
+    every id in vocabulary.value_at(word) {
+      id < links.size and links[id].word is some(own) and own == word
+    }
+  })
+    and every id, link in links {
+      if link.word is some(word) {
+        word < vocabulary.size and any listed in vocabulary.value_at(word) { listed == id }
+      }
+    }
+}
