@@ -6,9 +6,10 @@ import unicode
 import ./core/counting { Counter }
 import ./core/flow { Flow, at_most_one }
 import ./core/input
-import ./core/meaning { is_same_place, needs_every_word, reads }
+import ./core/meaning { is_same_place, needs_every_word, reads, reads_at }
 import ./core/places { Ending, combine }
 import ./core/readings { follow }
+import ./core/saying { Copied, is_said, says_the_same }
 import ./core/span
 import ./core/trellis { Trellis }
 
@@ -41,7 +42,28 @@ pub type Lattice { trellis: Trellis, flow: Flow }
 pub fn Lattice.new(positions: [Int], arcs: [Arc], start: Int, end: Int) -> Lattice fails Problem {
   claim if input.has_cycle(arcs) { fails }
 
+  // The lattice says just what the paths from start to end do, and in the same places.
+  claim if succeeds {
+    every phrase: List<Text> {
+      every span: Span {
+        result.says_at(phrase, span) == is_said(positions, arcs, start, end, phrase, span)
+      }
+    }
+  }
+
   trellis = Trellis.new(positions, arcs, start, end)
+  prove every nodes: List<u32> {
+    every phrase: List<Text> {
+      every span: Span {
+        if trellis.is_made_from(nodes, positions, arcs, start, end) {
+          reads_at(trellis, phrase, span) == is_said(positions, arcs, start, end, phrase, span)
+        }
+      }
+    }
+  } by {
+    says_the_same(Copied { positions, arcs, start, end, trellis, nodes }, phrase, span)
+  }
+
   Lattice { flow: Flow.new(trellis), trellis }
 }
 
@@ -121,13 +143,7 @@ pub spec fn Lattice.says(self, phrase: [Text]) -> Bool {
 
 // The same, where the first word starts at the span's start and the last ends at its end.
 pub spec fn Lattice.says_at(self, phrase: [Text], span: Span) -> Bool {
-  any from: u32 {
-    any to: u32 {
-      reads(@trellis, phrase, phrase.size, from, to)
-        and @trellis.positions.get(from) == span.start
-        and @trellis.positions.get(to) == span.end
-    }
-  }
+  reads_at(@trellis, phrase, span)
 }
 
 // Whether some reading that ends at a node covers the same place as the span.

@@ -20,6 +20,17 @@ pub spec fn reads(trellis: Trellis, phrase: [Text], count: Int, from: u32, to: u
   }
 }
 
+// Whether a reading of the whole phrase has exactly this span.
+pub spec fn reads_at(trellis: Trellis, phrase: [Text], span: Span) -> Bool {
+  any from: u32 {
+    any to: u32 {
+      reads(trellis, phrase, phrase.size, from, to)
+        and trellis.positions.get(from) == span.start
+        and trellis.positions.get(to) == span.end
+    }
+  }
+}
+
 // Whether any number of silences and then the word lead from one node to the other.
 pub spec fn says_next(links: [Link], from: u32, word: Int, to: u32) -> Bool {
   any link in links {
