@@ -5,13 +5,14 @@ pub module
 import unicode
 import ./core/counting { Counter }
 import ./core/flow { Flow, at_most_one }
-import ./core/input
+import ./core/input { has_moderate_weights }
 import ./core/meaning { is_same_place, needs_every_word, reads, reads_at }
 import ./core/places { Ending, combine }
 import ./core/readings { follow }
 import ./core/saying { Copied, is_said, says_the_same }
 import ./core/span
 import ./core/trellis { Trellis }
+import ./core/walks { is_valid }
 
 pub type Arc = input.Arc
 pub type Weight = input.Weight
@@ -41,6 +42,8 @@ pub type Lattice { trellis: Trellis, flow: Flow }
 // arcs can be in any order, and those that are on no path from start to end are ignored.
 pub fn Lattice.new(positions: [Int], arcs: [Arc], start: Int, end: Int) -> Lattice fails Problem {
   claim if input.has_cycle(arcs) { fails }
+  claim if succeeds { is_valid(positions, arcs, start, end) }
+  claim if is_valid(positions, arcs, start, end) and has_moderate_weights(arcs) { succeeds }
 
   // The lattice says just what the paths from start to end do, and in the same places.
   claim if succeeds {

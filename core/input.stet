@@ -84,6 +84,13 @@ pub spec fn has_weight(arc: Arc) -> Bool {
     or (arc.weight is :log(logarithm) and logarithm >= F64.min_value())
 }
 
+// Whether the log weights are small enough that no sum of them can overflow.
+pub spec fn has_moderate_weights(arcs: [Arc]) -> Bool {
+  every arc in arcs {
+    if has_weight(arc) { -1e30 <= arc.log_weight() <= 1e30 }
+  }
+}
+
 // Whether there's a way to follow one or more arcs and come back to the same node.
 pub spec fn has_cycle(arcs: [Arc]) -> Bool {
   any walk: List<Size> { is_cycle(arcs, walk) }

@@ -4,7 +4,7 @@
 part trellis_proof
 
 import graph
-import ./input { Arc, Problem, has_cycle, has_weight }
+import ./input { Arc, Problem, has_cycle, has_moderate_weights, has_weight }
 import ./order { is_reading_order, reading_order }
 import ./span { Span }
 import ./walks { has_arc_into, has_arc_out_of, is_arc_on_path, is_valid }
@@ -37,12 +37,14 @@ pub type Trellis {
     every i in 0..j { @positions[i] <= @positions[j] }
   }
   claim join_the_nodes(@links, @positions.size)
+  claim have_shortfalls(@links, @positions.size)
   claim lists_links_by_start(@outgoing, @links)
   claim lists_links_by_word(@vocabulary, @links)
 
 pub fn Trellis.new(positions: [Int], arcs: [Arc], start: Int, end: Int) -> Trellis fails Problem {
   claim if has_cycle(arcs) { fails }
   claim if succeeds { is_valid(positions, arcs, start, end) }
+  claim if is_valid(positions, arcs, start, end) and has_moderate_weights(arcs) { succeeds }
   claim if succeeds {
     any nodes: List<u32> { result.is_made_from(nodes, positions, arcs, start, end) }
   }
@@ -128,19 +130,87 @@ fn links_between(order: [u32], positions: [Int], arcs: [Arc], start: Int, end: I
 }
 
 fn set_shortfalls(edit links: [Link], arcs: [Arc], node_count: Size) fails Problem {
+  proved require node_count > 0, join_the_nodes(links, node_count)
+  proved require every link in links { link.arc < arcs.size and has_weight(arcs[link.arc]) }
+
   claim have_same_ends(links, old links)
+  claim if succeeds { have_shortfalls(links, node_count) }
+  claim if has_moderate_weights(arcs) { succeeds }
 
   log_weights = links.map(link => arcs[link.arc].log_weight())
-  var best = List.filled(node_count, -F64.infinity())
-  best[0] = 0.0
-  for id, link in links {
-    best[link.to] = max(best[link.to], best[link.from] + log_weights[id])
-  }
-
+  best = best_log_weights(links, log_weights, node_count)
+  prove if has_moderate_weights(arcs) { are_moderate(log_weights) }
   for id, edit link in links {
+    invariant have_same_ends(links, old links)
+    invariant every done in 0..id {
+      0.0 <= links[done].shortfall <= F64.max_value()
+        and best[links[done].to].is_finite()
+        and (links[done].shortfall == 0.0)
+          == (best[links[done].to] == best[links[done].from] + log_weights[done])
+    }
+
+    proof shortfall_is_sound(best[link.to], best[link.from] + log_weights[id])
+    prove if are_moderate(log_weights) {
+      (best[link.to] - (best[link.from] + log_weights[id])).is_finite()
+    } by {
+      prove link.from == 0 or any other in old links { other.to == link.from }
+      gap_is_finite(best[link.to], best[link.from], log_weights[id], link.from, link.to)
+    }
+
     link.shortfall = best[link.to] - (best[link.from] + log_weights[id])
     if not link.shortfall.is_finite() { fail :bad_weight(link.arc) }
   }
+}
+
+// Returns the log weight of the heaviest walk from the start to each node. If a sum overflows, some
+// of them aren't finite.
+fn best_log_weights(links: [Link], log_weights: [F64], node_count: Size) -> List<F64> {
+  proved require node_count > 0, join_the_nodes(links, node_count), log_weights.size == links.size
+
+  claim result.size == node_count and result[0] == 0.0
+  claim every id, link in links { not result[link.to] < result[link.from] + log_weights[id] }
+  claim every node in 1..node_count {
+    not result[node].is_finite() or any id, link in links {
+      link.to == node and result[node] == result[link.from] + log_weights[id]
+    }
+  }
+
+  claim if are_moderate(log_weights) {
+    every link in links { is_in_reach(result[link.to], link.to) }
+  }
+
+  var best = List.filled(node_count, -F64.infinity())
+  best[0] = 0.0
+  for id, link in links {
+    invariant best.size == node_count and best[0] == 0.0
+    invariant every done in 0..id {
+      not best[links[done].to] < best[links[done].from] + log_weights[done]
+    }
+
+    invariant every node in 1..node_count {
+      not best[node].is_finite() or any done in 0..id {
+        links[done].to == node and best[node] == best[links[done].from] + log_weights[done]
+      }
+    }
+
+    invariant if are_moderate(log_weights) {
+      (every done in 0..id { is_in_reach(best[links[done].to], links[done].to) })
+        and every node in 1..node_count {
+          best[node] == -F64.infinity() or is_in_reach(best[node], u32.wrap(node))
+        }
+    }
+
+    prove if are_moderate(log_weights) {
+      is_in_reach(best[link.from] + log_weights[id], link.to)
+    } by {
+      prove link.from == 0 or any done in 0..id { links[done].to == link.from }
+      stays_in_reach(best[link.from], log_weights[id], link.from, link.to)
+    }
+
+    best[link.to] = max(best[link.to], best[link.from] + log_weights[id])
+  }
+
+  best
 }
 
 fn node_shortfalls(links: [Link], node_count: Size) -> List<F64> {

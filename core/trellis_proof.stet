@@ -100,3 +100,41 @@ spec fn lists_links_by_word(vocabulary: Map<Text, List<u32>>, links: [Link]) -> 
       }
     }
 }
+
+// No link is better than the best way to its end, and some link is that way.
+spec fn have_shortfalls(links: [Link], node_count: Int) -> Bool {
+  (every link in links { 0.0 <= link.shortfall <= F64.max_value() })
+    and every node in 1..node_count {
+      any link in links { link.to == node and link.shortfall == 0.0 }
+    }
+}
+
+spec fn are_moderate(log_weights: [F64]) -> Bool {
+  every weight in log_weights { -1e30 <= weight <= 1e30 }
+}
+
+// A walk to a node has no more links than the node's number. The extra is room for rounding.
+spec fn is_in_reach(log_weight: F64, node: u32) -> Bool { log_weight.abs() <= F64(node) * 2e30 }
+
+proof fn stays_in_reach(total: F64, weight: F64, from: u32, to: u32) {
+  require is_in_reach(total, from), -1e30 <= weight <= 1e30, from < to
+
+  claim is_in_reach(total + weight, to)
+
+  prove F64(from) + 1.0 <= F64(to)
+}
+
+proof fn shortfall_is_sound(best: F64, offered: F64) {
+  claim if (best - offered).is_finite() {
+    best.is_finite()
+      and offered.is_finite()
+      and (best < offered or best - offered >= 0.0)
+      and (best - offered == 0.0) == (best == offered)
+  }
+}
+
+proof fn gap_is_finite(best: F64, total: F64, weight: F64, from: u32, to: u32) {
+  require is_in_reach(best, to), is_in_reach(total, from), -1e30 <= weight <= 1e30
+
+  claim (best - (total + weight)).is_finite()
+}
