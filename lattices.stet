@@ -2,13 +2,17 @@
 
 pub module
 
+must only panic explicitly
+must terminate
+
 import unicode
 import ./core/counting { Counter }
 import ./core/flow { Flow, at_most_one }
+import ./core/frontier { Reading }
 import ./core/input { has_moderate_weights }
 import ./core/meaning { is_same_place, needs_every_word, reads, reads_at }
-import ./core/places { Ending, combine }
-import ./core/readings { follow }
+import ./core/places { Ending, Place, combine }
+import ./core/readings { Search, follow }
 import ./core/saying { Copied, is_said, says_the_same }
 import ./core/span
 import ./core/trellis { Trellis }
@@ -37,6 +41,7 @@ pub data Hit {
 
 // One document's alternative readings. Each path from its start to its end is a transcript.
 pub type Lattice { trellis: Trellis, flow: Flow }
+  claim @flow.fits(@trellis)
 
 // Node n is at `positions[n]`, in any unit, such as milliseconds or pixels along a line. Nodes and
 // arcs can be in any order, and those that are on no path from start to end are ignored.
@@ -120,21 +125,65 @@ pub fn Lattice.find(self, phrase: [Text]) -> List<Hit> {
   }
 
   search = follow(@trellis, phrase) else return []
-  endings = search.readings.map(reading => Ending {
+  places = @places_of(search.readings)
+  prove every reading in search.readings {
+    any place in places { @says_around(phrase, place.span, reading.to) }
+  }
+
+  var hits = @hits_at(places, search)
+  prove every reading in search.readings {
+    any hit in hits { @says_around(phrase, hit.span, reading.to) }
+  }
+
+  hits.sort_with((a, b) => a.probability > b.probability)
+  hits
+}
+
+fn Lattice.places_of(self, readings: [Reading]) -> List<Place> {
+  proved require every reading in readings { reading.from < reading.to < @trellis.positions.size }
+
+  claim every place in result {
+    any reading in readings { place.span == @trellis.span(reading.from, reading.to) }
+  }
+
+  claim every i in 0..result.size {
+    every j in 0..i { not is_same_place(result[i].span, result[j].span) }
+  }
+
+  claim every reading in readings {
+    any place in result {
+      is_same_place(place.span, @trellis.span(reading.from, reading.to))
+    }
+  }
+
+  claim every place in result {
+    not place.nodes.is_empty() and every node in place.nodes {
+      any reading in readings { reading.to == node }
+    }
+  }
+
+  combine(readings.map(reading => Ending {
     node: reading.to,
     span: @trellis.span(reading.from, reading.to),
     shortfall: reading.shortfall + @trellis.shortfalls[reading.to],
-  })
+  }))
+}
+
+fn Lattice.hits_at(self, places: [Place], search: Search) -> List<Hit> {
+  proved require search.words.size > 0,
+    every node in search.reached { node < @trellis.positions.size }
+  proved require every place in places {
+    not place.nodes.is_empty() and every node in place.nodes { search.reached.has(node) }
+  }
+
+  claim result.size == places.size, every i, hit in result { hit.span == places[i].span }
 
   counter = Counter.new(@trellis, @flow, search.words, search.reached)
-  var hits = combine(endings).map(place => Hit {
+  places.map(place => Hit {
     span: place.span,
     probability: counter.probability(place.nodes),
     expected_count: counter.expected_count(place.nodes),
   })
-
-  hits.sort_with((a, b) => a.probability > b.probability)
-  hits
 }
 
 // Whether connected arcs have the phrase's words, with only silences between them.
@@ -161,6 +210,8 @@ spec fn Lattice.says_around(self, phrase: [Text], span: Span, to: u32) -> Bool {
 }
 
 fn Lattice.word_on(self, id: Size) -> Word? {
+  proved require id < @trellis.links.size
+
   link = @trellis.links[id]
   Word {
     text: try @trellis.text_of(link),
@@ -180,6 +231,7 @@ pub type Index {
   claim every position in 0..@documents.size {
     is_posted(@postings, @documents.value_at(position), position)
   }
+  claim are_below(@postings, @documents.size)
 
 // A hit, and the document that it's in.
 pub data Location { document: Text, span: Span, probability: F64 }
@@ -213,6 +265,7 @@ pub fn Index.add(edit self, name: Str, take lattice: Lattice) fails NameInUse {
       is_posted(@postings, @documents.value_at(position), position)
     }
 
+    invariant are_below(@postings, @documents.size + 1)
     invariant every known, _ in lattice.trellis.vocabulary {
       _rest.has(known)
         or (@postings.get(known) is some(positions) and positions.has(@documents.size))
@@ -278,6 +331,7 @@ pub fn Index.search_words(self, phrase: [Text]) -> Results {
 
 // Returns the documents that have the phrase's rarest word.
 fn Index.candidates(self, phrase: [Text]) -> [Size] {
+  claim every position in result { position < @documents.size }
   claim every position in 0..@documents.size {
     if @documents.value_at(position).says(phrase) { result.has(position) }
   }
@@ -298,5 +352,11 @@ fn Index.candidates(self, phrase: [Text]) -> [Size] {
 spec fn is_posted(postings: Map<Text, List<Size>>, lattice: Lattice, position: Int) -> Bool {
   every word, _ in lattice.trellis.vocabulary {
     postings.get(word) is some(positions) and any listed in positions { listed == position }
+  }
+}
+
+spec fn are_below(postings: Map<Text, List<Size>>, limit: Int) -> Bool {
+  every _, positions in postings {
+    every position in positions { position < limit }
   }
 }

@@ -22,9 +22,24 @@ pub type Counter {
   // How all the paths divide among the states, at each node that isn't `unmatched`.
   portions: Map<u32, List<Portion>>,
 }
+  claim @flow.fits(@trellis)
+  claim every node, listed in @portions {
+    node < @trellis.positions.size and have_states(listed, @matcher)
+  }
+
+pub spec fn Counter.has_reached(self, node: u32) -> Bool { @portions.has(node) }
+
+spec fn have_states(portions: [Portion], matcher: Matcher) -> Bool {
+  every portion in portions { portion.state <= matcher.complete() }
+}
 
 // `reached` has to list, in order, each node that a reading of any start of the phrase reaches.
 pub fn Counter.new(trellis: Trellis, flow: Flow, phrase: [u32], reached: [u32]) -> Counter {
+  proved require flow.fits(trellis), phrase.size > 0
+  proved require every node in reached { node < trellis.positions.size }
+
+  claim every node in reached { result.has_reached(node) }
+
   var counter = Counter { trellis, flow, matcher: Matcher.new(phrase), portions: Map() }
   none_counted = Map<u32, List<Portion>>()
   for node in reached {
@@ -37,6 +52,8 @@ pub fn Counter.new(trellis: Trellis, flow: Flow, phrase: [u32], reached: [u32]) 
 
 // The mean number of times that a path finishes the phrase at one of these nodes.
 pub fn Counter.expected_count(self, ends: [u32]) -> F64 {
+  proved require every node in ends { @has_reached(node) }
+
   var sum = 0.0
   for node in ends { sum += @weight_finishing(node, @portions[node]) }
   sum
@@ -45,9 +62,12 @@ pub fn Counter.expected_count(self, ends: [u32]) -> F64 {
 // The probability that a path finishes the phrase at any of these nodes, which are in order.
 pub fn Counter.probability(self, ends: [u32]) -> F64 {
   require not ends.is_empty()
+  proved require every node in ends { @has_reached(node) }
 
   var uncounted = Map<u32, List<Portion>>(), sum = 0.0, next_end = 0
   for node in ends[0]..=ends[ends.size - 1] {
+    invariant every _, listed in uncounted { have_states(listed, @matcher) }
+
     var arrivals = @arrivals(node, uncounted)
     if node == ends[next_end] {
       sum += @weight_finishing(node, arrivals)
@@ -62,6 +82,8 @@ pub fn Counter.probability(self, ends: [u32]) -> F64 {
 }
 
 fn Counter.weight_finishing(self, node: u32, portions: [Portion]) -> F64 {
+  proved require node < @trellis.positions.size
+
   finishing = portions.first_where(portion => portion.state == @matcher.complete()) else return 0.0
   finishing.fraction * @flow.through[node]
 }
@@ -69,6 +91,11 @@ fn Counter.weight_finishing(self, node: u32, portions: [Portion]) -> F64 {
 // Divides the paths that reach a node among the states. From a node in `uncounted`, it only follows
 // the paths that are listed there.
 fn Counter.arrivals(self, node: u32, uncounted: Map<u32, List<Portion>>) -> List<Portion> {
+  proved require node < @trellis.positions.size
+  proved require every _, listed in uncounted { have_states(listed, @matcher) }
+
+  claim have_states(result, @matcher)
+
   var arrivals = List<Portion>()
   for id in @trellis.links_into(node) {
     link = @trellis.links[id]

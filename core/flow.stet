@@ -13,7 +13,13 @@ pub type Flow {
   pub readonly through: List<F64>,
 }
 
+pub spec fn Flow.fits(self, trellis: Trellis) -> Bool {
+  @shares.size == trellis.links.size and @through.size == trellis.positions.size
+}
+
 pub fn Flow.new(trellis: Trellis) -> Flow {
+  claim result.fits(trellis)
+
   shares = shares_of(trellis)
   var through = List.filled(trellis.node_count(), 0.0)
   through[trellis.node_count() - 1] = 1.0
@@ -23,6 +29,8 @@ pub fn Flow.new(trellis: Trellis) -> Flow {
 }
 
 fn shares_of(trellis: Trellis) -> List<F64> {
+  claim result.size == trellis.links.size
+
   var shares = List.filled(trellis.links.size, 0.0)
 
   // The log of the weight of all the paths to each node, relative to the best of them.

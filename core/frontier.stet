@@ -40,6 +40,12 @@ pub fn Frontier.offer(edit self, reading: Reading) {
 // Removes the reading to the earliest node.
 pub fn Frontier.take_first(edit self) -> Reading? {
   claim if result is some(taken) { (old self).start_of(taken.to) == taken.from }
+  claim if result is some(taken) {
+    every node: u32 {
+      if @has(node) { taken.to < node }
+    }
+  }
+
   claim if result is none {
     every node: u32 { not (old self).has(node) }
   }

@@ -40,6 +40,7 @@ pub fn combine(endings: [Ending]) -> List<Place> {
   }
 
   claim endings.is_empty() or not result.is_empty()
+  claim every place in result { not place.nodes.is_empty() }
 
   spans = mark_places(endings)
   var places = spans.map(span => Place { span, nodes: [] })

@@ -36,24 +36,42 @@ pub fn follow(trellis: Trellis, phrase: [Text]) -> Search? {
     }
   }
 
+  claim if result is some(search) {
+    search.words.size == phrase.size
+      and (every node in search.reached { node < trellis.positions.size })
+      and every reading in search.readings {
+        reading.from < reading.to and search.reached.has(reading.to)
+      }
+  }
+
   proof needs_every_word(trellis, phrase, phrase.size)
   words = try trellis.look_up(phrase)
   var frontier = begin(trellis, words[0]), reached = Set<u32>()
   for count in 1..words.size {
     invariant has_the_readings(frontier, trellis, phrase, count)
+    invariant stays_within(frontier, trellis)
+    invariant every node in reached { node < trellis.positions.size }
 
     frontier = advance(trellis, frontier, words[count], edit reached)
   }
 
   readings = frontier.readings()
   if readings.is_empty() { return none }
-  for reading in readings { reached.add(reading.to) }
+  for done, reading in readings {
+    invariant every node in reached { node < trellis.positions.size }
+    invariant every earlier in readings[..done] { reached.has(earlier.to) }
+
+    reached.add(reading.to)
+  }
 
   Search { words, readings, reached: reached.keys().sorted() }
 }
 
 // Starts a reading at each link that has the word.
 fn begin(trellis: Trellis, word: u32) -> Frontier {
+  proved require word < trellis.vocabulary.size
+
+  claim stays_within(result, trellis)
   claim has_only_word(result, trellis.links, word)
   claim every link in trellis.links {
     if has_word(link, word) { result.has(link.to) }
@@ -75,9 +93,14 @@ fn advance(
   word: u32,
   edit reached: Set<u32>,
 ) -> Frontier {
+  proved require stays_within(waiting, trellis)
+  proved require every node in reached { node < trellis.positions.size }
+
   spec links = trellis.links
   spec before = old waiting
 
+  claim stays_within(result, trellis)
+  claim every node in reached { node < trellis.positions.size }
   claim extends_by_word(links, before, word, result)
   claim every from: u32 {
     every to: u32 {
@@ -87,9 +110,19 @@ fn advance(
 
   var advanced = Frontier.new()
   spec var seen: [u32] = []
+  spec var earliest = 0
 
   // Links only lead to later nodes, so nothing can improve on the first reading that's waiting.
   while waiting.take_first() is some(reading) {
+    decreases trellis.positions.size - earliest
+    invariant earliest <= trellis.positions.size
+    invariant every node: u32 {
+      if waiting.has(node) { earliest <= node }
+    }
+
+    invariant stays_within(waiting, trellis) and stays_within(advanced, trellis)
+    invariant every node in reached { node < trellis.positions.size }
+
     // What's waiting has only stepped over silences, and what has advanced has said the word too.
     invariant extends_by_silence(links, before, waiting)
     invariant extends_by_word(links, before, word, advanced)
@@ -106,6 +139,7 @@ fn advance(
     extend(trellis, reading, word, edit waiting, edit advanced)
     proof gains_silence(links, before, reading, was_waiting, waiting)
     spec seen = seen + [reading.to]
+    spec earliest = reading.to + 1
   }
 
   proof silence_stays_within(links, seen)
@@ -120,6 +154,8 @@ fn extend(
   edit waiting: Frontier,
   edit advanced: Frontier,
 ) {
+  proved require reading.to < trellis.positions.size
+
   claim gains(trellis.links, reading, none, old waiting, waiting)
   claim gains(trellis.links, reading, word, old advanced, advanced)
   claim every link in trellis.links {

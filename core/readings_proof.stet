@@ -14,6 +14,13 @@ spec fn has_the_readings(frontier: Frontier, trellis: Trellis, phrase: [Text], c
     }
 }
 
+// Each reading leads forward, to one of the trellis's nodes.
+spec fn stays_within(frontier: Frontier, trellis: Trellis) -> Bool {
+  every to: u32 {
+    if frontier.start_of(to) is some(from) { from < to < trellis.positions.size }
+  }
+}
+
 // Each reading is a single link with the word.
 spec fn has_only_word(frontier: Frontier, links: [Link], word: u32) -> Bool {
   every to: u32 {

@@ -38,6 +38,10 @@ pub type Trellis {
   }
   claim join_the_nodes(@links, @positions.size)
   claim have_shortfalls(@links, @positions.size)
+  claim @shortfalls.size == @positions.size
+  claim @incoming.graph.node_count == @positions.size, @outgoing.graph.node_count == @positions.size
+  claim @vocabulary.size <= @links.size
+  claim lists_links_by_end(@incoming, @links)
   claim lists_links_by_start(@outgoing, @links)
   claim lists_links_by_word(@vocabulary, @links)
 
@@ -58,7 +62,7 @@ pub fn Trellis.new(positions: [Int], arcs: [Arc], start: Int, end: Int) -> Trell
   trellis = Trellis {
     positions: order.map(node => positions[node]),
     shortfalls: node_shortfalls(links, order.size),
-    incoming: network(order.size, links.map(link => (Int(link.to), Int(link.from)))),
+    incoming: group_by_end(links, order.size),
     outgoing: group_by_start(links, order.size),
     links,
     vocabulary,
@@ -137,7 +141,7 @@ fn set_shortfalls(edit links: [Link], arcs: [Arc], node_count: Size) fails Probl
   claim if succeeds { have_shortfalls(links, node_count) }
   claim if has_moderate_weights(arcs) { succeeds }
 
-  log_weights = links.map(link => arcs[link.arc].log_weight())
+  log_weights = log_weights_of(links, arcs)
   best = best_log_weights(links, log_weights, node_count)
   prove if has_moderate_weights(arcs) { are_moderate(log_weights) }
   for id, edit link in links {
@@ -160,6 +164,12 @@ fn set_shortfalls(edit links: [Link], arcs: [Arc], node_count: Size) fails Probl
     link.shortfall = best[link.to] - (best[link.from] + log_weights[id])
     if not link.shortfall.is_finite() { fail :bad_weight(link.arc) }
   }
+}
+
+fn log_weights_of(links: [Link], arcs: [Arc]) -> List<F64> {
+  proved require every link in links { link.arc < arcs.size }
+
+  links.map(link => arcs[link.arc].log_weight())
 }
 
 // Returns the log weight of the heaviest walk from the start to each node. If a sum overflows, some
@@ -214,6 +224,10 @@ fn best_log_weights(links: [Link], log_weights: [F64], node_count: Size) -> List
 }
 
 fn node_shortfalls(links: [Link], node_count: Size) -> List<F64> {
+  proved require node_count > 0, join_the_nodes(links, node_count)
+
+  claim result.size == node_count
+
   var shortfalls = List.filled(node_count, F64.infinity())
   shortfalls[node_count - 1] = 0.0
   for link in reverse links {
@@ -224,8 +238,9 @@ fn node_shortfalls(links: [Link], node_count: Size) -> List<F64> {
 }
 
 fn set_words(edit links: [Link], arcs: [Arc]) -> Map<Text, List<u32>> {
-  proved require every link in links { link.arc < arcs.size }
+  proved require links.size <= 1 << 30, every link in links { link.arc < arcs.size }
 
+  claim result.size <= links.size
   claim lists_links_by_word(result, links)
   claim have_same_ends(links, old links)
   claim every id, link in links { identical(link.shortfall, (old links)[id].shortfall) }
@@ -250,13 +265,19 @@ fn set_words(edit links: [Link], arcs: [Arc]) -> Map<Text, List<u32>> {
 }
 
 fn group_by_start(links: [Link], node_count: Size) -> graph.Network {
-  claim lists_links_by_start(result, links)
+  proved require fit_a_network(links, node_count)
 
-  network(node_count, links.map(link => (Int(link.from), Int(link.to))))
+  claim result.graph.node_count == node_count, lists_links_by_start(result, links)
+
+  graph.Network.from_edges(node_count, links.map(link => (Int(link.from), Int(link.to)))) else never
 }
 
-fn network(node_count: Size, edges: [(Int, Int)]) -> graph.Network {
-  graph.Network.from_edges(node_count, edges) else panic("reading_order checked the nodes")
+fn group_by_end(links: [Link], node_count: Size) -> graph.Network {
+  proved require fit_a_network(links, node_count)
+
+  claim result.graph.node_count == node_count, lists_links_by_end(result, links)
+
+  graph.Network.from_edges(node_count, links.map(link => (Int(link.to), Int(link.from)))) else never
 }
 
 // Keeps the links that lie on a path which falls short of the best by no more than `beam`.
@@ -281,19 +302,38 @@ pub fn Trellis.pruned(self, beam: F64) -> Trellis {
   pruned
 }
 
-pub fn Trellis.text_of(self, link: Link) -> Str? { @vocabulary.key_at(try link.word) }
+pub fn Trellis.text_of(self, link: Link) -> Str? {
+  proved require if link.word is some(word) { word < @vocabulary.size }
+
+  @vocabulary.key_at(try link.word)
+}
 
 pub fn Trellis.node_count(self) -> Size { @positions.size }
 
 pub fn Trellis.span(self, from: Size, to: Size) -> Span {
+  proved require from <= to < @positions.size
+
   Span { start: @positions[from], end: @positions[to] }
 }
 
 // Returns the indexes in `links` of those that end at a node.
-pub fn Trellis.links_into(self, node: Size) -> [u32] { @incoming.out_edges(node) }
+pub fn Trellis.links_into(self, node: Size) -> [u32] {
+  proved require node < @positions.size
+
+  claim every id in result { id < @links.size and @links[id].to == node }
+  claim every id, link in @links {
+    if link.to == node {
+      any listed in result { listed == id }
+    }
+  }
+
+  @incoming.out_edges(node)
+}
 
 // Returns the indexes in `links` of those that start at a node.
 pub fn Trellis.links_from(self, node: Size) -> [u32] {
+  proved require node < @positions.size
+
   claim every id in result { id < @links.size and @links[id].from == node }
   claim every id, link in @links {
     if link.from == node {
@@ -306,6 +346,8 @@ pub fn Trellis.links_from(self, node: Size) -> [u32] {
 
 // Returns the indexes in `links` of those that have a word.
 pub fn Trellis.links_with(self, word: u32) -> [u32] {
+  proved require word < @vocabulary.size
+
   claim every id in result { id < @links.size and @links[id].word == word }
   claim every id, link in @links {
     if link.word == word {
@@ -332,12 +374,13 @@ pub fn Trellis.look_up(self, phrase: [Text]) -> List<u32>? {
 // Returns the links of the heaviest path. Where several tie, it prefers arcs that were listed
 // first, working back from the end.
 pub fn Trellis.best_path(self) -> List<u32> {
+  claim every id in result { id < @links.size }
+
   var path = List<u32>(), node = @node_count() - 1
   while node > 0 {
     decreases node
 
-    id = @links_into(node).first_where(id => @links[id].shortfall == 0.0)
-      else panic("some link is the best way to reach a node")
+    id = @links_into(node).first_where(id => @links[id].shortfall == 0.0) else never
     path.push(id)
     node = @links[id].from
   }

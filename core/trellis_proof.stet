@@ -138,3 +138,17 @@ proof fn gap_is_finite(best: F64, total: F64, weight: F64, from: u32, to: u32) {
 
   claim (best - (total + weight)).is_finite()
 }
+
+spec fn lists_links_by_end(incoming: graph.Network, links: [Link]) -> Bool {
+  (every node in 0..incoming.graph.node_count {
+    every id in incoming.out_edges(node) { id < links.size and links[id].to == node }
+  })
+    and every id, link in links {
+      link.to < incoming.graph.node_count
+        and any listed in incoming.out_edges(link.to) { listed == id }
+    }
+}
+
+spec fn fit_a_network(links: [Link], node_count: Int) -> Bool {
+  node_count <= 1 << 30 and links.size <= 1 << 30 and every link in links { link.to < node_count }
+}
