@@ -7,7 +7,7 @@ must terminate
 
 import unicode
 import ./core/counting { Counter }
-import ./core/flow { Flow, at_most_one }
+import ./core/flow { Flow, both }
 import ./core/frontier { Reading }
 import ./core/input { has_moderate_weights }
 import ./core/meaning { is_same_place, needs_every_word, reads, reads_at }
@@ -87,8 +87,22 @@ pub fn Lattice.pruned(self, beam: F64) -> Lattice {
 
 // Returns every word that's on some path, in order of where it ends.
 pub fn Lattice.words(self) -> List<Word> {
+  claim every word in result { 0.0 <= word.probability <= 1.0 }
+  claim every i in 0..result.size {
+    every j in 0..i { result[j].span.end <= result[i].span.end }
+  }
+
   var words = List<Word>()
   for id in 0..@trellis.links.size {
+    invariant every word in words { 0.0 <= word.probability <= 1.0 }
+    invariant every i in 0..words.size {
+      every j in 0..i { words[j].span.end <= words[i].span.end }
+    }
+
+    invariant every word in words {
+      id > 0 and word.span.end <= @trellis.positions[@trellis.links[id - 1].to]
+    }
+
     if @word_on(id) is some(word) { words.push(word) }
   }
 
@@ -97,6 +111,8 @@ pub fn Lattice.words(self) -> List<Word> {
 
 // Returns the words on the heaviest path, which is the recognizer's best guess.
 pub fn Lattice.best_transcript(self) -> List<Word> {
+  claim every word in result { 0.0 <= word.probability <= 1.0 }
+
   @trellis.best_path().filter_map(id => @word_on(id))
 }
 
@@ -115,6 +131,11 @@ pub fn Lattice.find(self, phrase: [Text]) -> List<Hit> {
     every j in 0..i { not is_same_place(result[i].span, result[j].span) }
   }
 
+  claim every hit in result { 0.0 <= hit.probability <= 1.0 and hit.expected_count >= 0.0 }
+  claim every i in 0..result.size {
+    every j in 0..i { ranks_above(result[j], result[i]) }
+  }
+
   // No mention is lost: wherever the phrase can end, a reading that ends there has a hit.
   claim every from: u32 {
     every to: u32 {
@@ -130,13 +151,44 @@ pub fn Lattice.find(self, phrase: [Text]) -> List<Hit> {
     any place in places { @says_around(phrase, place.span, reading.to) }
   }
 
-  var hits = @hits_at(places, search)
+  hits = @hits_at(places, search)
   prove every reading in search.readings {
     any hit in hits { @says_around(phrase, hit.span, reading.to) }
   }
 
+  prove every hit in hits { @says_at(phrase, hit.span) }
+  prove every i in 0..hits.size {
+    every j in 0..i { not is_same_place(hits[i].span, hits[j].span) }
+  }
+
+  likeliest_first(hits)
+}
+
+fn likeliest_first(take hits: List<Hit>) -> List<Hit> {
+  proved require every hit in hits { not hit.probability.is_nan() }
+  proved require every i in 0..hits.size {
+    every j in 0..i { hits[j].span.end < hits[i].span.end }
+  }
+
+  claim is_permutation(result, old hits)
+  claim every hit in old hits {
+    any moved in result { identical(moved, hit) }
+  }
+
+  claim every hit in result {
+    any given in old hits { identical(given, hit) }
+  }
+
+  claim every i in 0..result.size {
+    every j in 0..i { ranks_above(result[j], result[i]) }
+  }
+
   hits.sort_with((a, b) => a.probability > b.probability)
   hits
+}
+
+spec fn ranks_above(a: Hit, b: Hit) -> Bool {
+  a.probability > b.probability or (a.probability == b.probability and a.span.end < b.span.end)
 }
 
 fn Lattice.places_of(self, readings: [Reading]) -> List<Place> {
@@ -147,7 +199,9 @@ fn Lattice.places_of(self, readings: [Reading]) -> List<Place> {
   }
 
   claim every i in 0..result.size {
-    every j in 0..i { not is_same_place(result[i].span, result[j].span) }
+    every j in 0..i {
+      result[j].span.end < result[i].span.end and not is_same_place(result[i].span, result[j].span)
+    }
   }
 
   claim every reading in readings {
@@ -177,6 +231,7 @@ fn Lattice.hits_at(self, places: [Place], search: Search) -> List<Hit> {
   }
 
   claim result.size == places.size, every i, hit in result { hit.span == places[i].span }
+  claim every hit in result { 0.0 <= hit.probability <= 1.0 and hit.expected_count >= 0.0 }
 
   counter = Counter.new(@trellis, @flow, search.words, search.reached)
   places.map(place => Hit {
@@ -216,7 +271,7 @@ fn Lattice.word_on(self, id: Size) -> Word? {
   Word {
     text: try @trellis.text_of(link),
     span: @trellis.span(link.from, link.to),
-    probability: at_most_one(@flow.through[link.to] * @flow.shares[id]),
+    probability: both(@flow.through[link.to], @flow.shares[id]),
     arc: link.arc,
   }
 }

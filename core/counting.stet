@@ -4,12 +4,12 @@
 // probability, since a path may say the phrase there twice. For that, the paths are followed across
 // the place, and each is set aside as soon as it has been counted.
 
-import ./flow { Flow, at_most_one }
+import ./flow { Flow, Probability, both, either }
 import ./matcher { Matcher }
 import ./trellis { Trellis }
 
 // Of the paths through some node, the fraction that reach it with the matcher in one state.
-data Portion { state: Size, fraction: F64 }
+data Portion { state: Size, fraction: Probability }
 
 // The paths through a node that no reading reaches.
 const unmatched: List<Portion> = [Portion { state: 0, fraction: 1.0 }]
@@ -54,23 +54,25 @@ pub fn Counter.new(trellis: Trellis, flow: Flow, phrase: [u32], reached: [u32]) 
 pub fn Counter.expected_count(self, ends: [u32]) -> F64 {
   proved require every node in ends { @has_reached(node) }
 
+  claim result >= 0.0
+
   var sum = 0.0
   for node in ends { sum += @weight_finishing(node, @portions[node]) }
   sum
 }
 
 // The probability that a path finishes the phrase at any of these nodes, which are in order.
-pub fn Counter.probability(self, ends: [u32]) -> F64 {
+pub fn Counter.probability(self, ends: [u32]) -> Probability {
   require not ends.is_empty()
   proved require every node in ends { @has_reached(node) }
 
-  var uncounted = Map<u32, List<Portion>>(), sum = 0.0, next_end = 0
+  var uncounted = Map<u32, List<Portion>>(), sum: Probability = 0.0, next_end = 0
   for node in ends[0]..=ends[ends.size - 1] {
     invariant every _, listed in uncounted { have_states(listed, @matcher) }
 
     var arrivals = @arrivals(node, uncounted)
     if node == ends[next_end] {
-      sum += @weight_finishing(node, arrivals)
+      sum = either(sum, @weight_finishing(node, arrivals))
       arrivals.retain(portion => portion.state != @matcher.complete())
       next_end += 1
     }
@@ -78,14 +80,14 @@ pub fn Counter.probability(self, ends: [u32]) -> F64 {
     uncounted[node] = arrivals
   }
 
-  at_most_one(sum)
+  sum
 }
 
-fn Counter.weight_finishing(self, node: u32, portions: [Portion]) -> F64 {
+fn Counter.weight_finishing(self, node: u32, portions: [Portion]) -> Probability {
   proved require node < @trellis.positions.size
 
   finishing = portions.first_where(portion => portion.state == @matcher.complete()) else return 0.0
-  finishing.fraction * @flow.through[node]
+  both(finishing.fraction, @flow.through[node])
 }
 
 // Divides the paths that reach a node among the states. From a node in `uncounted`, it only follows
@@ -101,7 +103,7 @@ fn Counter.arrivals(self, node: u32, uncounted: Map<u32, List<Portion>>) -> List
     link = @trellis.links[id]
     for portion in uncounted.get(link.from) else @portions.get(link.from) else unmatched {
       state = @matcher.step(portion.state, link.word)
-      add(edit arrivals, Portion { state, fraction: portion.fraction * @flow.shares[id] })
+      add(edit arrivals, Portion { state, fraction: both(portion.fraction, @flow.shares[id]) })
     }
   }
 
@@ -112,7 +114,7 @@ fn Counter.arrivals(self, node: u32, uncounted: Map<u32, List<Portion>>) -> List
 fn add(edit portions: List<Portion>, more: Portion) {
   at = portions.partition_point(portion => portion.state < more.state)
   if at < portions.size and portions[at].state == more.state {
-    portions[at].fraction += more.fraction
+    portions[at].fraction = either(portions[at].fraction, more.fraction)
   } else {
     portions.insert(at, more)
   }

@@ -5,12 +5,14 @@
 
 import ./trellis { Trellis }
 
+pub type Probability = F64 where 0.0 <= it <= 1.0
+
 pub type Flow {
   // For each link, the probability that a path came along it, given that it reached the link's end.
-  pub readonly shares: List<F64>,
+  pub readonly shares: List<Probability>,
 
   // For each node, the probability that a path passes through it.
-  pub readonly through: List<F64>,
+  pub readonly through: List<Probability>,
 }
 
 pub spec fn Flow.fits(self, trellis: Trellis) -> Bool {
@@ -20,10 +22,16 @@ pub spec fn Flow.fits(self, trellis: Trellis) -> Bool {
 pub fn Flow.new(trellis: Trellis) -> Flow {
   claim result.fits(trellis)
 
-  shares = shares_of(trellis)
-  var through = List.filled(trellis.node_count(), 0.0)
+  // The prover can't follow `exp` and `ln`, so the shares are checked. All else follows from them.
+  shares = shares_of(trellis).map(share => {
+    Probability.of(share) else panic("a link has part of the weight that reaches its end")
+  })
+
+  var through = List<Probability>.filled(trellis.node_count(), 0.0)
   through[trellis.node_count() - 1] = 1.0
-  for id, link in reverse trellis.links { through[link.from] += through[link.to] * shares[id] }
+  for id, link in reverse trellis.links {
+    through[link.from] = either(through[link.from], both(through[link.to], shares[id]))
+  }
 
   Flow { shares, through }
 }
@@ -56,5 +64,18 @@ fn shares_of(trellis: Trellis) -> List<F64> {
   shares
 }
 
-// Rounding can carry a sum of probabilities just past 1.
-pub fn at_most_one(probability: F64) -> F64 { min(probability, 1.0) }
+// The probability of two events that exclude each other. Rounding can carry their sum just past 1.
+pub fn either(a: Probability, b: Probability) -> Probability {
+  claim result >= a and result >= b
+
+  prove 0.0 <= min(a + b, 1.0) <= 1.0
+  min(a + b, 1.0)
+}
+
+// The probability of two events, where one's is given the other.
+pub fn both(a: Probability, b: Probability) -> Probability {
+  claim result <= a and result <= b
+
+  prove 0.0 <= a * b <= 1.0
+  a * b
+}

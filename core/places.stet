@@ -21,7 +21,9 @@ pub fn combine(endings: [Ending]) -> List<Place> {
   }
 
   claim every i in 0..result.size {
-    every j in 0..i { not is_same_place(result[i].span, result[j].span) }
+    every j in 0..i {
+      result[j].span.end < result[i].span.end and not is_same_place(result[i].span, result[j].span)
+    }
   }
 
   // No ending is lost, and none adds its weight to a place where it wasn't said.
