@@ -5,6 +5,8 @@ pub module
 must only panic explicitly
 must terminate
 
+part core/index_proof
+
 import unicode
 import ./core/counting { Counter }
 import ./core/flow { Flow, both }
@@ -286,7 +288,7 @@ pub type Index {
   claim every position in 0..@documents.size {
     is_posted(@postings, @documents.value_at(position), position)
   }
-  claim are_below(@postings, @documents.size)
+  claim are_in_order(@postings, @documents.size)
 
 // A hit, and the document that it's in.
 pub data Location { document: Text, span: Span, probability: F64 }
@@ -320,7 +322,11 @@ pub fn Index.add(edit self, name: Str, take lattice: Lattice) fails NameInUse {
       is_posted(@postings, @documents.value_at(position), position)
     }
 
-    invariant are_below(@postings, @documents.size + 1)
+    invariant are_in_order(@postings, @documents.size + 1)
+    invariant every known, positions in @postings {
+      if _rest.has(known) { rise_to(positions, @documents.size) }
+    }
+
     invariant every known, _ in lattice.trellis.vocabulary {
       _rest.has(known)
         or (@postings.get(known) is some(positions) and positions.has(@documents.size))
@@ -352,6 +358,22 @@ pub fn Index.search_words(self, phrase: [Text]) -> Results {
     }
   }
 
+  // The locations are just the hits that `find` gives, and a count is the sum of a document's.
+  claim every at in result.locations { @has_hit(phrase, at) }
+  claim every count in result.counts { @has_count(phrase, count) }
+  claim every position in 0..@documents.size {
+    @is_reported(phrase, position, result.locations, result.counts)
+  }
+
+  // Both are ranked, with no repeats.
+  claim every i in 0..result.locations.size {
+    every j in 0..i { @lists_before(result.locations[j], result.locations[i]) }
+  }
+
+  claim every i in 0..result.counts.size {
+    every j in 0..i { @counts_before(result.counts[j], result.counts[i]) }
+  }
+
   var locations = List<Location>(), counts = List<DocumentCount>()
   candidates = @candidates(phrase)
   for done, position in candidates {
@@ -359,24 +381,67 @@ pub fn Index.search_words(self, phrase: [Text]) -> Results {
       @get(at.document) is some(lattice) and lattice.says_at(phrase, at.span)
     }
 
+    invariant every at in locations { @has_hit(phrase, at) }
+    invariant every count in counts { @has_count(phrase, count) }
     invariant every earlier in candidates[..done] {
-      earlier < @documents.size
-        and if @documents.value_at(earlier).says(phrase) {
-          any at in locations { at.document == @documents.key_at(earlier) }
-        }
+      @is_reported(phrase, earlier, locations, counts)
     }
+
+    invariant @has_ties_in_order(locations) and @are_oldest_first(counts)
+    invariant every at in locations { done > 0 and @age(at.document) <= candidates[done - 1] }
+    invariant every count in counts { done > 0 and @age(count.document) <= candidates[done - 1] }
 
     document = @documents.key_at(position)
     hits = @documents.value_at(position).find(phrase)
     if hits.is_empty() { continue }
 
+    prove @age(document) == position
     locations.append(hits.map(hit => Location {
       document,
       span: hit.span,
       probability: hit.probability,
     }))
 
-    counts.push(DocumentCount { document, expected_count: hits.sum(hit => hit.expected_count) })
+    counts.push(DocumentCount { document, expected_count: expected_count_of(hits) })
+  }
+
+  prove every position in 0..@documents.size { @is_reported(phrase, position, locations, counts) }
+  spec unranked = Results { locations, counts }
+  results = @ranked(locations, counts)
+  prove every position in 0..@documents.size {
+    @is_reported(phrase, position, results.locations, results.counts)
+  } by {
+    stays_reported(self, phrase, position, unranked, results)
+  }
+
+  results
+}
+
+fn Index.ranked(self, take locations: List<Location>, take counts: List<DocumentCount>) -> Results {
+  proved require @has_ties_in_order(locations), @are_oldest_first(counts)
+
+  claim every at in locations {
+    any moved in result.locations { identical(moved, at) }
+  }
+
+  claim every at in result.locations {
+    any given in locations { identical(given, at) }
+  }
+
+  claim every count in counts {
+    any moved in result.counts { identical(moved, count) }
+  }
+
+  claim every count in result.counts {
+    any given in counts { identical(given, count) }
+  }
+
+  claim every i in 0..result.locations.size {
+    every j in 0..i { @lists_before(result.locations[j], result.locations[i]) }
+  }
+
+  claim every i in 0..result.counts.size {
+    every j in 0..i { @counts_before(result.counts[j], result.counts[i]) }
   }
 
   locations.sort_with((a, b) => a.probability > b.probability)
@@ -384,9 +449,24 @@ pub fn Index.search_words(self, phrase: [Text]) -> Results {
   Results { locations, counts }
 }
 
+fn expected_count_of(hits: [Hit]) -> F64 {
+  proved require every hit in hits { hit.expected_count >= 0.0 }
+
+  claim result >= 0.0 and result == total_count(hits)
+
+  var sum = 0.0
+  for done, hit in hits {
+    invariant sum >= 0.0 and sum == total_count(hits[..done])
+
+    sum += hit.expected_count
+  }
+
+  sum
+}
+
 // Returns the documents that have the phrase's rarest word.
 fn Index.candidates(self, phrase: [Text]) -> [Size] {
-  claim every position in result { position < @documents.size }
+  claim rise_to(result, @documents.size)
   claim every position in 0..@documents.size {
     if @documents.value_at(position).says(phrase) { result.has(position) }
   }
@@ -402,16 +482,4 @@ fn Index.candidates(self, phrase: [Text]) -> [Size] {
 
   rarest = phrase.min_by(word => @postings.get(word)?.size else 0) else return []
   @postings.get(rarest) else return []
-}
-
-spec fn is_posted(postings: Map<Text, List<Size>>, lattice: Lattice, position: Int) -> Bool {
-  every word, _ in lattice.trellis.vocabulary {
-    postings.get(word) is some(positions) and any listed in positions { listed == position }
-  }
-}
-
-spec fn are_below(postings: Map<Text, List<Size>>, limit: Int) -> Bool {
-  every _, positions in postings {
-    every position in positions { position < limit }
-  }
 }

@@ -1,0 +1,116 @@
+// The terms of the claims about an index, and the invariants of its search.
+
+part of lattices
+
+// Whether `find` gives this location's span and probability in its document.
+spec fn Index.has_hit(self, phrase: [Text], at: Location) -> Bool {
+  @get(at.document) is some(lattice)
+    and lattice.find(phrase) returns _
+    and any hit in lattice.find(phrase) {
+      hit.span == at.span and hit.probability == at.probability
+    }
+}
+
+// Whether its document has hits, and this is the total of their expected counts.
+spec fn Index.has_count(self, phrase: [Text], count: DocumentCount) -> Bool {
+  @get(count.document) is some(lattice)
+    and lattice.find(phrase) returns _
+    and lattice.find(phrase).size > 0
+    and count.expected_count == total_count(lattice.find(phrase))
+}
+
+spec fn total_count(hits: [Hit]) -> F64 {
+  last = hits.last() else return 0.0
+  total_count(hits[..hits.size - 1]) + last.expected_count
+}
+
+// Whether each of a document's hits is a location, and it has a count if it has any.
+spec fn Index.is_reported(
+  self,
+  phrase: [Text],
+  position: Int,
+  locations: [Location],
+  counts: [DocumentCount],
+) -> Bool {
+  0 <= position < @documents.size
+    and if @documents.value_at(position).says(phrase) {
+      @documents.value_at(position).find(phrase) returns _
+        and (any at in locations { at.document == @documents.key_at(position) })
+        and (any count in counts { count.document == @documents.key_at(position) })
+        and every hit in @documents.value_at(position).find(phrase) {
+          any at in locations {
+            at.document == @documents.key_at(position)
+              and at.span == hit.span
+              and at.probability == hit.probability
+          }
+        }
+    }
+}
+
+// How many documents were added before this one.
+spec fn Index.age(self, name: Text) -> Int { @documents.position(name) else @documents.size }
+
+spec fn Index.lists_before(self, a: Location, b: Location) -> Bool {
+  a.probability > b.probability or (a.probability == b.probability and @wins_tie(a, b))
+}
+
+spec fn Index.wins_tie(self, a: Location, b: Location) -> Bool {
+  @age(a.document) < @age(b.document) or (a.document == b.document and a.span.end < b.span.end)
+}
+
+spec fn Index.counts_before(self, a: DocumentCount, b: DocumentCount) -> Bool {
+  a.expected_count > b.expected_count
+    or (a.expected_count == b.expected_count and @age(a.document) < @age(b.document))
+}
+
+// Before they're ranked, any that tie are already in order, so a stable sort leaves them so.
+spec fn Index.has_ties_in_order(self, locations: [Location]) -> Bool {
+  (every at in locations { 0.0 <= at.probability <= 1.0 }) and every i in 0..locations.size {
+    every j in 0..i {
+      if locations[j].probability == locations[i].probability {
+        @wins_tie(locations[j], locations[i])
+      }
+    }
+  }
+}
+
+spec fn Index.are_oldest_first(self, counts: [DocumentCount]) -> Bool {
+  (every count in counts { count.expected_count >= 0.0 }) and every i in 0..counts.size {
+    every j in 0..i { @age(counts[j].document) < @age(counts[i].document) }
+  }
+}
+
+spec fn is_posted(postings: Map<Text, List<Size>>, lattice: Lattice, position: Int) -> Bool {
+  every word, _ in lattice.trellis.vocabulary {
+    postings.get(word) is some(positions) and any listed in positions { listed == position }
+  }
+}
+
+spec fn are_in_order(postings: Map<Text, List<Size>>, limit: Int) -> Bool {
+  every _, positions in postings { rise_to(positions, limit) }
+}
+
+spec fn rise_to(positions: [Size], limit: Int) -> Bool {
+  every i in 0..positions.size {
+    positions[i] < limit and every j in 0..i { positions[j] < positions[i] }
+  }
+}
+
+proof fn stays_reported(
+  index: Index,
+  phrase: [Text],
+  position: Int,
+  before: Results,
+  after: Results,
+) {
+  require index.is_reported(phrase, position, before.locations, before.counts)
+  require every at in before.locations {
+    any moved in after.locations { identical(moved, at) }
+  }
+
+  require every count in before.counts {
+    any moved in after.counts { identical(moved, count) }
+  }
+
+  claim index.is_reported(phrase, position, after.locations, after.counts)
+}
