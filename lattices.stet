@@ -5,20 +5,21 @@ pub module
 must only panic explicitly
 must terminate
 
-part core/index_proof
+part core/index_proof, core/laws
 
 import unicode
 import ./core/counting { Counter }
 import ./core/flow { Flow, both }
 import ./core/frontier { Reading }
+import ./core/heaviest { best_path_is_heaviest, is_heaviest, steps_of }
 import ./core/input { has_moderate_weights }
 import ./core/meaning { is_same_place, needs_every_word, reads, reads_at }
 import ./core/places { Ending, Place, combine }
 import ./core/readings { Search, follow }
 import ./core/saying { Copied, is_said, says_the_same }
 import ./core/span
-import ./core/trellis { Trellis }
-import ./core/walks { is_valid }
+import ./core/trellis { Link, Trellis }
+import ./core/walks { Walk, is_arc_on_path, is_valid }
 
 pub type Arc = input.Arc
 pub type Weight = input.Weight
@@ -51,6 +52,12 @@ pub fn Lattice.new(positions: [Int], arcs: [Arc], start: Int, end: Int) -> Latti
   claim if input.has_cycle(arcs) { fails }
   claim if succeeds { is_valid(positions, arcs, start, end) }
   claim if is_valid(positions, arcs, start, end) and has_moderate_weights(arcs) { succeeds }
+
+  claim if succeeds {
+    result.trellis.is_weighed_by(arcs) and any nodes: List<u32> {
+      result.trellis.is_made_from(nodes, positions, arcs, start, end)
+    }
+  }
 
   // The lattice says just what the paths from start to end do, and in the same places.
   claim if succeeds {
@@ -89,6 +96,14 @@ pub fn Lattice.pruned(self, beam: F64) -> Lattice {
 
 // Returns every word that's on some path, in order of where it ends.
 pub fn Lattice.words(self) -> List<Word> {
+  claim every word in result {
+    any link in @trellis.links { is_word_on(word, @trellis, link) }
+  }
+
+  claim every link in @trellis.links {
+    link.word is none or any word in result { word.arc == link.arc }
+  }
+
   claim every word in result { 0.0 <= word.probability <= 1.0 }
   claim every i in 0..result.size {
     every j in 0..i { result[j].span.end <= result[i].span.end }
@@ -96,6 +111,14 @@ pub fn Lattice.words(self) -> List<Word> {
 
   var words = List<Word>()
   for id in 0..@trellis.links.size {
+    invariant every word in words {
+      any link in @trellis.links { is_word_on(word, @trellis, link) }
+    }
+
+    invariant every link in @trellis.links[..id] {
+      link.word is none or any word in words { word.arc == link.arc }
+    }
+
     invariant every word in words { 0.0 <= word.probability <= 1.0 }
     invariant every i in 0..words.size {
       every j in 0..i { words[j].span.end <= words[i].span.end }
@@ -114,8 +137,21 @@ pub fn Lattice.words(self) -> List<Word> {
 // Returns the words on the heaviest path, which is the recognizer's best guess.
 pub fn Lattice.best_transcript(self) -> List<Word> {
   claim every word in result { 0.0 <= word.probability <= 1.0 }
+  claim any path: List<u32> { @is_best_transcript(result, path) }
 
-  @trellis.best_path().filter_map(id => @word_on(id))
+  var words = List<Word>()
+  path = @trellis.best_path()
+  for done, id in path {
+    invariant every word in words { 0.0 <= word.probability <= 1.0 }
+    invariant are_words_on(words, @trellis, path[..done])
+
+    spec before = words
+    if @word_on(id) is some(word) { words.push(word) }
+    prove path[..done + 1][..done] == path[..done] and identical(words[..before.size], before)
+  }
+
+  prove @is_best_transcript(words, path)
+  words
 }
 
 // Whether some path has the phrase's words in a row, with nothing but silence between them.
@@ -268,6 +304,11 @@ spec fn Lattice.says_around(self, phrase: [Text], span: Span, to: u32) -> Bool {
 
 fn Lattice.word_on(self, id: Size) -> Word? {
   proved require id < @trellis.links.size
+
+  claim (result is none) == (@trellis.links[id].word is none)
+  claim if result is some(word) {
+    is_word_on(word, @trellis, @trellis.links[id]) and 0.0 <= word.probability <= 1.0
+  }
 
   link = @trellis.links[id]
   Word {

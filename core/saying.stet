@@ -66,7 +66,7 @@ pub spec data Copied {
   nodes: List<u32>,
 }
 
-spec fn Copied.is_faithful(self) -> Bool {
+pub spec fn Copied.is_faithful(self) -> Bool {
   @trellis.is_made_from(@nodes, @positions, @arcs, @start, @end)
 }
 
@@ -228,14 +228,9 @@ proof fn walk_is_read(
       and is_silent(copied.trellis.links, middle, to)
   }
 
-  Copied { arcs, start, end, trellis, nodes, .. } = copied
+  Copied { arcs, trellis, .. } = copied
   (earlier, last) = (steps[..steps.size - 1], steps[steps.size - 1])
-  walk_leads(arcs, Walk { steps: earlier }, nodes[from], arcs[last].from)
-  leads_on(arcs, start, nodes[from], arcs[last].from)
-  arc_leads(arcs, last)
-  leads_on(arcs, arcs[last].from, nodes[to], end)
-  prove is_arc_on_path(arcs, start, arcs[last], end)
-
+  last_step_has_link(copied, steps, from, to)
   link = trellis.links.first_where(link => link.arc == last) else return
   prove link.to == to
   if link.word is some(word) {
@@ -252,4 +247,20 @@ proof fn walk_is_read(
   } else {
     walk_is_read(copied, earlier, phrase, count, from, link.from)
   }
+}
+
+// A walk between two of a trellis's nodes is part of a path, so its arcs have links.
+pub proof fn last_step_has_link(copied: Copied, steps: [Int], from: Int, to: Int) {
+  require copied.is_faithful(), 0 <= from < copied.nodes.size, 0 <= to < copied.nodes.size
+  require steps.size > 0, is_walk(copied.arcs, steps, copied.nodes[from], copied.nodes[to])
+
+  claim any link in copied.trellis.links { link.arc == steps[steps.size - 1] }
+
+  Copied { arcs, start, end, nodes, .. } = copied
+  (earlier, last) = (steps[..steps.size - 1], steps[steps.size - 1])
+  walk_leads(arcs, Walk { steps: earlier }, nodes[from], arcs[last].from)
+  leads_on(arcs, start, nodes[from], arcs[last].from)
+  arc_leads(arcs, last)
+  leads_on(arcs, arcs[last].from, nodes[to], end)
+  prove is_arc_on_path(arcs, start, arcs[last], end)
 }

@@ -49,6 +49,7 @@ pub fn Trellis.new(positions: [Int], arcs: [Arc], start: Int, end: Int) -> Trell
   claim if has_cycle(arcs) { fails }
   claim if succeeds { is_valid(positions, arcs, start, end) }
   claim if is_valid(positions, arcs, start, end) and has_moderate_weights(arcs) { succeeds }
+  claim if succeeds { result.is_weighed_by(arcs) }
   claim if succeeds {
     any nodes: List<u32> { result.is_made_from(nodes, positions, arcs, start, end) }
   }
@@ -56,7 +57,12 @@ pub fn Trellis.new(positions: [Int], arcs: [Arc], start: Int, end: Int) -> Trell
   order = reading_order(positions, arcs, start, end)
   var links = links_between(order, positions, arcs, start, end)
   set_shortfalls(edit links, arcs, order.size)
+  spec weighed = links
   vocabulary = set_words(edit links, arcs)
+  prove every best: List<F64> {
+    if are_best_weights(best, weighed, arcs) { are_best_weights(best, links, arcs) }
+  }
+
   prove join_the_nodes(links, order.size)
   prove are_path_arcs(links, order, arcs, start, end)
   trellis = Trellis {
@@ -87,6 +93,20 @@ pub spec fn Trellis.is_made_from(
     and (every number, node in nodes { @positions[number] == positions[node] })
     and are_path_arcs(@links, nodes, arcs, start, end)
     and every link in @links { has_text(link, @vocabulary, arcs[link.arc].word) }
+}
+
+// Whether its shortfalls come from these arcs' weights.
+pub spec fn Trellis.is_weighed_by(self, arcs: [Arc]) -> Bool {
+  any best: List<F64> { are_best_weights(best, @links, arcs) }
+}
+
+// Whether the path's links are connected, and each is the best way to reach its end.
+pub spec fn Trellis.is_best_way(self, path: [u32], from: Int, to: Int) -> Bool {
+  if path.size == 0 { return from == to }
+  (every id in path { id < @links.size and @links[id].shortfall == 0.0 })
+    and @links[path[0]].from == from
+    and (every i in 1..path.size { @links[path[i - 1]].to == @links[path[i]].from })
+    and @links[path[path.size - 1]].to == to
 }
 
 // Makes a link for each arc that's on a path, and leaves its word and shortfall to be set.
@@ -139,6 +159,10 @@ fn set_shortfalls(edit links: [Link], arcs: [Arc], node_count: Size) fails Probl
 
   claim have_same_ends(links, old links)
   claim if succeeds { have_shortfalls(links, node_count) }
+  claim if succeeds {
+    any best: List<F64> { are_best_weights(best, links, arcs) }
+  }
+
   claim if has_moderate_weights(arcs) { succeeds }
 
   log_weights = log_weights_of(links, arcs)
@@ -149,6 +173,7 @@ fn set_shortfalls(edit links: [Link], arcs: [Arc], node_count: Size) fails Probl
     invariant every done in 0..id {
       0.0 <= links[done].shortfall <= F64.max_value()
         and best[links[done].to].is_finite()
+        and (best[links[done].from] + log_weights[done]).is_finite()
         and (links[done].shortfall == 0.0)
           == (best[links[done].to] == best[links[done].from] + log_weights[done])
     }
@@ -164,6 +189,9 @@ fn set_shortfalls(edit links: [Link], arcs: [Arc], node_count: Size) fails Probl
     link.shortfall = best[link.to] - (best[link.from] + log_weights[id])
     if not link.shortfall.is_finite() { fail :bad_weight(link.arc) }
   }
+
+  prove every weight in log_weights { weight.is_finite() }
+  prove are_best_weights(best, links, arcs)
 }
 
 fn log_weights_of(links: [Link], arcs: [Arc]) -> List<F64> {
@@ -374,11 +402,19 @@ pub fn Trellis.look_up(self, phrase: [Text]) -> List<u32>? {
 // Returns the links of the heaviest path. Where several tie, it prefers arcs that were listed
 // first, working back from the end.
 pub fn Trellis.best_path(self) -> List<u32> {
-  claim every id in result { id < @links.size }
+  claim @is_best_way(result, 0, @positions.size - 1)
 
   var path = List<u32>(), node = @node_count() - 1
   while node > 0 {
     decreases node
+    invariant 0 <= node < @positions.size
+    invariant every id in path { id < @links.size and @links[id].shortfall == 0.0 }
+    invariant every i in 1..path.size { @links[path[i]].to == @links[path[i - 1]].from }
+    invariant if path.size == 0 {
+      node == @positions.size - 1
+    } else {
+      @links[path[0]].to == @positions.size - 1 and @links[path[path.size - 1]].from == node
+    }
 
     id = @links_into(node).first_where(id => @links[id].shortfall == 0.0) else never
     path.push(id)

@@ -109,6 +109,19 @@ spec fn have_shortfalls(links: [Link], node_count: Int) -> Bool {
     }
 }
 
+// No link offers its end more than that node's best, and one with no shortfall offers as much.
+pub spec fn are_best_weights(best: [F64], links: [Link], arcs: [Arc]) -> Bool {
+  best.size > 0 and best[0] == 0.0 and every link in links {
+    link.to < best.size
+      and link.arc < arcs.size
+      and arcs[link.arc].log_weight().is_finite()
+      and best[link.from] + arcs[link.arc].log_weight() <= best[link.to]
+      and if link.shortfall == 0.0 {
+        best[link.from] + arcs[link.arc].log_weight() == best[link.to]
+      }
+  }
+}
+
 spec fn are_moderate(log_weights: [F64]) -> Bool {
   every weight in log_weights { -1e30 <= weight <= 1e30 }
 }
