@@ -14,11 +14,27 @@ fn Reading.is_better_than(self, other: Reading) -> Bool {
 pub type Frontier { by_node: SortedMap<u32, Reading> }
   claim @by_node.is_valid()
   claim every entry in @by_node.entries() { entry.key == entry.value.to }
+  claim every entry in @by_node.entries() { entry.value.shortfall >= 0.0 }
 
 // Where the reading to a node starts, if there is one.
 pub spec fn Frontier.start_of(self, node: u32) -> u32? { @by_node.get(node)?.from }
 
 pub spec fn Frontier.has(self, node: u32) -> Bool { @start_of(node) is not none }
+
+pub spec fn Frontier.has_best(self, node: u32, from: u32) -> Bool {
+  @by_node.get(node) is some(reading) and reading.is_best_from(from)
+}
+
+// Whether it has no shortfall, and starts no earlier than this.
+pub spec fn Reading.is_best_from(self, from: u32) -> Bool { @shortfall == 0.0 and @from >= from }
+
+pub spec fn Frontier.keeps_best_of(self, before: Frontier) -> Bool {
+  every node: u32 {
+    every from: u32 {
+      if before.has_best(node, from) { @has_best(node, from) }
+    }
+  }
+}
 
 pub fn Frontier.new() -> Frontier {
   claim every node: u32 { not result.has(node) }
@@ -27,6 +43,13 @@ pub fn Frontier.new() -> Frontier {
 }
 
 pub fn Frontier.offer(edit self, reading: Reading) {
+  proved require reading.shortfall >= 0.0
+
+  claim @keeps_best_of(old self)
+  claim every from: u32 {
+    if reading.is_best_from(from) { @has_best(reading.to, from) }
+  }
+
   claim @has(reading.to)
   claim every node: u32 {
     @start_of(node) == (old self).start_of(node)
@@ -54,6 +77,16 @@ pub fn Frontier.take_first(edit self) -> Reading? {
     @start_of(node) == if result?.to == node { none } else { (old self).start_of(node) }
   }
 
+  claim if result is some(taken) {
+    taken.shortfall >= 0.0 and every node: u32 {
+      every from: u32 {
+        if (old self).has_best(node, from) {
+          if node == taken.to { taken.is_best_from(from) } else { @has_best(node, from) }
+        }
+      }
+    }
+  }
+
   @by_node.pop_first()?.value
 }
 
@@ -66,5 +99,21 @@ pub fn Frontier.readings(self) -> List<Reading> {
     }
   }
 
+  claim are_in_node_order(result)
+  claim every node: u32 {
+    every from: u32 {
+      if @has_best(node, from) {
+        any reading in result { reading.to == node and reading.is_best_from(from) }
+      }
+    }
+  }
+
+  proof @by_node.is_ascending_when_valid()
   @by_node.values()
+}
+
+pub spec fn are_in_node_order(readings: [Reading]) -> Bool {
+  every i in 0..readings.size {
+    readings[i].shortfall >= 0.0 and every j in 0..i { readings[j].to < readings[i].to }
+  }
 }

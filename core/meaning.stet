@@ -46,6 +46,44 @@ pub spec fn is_silent(links: [Link], from: u32, to: u32) -> Bool {
   }
 }
 
+// Like `reads`, but along links that have no shortfall, as the best path's are.
+pub spec fn reads_best(trellis: Trellis, phrase: [Text], count: Int, from: u32, to: u32) -> Bool {
+  decreases count
+
+  if not 1 <= count <= phrase.size { return false }
+  word = trellis.vocabulary.position(phrase[count - 1]) else return false
+  if count == 1 {
+    any link in trellis.links {
+      link.from == from and link.to == to and has_word(link, word) and link.shortfall == 0.0
+    }
+  } else {
+    any middle: u32 {
+      reads_best(trellis, phrase, count - 1, from, middle)
+        and says_next_best(trellis.links, middle, word, to)
+    }
+  }
+}
+
+pub spec fn says_next_best(links: [Link], from: u32, word: Int, to: u32) -> Bool {
+  any link in links {
+    link.to == to
+      and has_word(link, word)
+      and link.shortfall == 0.0
+      and is_best_silence(links, from, link.from)
+  }
+}
+
+pub spec fn is_best_silence(links: [Link], from: u32, to: u32) -> Bool {
+  decreases to
+
+  from == to or any link in links {
+    link.to == to
+      and link.word is none
+      and link.shortfall == 0.0
+      and is_best_silence(links, from, link.from)
+  }
+}
+
 pub spec fn has_word(link: Link, word: Int) -> Bool { link.word is some(own) and own == word }
 
 // Spans cover the same place if they end together, or if they do more than touch and share at least

@@ -5,8 +5,11 @@
 
 part readings_proof
 
-import ./frontier { Frontier, Reading }
-import ./meaning { has_word, is_silent, needs_every_word, reads, says_next }
+import ./frontier { Frontier, Reading, are_in_node_order }
+import ./meaning {
+  has_word, is_best_silence, is_silent, needs_every_word, reads, reads_best, says_next,
+  says_next_best,
+}
 import ./trellis { Link, Trellis }
 
 pub data Search {
@@ -44,11 +47,23 @@ pub fn follow(trellis: Trellis, phrase: [Text]) -> Search? {
       }
   }
 
+  // Where a reading with no shortfall ends, the one that's kept is as good, and no longer.
+  claim if result is some(search) {
+    are_in_node_order(search.readings) and every from: u32 {
+      every to: u32 {
+        if reads_best(trellis, phrase, phrase.size, from, to) {
+          any reading in search.readings { reading.to == to and reading.is_best_from(from) }
+        }
+      }
+    }
+  }
+
   proof needs_every_word(trellis, phrase, phrase.size)
   words = try trellis.look_up(phrase)
   var frontier = begin(trellis, words[0]), reached = Set<u32>()
   for count in 1..words.size {
     invariant has_the_readings(frontier, trellis, phrase, count)
+    invariant has_the_best(frontier, trellis, phrase, count)
     invariant stays_within(frontier, trellis)
     invariant every node in reached { node < trellis.positions.size }
 
@@ -77,8 +92,13 @@ fn begin(trellis: Trellis, word: u32) -> Frontier {
     if has_word(link, word) { result.has(link.to) }
   }
 
+  claim every link in trellis.links { begins_best(link, word, result) }
+
   var frontier = Frontier.new()
-  for id in trellis.links_with(word) {
+  ids = trellis.links_with(word)
+  for done, id in ids {
+    invariant every i in 0..done { begins_best(trellis.links[ids[i]], word, frontier) }
+
     link = trellis.links[id]
     frontier.offer(Reading { from: link.from, to: link.to, shortfall: link.shortfall })
   }
@@ -108,9 +128,20 @@ fn advance(
     }
   }
 
+  claim every from: u32 {
+    every middle: u32 {
+      every to: u32 {
+        if before.has_best(middle, from) and says_next_best(links, middle, word, to) {
+          result.has_best(to, from)
+        }
+      }
+    }
+  }
+
   var advanced = Frontier.new()
   spec var seen: [u32] = []
   spec var earliest = 0
+  proof best_waits_its_turn(links, word, before, waiting, advanced, earliest)
 
   // Links only lead to later nodes, so nothing can improve on the first reading that's waiting.
   while waiting.take_first() is some(reading) {
@@ -134,12 +165,24 @@ fn advance(
       if seen.has(link.from) { is_followed(link, word, seen, waiting, advanced) }
     }
 
+    invariant follows_best(links, word, before, waiting, advanced, earliest)
+    invariant has_next_best(links, before, waiting, earliest)
+
+    prove every from: u32 {
+      every node: u32 {
+        if earliest <= node <= reading.to and is_ahead(links, before, from, node) {
+          node == reading.to and reading.is_best_from(from)
+        }
+      }
+    }
+
     reached.add(reading.to)
     spec was_waiting = waiting
     extend(trellis, reading, word, edit waiting, edit advanced)
     proof gains_silence(links, before, reading, was_waiting, waiting)
     spec seen = seen + [reading.to]
     spec earliest = reading.to + 1
+    proof best_waits_its_turn(links, word, before, waiting, advanced, earliest)
   }
 
   proof silence_stays_within(links, seen)
@@ -154,7 +197,16 @@ fn extend(
   edit waiting: Frontier,
   edit advanced: Frontier,
 ) {
-  proved require reading.to < trellis.positions.size
+  proved require reading.to < trellis.positions.size, reading.shortfall >= 0.0
+
+  claim waiting.keeps_best_of(old waiting) and advanced.keeps_best_of(old advanced)
+  claim every link in trellis.links {
+    every from: u32 {
+      if link.from == reading.to and reading.is_best_from(from) {
+        carries_best(link, word, from, waiting, advanced)
+      }
+    }
+  }
 
   claim gains(trellis.links, reading, none, old waiting, waiting)
   claim gains(trellis.links, reading, word, old advanced, advanced)
@@ -168,8 +220,19 @@ fn extend(
       is_followed(trellis.links[ids[i]], word, [], waiting, advanced)
     }
 
+    invariant waiting.keeps_best_of(old waiting) and advanced.keeps_best_of(old advanced)
+    invariant every i in 0..done {
+      every from: u32 {
+        if reading.is_best_from(from) {
+          carries_best(trellis.links[ids[i]], word, from, waiting, advanced)
+        }
+      }
+    }
+
     link = trellis.links[id]
     longer = Reading { ..reading, to: link.to, shortfall: reading.shortfall + link.shortfall }
+    prove longer.shortfall >= 0.0
+    prove if reading.shortfall == 0.0 and link.shortfall == 0.0 { longer.shortfall == 0.0 }
     if link.word is none {
       waiting.offer(longer)
     } else if link.word == word {

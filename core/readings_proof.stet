@@ -121,3 +121,132 @@ proof fn silence_stays_within_to(links: [Link], seen: [u32], from: u32, to: u32)
   )
   if last is some(link) { silence_stays_within_to(links, seen, from, link.from) }
 }
+
+// The rest shows that a reading with no shortfall is only ever dropped for one as good.
+
+spec fn has_the_best(frontier: Frontier, trellis: Trellis, phrase: [Text], count: Int) -> Bool {
+  every from: u32 {
+    every to: u32 {
+      if reads_best(trellis, phrase, count, from, to) { frontier.has_best(to, from) }
+    }
+  }
+}
+
+spec fn begins_best(link: Link, word: u32, frontier: Frontier) -> Bool {
+  if has_word(link, word) and link.shortfall == 0.0 { frontier.has_best(link.to, link.from) }
+}
+
+// If the search should take this link, and it has no shortfall, then nor has the reading to its
+// end.
+spec fn carries_best(
+  link: Link,
+  word: u32,
+  from: u32,
+  waiting: Frontier,
+  advanced: Frontier,
+) -> Bool {
+  if link.shortfall == 0.0 {
+    (if link.word is none { waiting.has_best(link.to, from) })
+      and if link.word == word { advanced.has_best(link.to, from) }
+  }
+}
+
+// Whether one of the frontier's readings and then silences lead to the node, with no shortfall.
+spec fn is_ahead(links: [Link], before: Frontier, from: u32, node: u32) -> Bool {
+  any middle: u32 {
+    before.has_best(middle, from) and is_best_silence(links, middle, node)
+  }
+}
+
+// The nodes before `earliest` have been dealt with, and nothing has been lost at the others.
+spec fn follows_best(
+  links: [Link],
+  word: u32,
+  before: Frontier,
+  waiting: Frontier,
+  advanced: Frontier,
+  earliest: Int,
+) -> Bool {
+  (every from: u32 {
+    every node: u32 {
+      if node >= earliest and before.has_best(node, from) { waiting.has_best(node, from) }
+    }
+  })
+    and every from: u32 {
+      every link in links {
+        if link.from < earliest and is_ahead(links, before, from, link.from) {
+          (link.word is none and link.to < earliest)
+            or carries_best(link, word, from, waiting, advanced)
+        }
+      }
+    }
+}
+
+// A node that's ahead has its best reading by the time that it's the first to be waiting.
+spec fn has_next_best(links: [Link], before: Frontier, waiting: Frontier, earliest: Int) -> Bool {
+  every from: u32 {
+    every node: u32 {
+      if node >= earliest and is_ahead(links, before, from, node) { is_due(waiting, from, node) }
+    }
+  }
+}
+
+spec fn is_due(waiting: Frontier, from: u32, node: u32) -> Bool {
+  waiting.has_best(node, from) or any other: u32 { other < node and waiting.has(other) }
+}
+
+proof fn best_waits_its_turn(
+  links: [Link],
+  word: u32,
+  before: Frontier,
+  waiting: Frontier,
+  advanced: Frontier,
+  earliest: Int,
+) {
+  require follows_best(links, word, before, waiting, advanced, earliest)
+
+  claim has_next_best(links, before, waiting, earliest)
+
+  prove every from: u32 {
+    every middle: u32 {
+      every node: u32 {
+        if node >= earliest
+            and before.has_best(middle, from)
+            and is_best_silence(links, middle, node) {
+          is_due(waiting, from, node)
+        }
+      }
+    }
+  } by {
+    silence_is_due(links, word, before, waiting, advanced, earliest, from, middle, node)
+  }
+}
+
+proof fn silence_is_due(
+  links: [Link],
+  word: u32,
+  before: Frontier,
+  waiting: Frontier,
+  advanced: Frontier,
+  earliest: Int,
+  from: u32,
+  middle: u32,
+  node: u32,
+) {
+  require follows_best(links, word, before, waiting, advanced, earliest)
+  require node >= earliest, before.has_best(middle, from), is_best_silence(links, middle, node)
+
+  decreases node
+
+  claim is_due(waiting, from, node)
+
+  last = links.first_where(
+    link => link.to == node
+      and link.word is none
+      and link.shortfall == 0.0
+      and is_best_silence(links, middle, link.from)
+  )
+  if last is some(link) and link.from >= earliest {
+    silence_is_due(links, word, before, waiting, advanced, earliest, from, middle, link.from)
+  }
+}
