@@ -10,11 +10,13 @@ part core/index_proof, core/laws
 import unicode
 import ./core/counting { Counter }
 import ./core/flow { Flow, both }
-import ./core/frontier { Reading }
+import ./core/frontier { Reading, are_in_node_order }
 import ./core/heaviest { best_path_is_heaviest, is_heaviest, steps_of }
 import ./core/input { has_moderate_weights }
-import ./core/meaning { is_same_place, needs_every_word, reads, reads_at }
-import ./core/places { Ending, Place, combine }
+import ./core/meaning {
+  is_best_silence, is_same_place, best_is_read, needs_every_word, reads, reads_at, reads_best,
+}
+import ./core/places { Ending, Place, combine, covers_from_behind }
 import ./core/readings { Search, follow }
 import ./core/saying { Copied, is_said, says_the_same }
 import ./core/span
@@ -183,10 +185,28 @@ pub fn Lattice.find(self, phrase: [Text]) -> List<Hit> {
     }
   }
 
-  search = follow(@trellis, phrase) else return []
+  claim every span: Span {
+    if @says_best_at(phrase, span) {
+      any hit in result { is_same_place(hit.span, span) }
+    }
+  }
+
+  search = follow(@trellis, phrase) else {
+    proof best_is_read(@trellis, phrase, phrase.size)
+    return []
+  }
+
   places = @places_of(search.readings)
   prove every reading in search.readings {
     any place in places { @says_around(phrase, place.span, reading.to) }
+  }
+
+  prove every span: Span {
+    if @says_best_at(phrase, span) {
+      any place in places { is_same_place(place.span, span) }
+    }
+  } by {
+    best_has_a_place(self, phrase, span, search.readings, places)
   }
 
   hits = @hits_at(places, search)
@@ -231,7 +251,9 @@ spec fn ranks_above(a: Hit, b: Hit) -> Bool {
 
 fn Lattice.places_of(self, readings: [Reading]) -> List<Place> {
   proved require every reading in readings { reading.from < reading.to < @trellis.positions.size }
+  proved require are_in_node_order(readings)
 
+  claim @covers_the_best(result, readings)
   claim every place in result {
     any reading in readings { place.span == @trellis.span(reading.from, reading.to) }
   }
@@ -254,11 +276,20 @@ fn Lattice.places_of(self, readings: [Reading]) -> List<Place> {
     }
   }
 
-  combine(readings.map(reading => Ending {
+  endings = readings.map(reading => Ending {
     node: reading.to,
     span: @trellis.span(reading.from, reading.to),
     shortfall: reading.shortfall + @trellis.shortfalls[reading.to],
-  }))
+  })
+
+  prove every ending in endings { ending.shortfall >= 0.0 }
+  prove every i, reading in readings {
+    if reading.shortfall == 0.0 and @trellis.shortfalls[reading.to] == 0.0 {
+      endings[i].shortfall == 0.0
+    }
+  }
+
+  combine(endings)
 }
 
 fn Lattice.hits_at(self, places: [Place], search: Search) -> List<Hit> {
@@ -329,7 +360,7 @@ pub type Index {
   claim every position in 0..@documents.size {
     is_posted(@postings, @documents.value_at(position), position)
   }
-  claim are_in_order(@postings, @documents.size)
+  claim are_rising(@postings, @documents.size)
 
 // A hit, and the document that it's in.
 pub data Location { document: Text, span: Span, probability: F64 }
@@ -363,7 +394,7 @@ pub fn Index.add(edit self, name: Str, take lattice: Lattice) fails NameInUse {
       is_posted(@postings, @documents.value_at(position), position)
     }
 
-    invariant are_in_order(@postings, @documents.size + 1)
+    invariant are_rising(@postings, @documents.size + 1)
     invariant every known, positions in @postings {
       if _rest.has(known) { rise_to(positions, @documents.size) }
     }

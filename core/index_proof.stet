@@ -86,7 +86,7 @@ spec fn is_posted(postings: Map<Text, List<Size>>, lattice: Lattice, position: I
   }
 }
 
-spec fn are_in_order(postings: Map<Text, List<Size>>, limit: Int) -> Bool {
+spec fn are_rising(postings: Map<Text, List<Size>>, limit: Int) -> Bool {
   every _, positions in postings { rise_to(positions, limit) }
 }
 

@@ -38,6 +38,28 @@ pub proof fn best_transcript_is_heaviest(positions: [Int], arcs: [Arc], start: I
   }
 }
 
+// Wherever the best transcript has a phrase, `find` has a hit that covers the same place.
+pub proof fn best_transcript_is_found(lattice: Lattice, phrase: [Text], first: Int, span: Span) {
+  claim if lattice.best_transcript() returns words {
+    if lattice.find(phrase) returns hits {
+      if has_phrase(words, first, phrase, span) {
+        any hit in hits { is_same_place(hit.span, span) }
+      }
+    }
+  }
+
+  if lattice.best_transcript() returns words {
+    prove every path: List<u32> {
+      if lattice.is_best_transcript(words, path) and has_phrase(words, first, phrase, span) {
+        lattice.says_best_at(phrase, span)
+      }
+    } by {
+      last_node = u32(lattice.trellis.positions.size - 1)
+      best_way_reads(lattice.trellis, words, path, last_node, first, phrase, phrase.size)
+    }
+  }
+}
+
 // The words are just those of the arcs that lie on a path, with their own positions.
 pub proof fn words_are_those_on_paths(positions: [Int], arcs: [Arc], start: Int, end: Int) {
   claim if Lattice.new(positions, arcs, start, end) returns lattice {
@@ -115,4 +137,133 @@ proof fn words_are_the_arcs(copied: Copied, words: [Word], path: [u32]) {
     if link.word is none { words } else { words[..words.size - 1] },
     earlier,
   )
+}
+
+// Whether the words from `first` on begin with the phrase, and it has this span.
+spec fn has_phrase(words: [Word], first: Int, phrase: [Text], span: Span) -> Bool {
+  phrase.size > 0
+    and 0 <= first <= words.size - phrase.size
+    and (every i, text in phrase { words[first + i].text == text })
+    and words[first].span.start == span.start
+    and words[first + phrase.size - 1].span.end == span.end
+}
+
+// Whether a path with no shortfall says the phrase with this span.
+spec fn Lattice.says_best_at(self, phrase: [Text], span: Span) -> Bool {
+  opaque
+
+  any from: u32 {
+    any to: u32 {
+      is_best_reading(@trellis, phrase, phrase.size, from, to, span.start, span.end)
+    }
+  }
+}
+
+spec fn is_best_reading(
+  trellis: Trellis,
+  phrase: [Text],
+  count: Int,
+  from: u32,
+  to: u32,
+  start: Int,
+  end: Int,
+) -> Bool {
+  reads_best(trellis, phrase, count, from, to)
+    and trellis.shortfalls.get(to) == 0.0
+    and trellis.positions.get(from) == start
+    and trellis.positions.get(to) == end
+}
+
+proof fn best_way_reads(
+  trellis: Trellis,
+  words: [Word],
+  path: [u32],
+  node: u32,
+  first: Int,
+  phrase: [Text],
+  count: Int,
+) {
+  require trellis.is_best_way(path, 0, node), trellis.shortfalls.get(node) == 0.0
+  require are_words_on(words, trellis, path)
+  require 1 <= count <= phrase.size, 0 <= first <= words.size - count
+  require every i in 0..count { words[first + i].text == phrase[i] }
+
+  decreases path.size
+
+  spec start = words[first].span.start
+  spec end = words[first + count - 1].span.end
+
+  claim any from: u32 {
+    any to: u32 {
+      is_best_reading(trellis, phrase, count, from, to, start, end)
+        and (first + count < words.size or is_best_silence(trellis.links, to, node))
+    }
+  }
+
+  last = path.last() else return
+  link = trellis.links[last]
+  earlier = path[..path.size - 1]
+  prove trellis.shortfalls[link.from] == 0.0
+  prove trellis.is_best_way(earlier, 0, link.from)
+  if link.word is none {
+    best_way_reads(trellis, words, earlier, link.from, first, phrase, count)
+  } else if first + count < words.size {
+    best_way_reads(trellis, words[..words.size - 1], earlier, link.from, first, phrase, count)
+  } else {
+    prove is_word_on(words[first + count - 1], trellis, link)
+    prove words[first + count - 1].text == phrase[count - 1]
+    prove is_best_silence(trellis.links, node, node)
+    if count == 1 {
+      prove is_best_reading(trellis, phrase, count, link.from, node, start, end)
+    } else {
+      best_way_reads(trellis, words[..words.size - 1], earlier, link.from, first, phrase, count - 1)
+      prove every from: u32 {
+        every to: u32 {
+          if reads_best(trellis, phrase, count - 1, from, to)
+              and is_best_silence(trellis.links, to, link.from)
+              and trellis.positions.get(from) == start {
+            is_best_reading(trellis, phrase, count, from, node, start, end)
+          }
+        }
+      }
+    }
+  }
+}
+
+spec fn Lattice.covers_the_best(self, places: [Place], readings: [Reading]) -> Bool {
+  every reading in readings {
+    reading.from < reading.to < @trellis.positions.size
+      and if reading.shortfall == 0.0 and @trellis.shortfalls[reading.to] == 0.0 {
+        any place in places {
+          covers_from_behind(place.span, @trellis.span(reading.from, reading.to))
+        }
+      }
+  }
+}
+
+proof fn best_has_a_place(
+  lattice: Lattice,
+  phrase: [Text],
+  span: Span,
+  readings: [Reading],
+  places: [Place],
+) {
+  require lattice.says_best_at(phrase, span), lattice.covers_the_best(places, readings)
+  require every from: u32 {
+    every to: u32 {
+      if reads_best(lattice.trellis, phrase, phrase.size, from, to) {
+        any reading in readings { reading.to == to and reading.is_best_from(from) }
+      }
+    }
+  }
+
+  claim any place in places { is_same_place(place.span, span) }
+
+  prove any place in places {
+    any shorter: Span {
+      shorter.end == span.end
+        and span.start <= shorter.start
+        and covers_from_behind(place.span, shorter)
+    }
+  }
 }

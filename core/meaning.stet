@@ -108,3 +108,34 @@ pub proof fn needs_every_word(trellis: Trellis, phrase: [Text], count: Int) {
 
   if count > 1 { needs_every_word(trellis, phrase, count - 1) }
 }
+
+pub proof fn best_is_read(trellis: Trellis, phrase: [Text], count: Int) {
+  decreases count
+
+  claim every from: u32 {
+    every to: u32 {
+      if reads_best(trellis, phrase, count, from, to) { reads(trellis, phrase, count, from, to) }
+    }
+  }
+
+  prove every from: u32 {
+    every to: u32 {
+      if is_best_silence(trellis.links, from, to) { is_silent(trellis.links, from, to) }
+    }
+  } by {
+    best_silence_is_silent(trellis.links, from, to)
+  }
+
+  if count > 1 { best_is_read(trellis, phrase, count - 1) }
+}
+
+proof fn best_silence_is_silent(links: [Link], from: u32, to: u32) {
+  decreases to
+
+  claim if is_best_silence(links, from, to) { is_silent(links, from, to) }
+
+  last = links.first_where(
+    link => link.to == to and link.word is none and is_best_silence(links, from, link.from)
+  )
+  if last is some(link) { best_silence_is_silent(links, from, link.from) }
+}

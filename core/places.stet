@@ -41,6 +41,12 @@ pub fn combine(endings: [Ending]) -> List<Place> {
     }
   }
 
+  claim if are_in_order(endings) {
+    every ending in endings {
+      ending.shortfall != 0.0 or any place in result { covers_from_behind(place.span, ending.span) }
+    }
+  }
+
   claim endings.is_empty() or not result.is_empty()
   claim every place in result { not place.nodes.is_empty() }
 
@@ -73,8 +79,14 @@ fn mark_places(endings: [Ending]) -> List<Span> {
     any span in result { is_same_place(span, ending.span) }
   }
 
+  claim if are_in_order(endings) {
+    every ending in endings {
+      ending.shortfall != 0.0 or any span in result { covers_from_behind(span, ending.span) }
+    }
+  }
+
   var by_end = SortedMap<Int, Span>.new()
-  best_first = endings.sorted_by(ending => ending.shortfall)
+  best_first = best_first_of(endings)
   for done, ending in best_first {
     invariant are_apart(by_end)
     invariant every earlier in best_first[..done] {
@@ -85,11 +97,53 @@ fn mark_places(endings: [Ending]) -> List<Span> {
       any each in endings { each.span == entry.value }
     }
 
+    invariant every entry in by_end.entries() {
+      any earlier in 0..done { best_first[earlier].span == entry.value }
+    }
+
+    invariant if are_in_order(endings) {
+      every earlier in best_first[..done] {
+        earlier.shortfall != 0.0
+          or any entry in by_end.entries() { covers_from_behind(entry.value, earlier.span) }
+      }
+    }
+
     if is_free(ending.span, by_end) { _ = by_end.put(ending.span.end, ending.span) }
   }
 
   proof by_end.is_ascending_when_valid()
   by_end.values()
+}
+
+fn best_first_of(endings: [Ending]) -> List<Ending> {
+  claim every ending in endings {
+    any moved in result { identical(moved, ending) }
+  }
+
+  claim every ending in result {
+    any given in endings { identical(given, ending) }
+  }
+
+  claim if are_in_order(endings) {
+    every i in 0..result.size {
+      every j in 0..i {
+        if result[i].shortfall == 0.0 { result[j].span.end <= result[i].span.end }
+      }
+    }
+  }
+
+  endings.sorted_by(ending => ending.shortfall)
+}
+
+pub spec fn are_in_order(endings: [Ending]) -> Bool {
+  every i in 0..endings.size {
+    endings[i].shortfall >= 0.0 and every j in 0..i { endings[j].span.end <= endings[i].span.end }
+  }
+}
+
+// Such a place also covers any longer span that has the same end.
+pub spec fn covers_from_behind(place: Span, span: Span) -> Bool {
+  is_same_place(place, span) and place.end <= span.end
 }
 
 // No span that's taken lies inside another, so if this one covers the same place as any, it does as

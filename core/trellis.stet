@@ -38,7 +38,7 @@ pub type Trellis {
   }
   claim join_the_nodes(@links, @positions.size)
   claim have_shortfalls(@links, @positions.size)
-  claim @shortfalls.size == @positions.size
+  claim @shortfalls.size == @positions.size, bound_the_rest(@shortfalls, @links)
   claim @incoming.graph.node_count == @positions.size, @outgoing.graph.node_count == @positions.size
   claim @vocabulary.size <= @links.size
   claim lists_links_by_end(@incoming, @links)
@@ -253,12 +253,16 @@ fn best_log_weights(links: [Link], log_weights: [F64], node_count: Size) -> List
 
 fn node_shortfalls(links: [Link], node_count: Size) -> List<F64> {
   proved require node_count > 0, join_the_nodes(links, node_count)
+  proved require every link in links { link.shortfall >= 0.0 }
 
-  claim result.size == node_count
+  claim result.size == node_count, bound_the_rest(result, links)
 
   var shortfalls = List.filled(node_count, F64.infinity())
   shortfalls[node_count - 1] = 0.0
-  for link in reverse links {
+  for at, link in reverse links {
+    invariant shortfalls.size == node_count and bound_the_rest(shortfalls, links[at..])
+
+    prove link.shortfall + shortfalls[link.to] >= 0.0
     shortfalls[link.from] = min(shortfalls[link.from], link.shortfall + shortfalls[link.to])
   }
 

@@ -122,6 +122,15 @@ pub spec fn are_best_weights(best: [F64], links: [Link], arcs: [Arc]) -> Bool {
   }
 }
 
+// The end has no shortfall, and no other node's is more than a link out of it would give.
+spec fn bound_the_rest(shortfalls: [F64], links: [Link]) -> Bool {
+  shortfalls.last() == 0.0
+    and (every shortfall in shortfalls { shortfall >= 0.0 })
+    and every link in links {
+      link.to < shortfalls.size and shortfalls[link.from] <= link.shortfall + shortfalls[link.to]
+    }
+}
+
 spec fn are_moderate(log_weights: [F64]) -> Bool {
   every weight in log_weights { -1e30 <= weight <= 1e30 }
 }
