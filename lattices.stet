@@ -20,7 +20,7 @@ import ./core/places { Ending, Place, combine, covers_from_behind }
 import ./core/readings { Search, follow }
 import ./core/saying { Copied, is_said, says_the_same }
 import ./core/span
-import ./core/trellis { Link, Trellis }
+import ./core/trellis { Link, Trellis, part_reads_less }
 import ./core/walks { Walk, is_arc_on_path, is_valid }
 
 pub type Arc = input.Arc
@@ -92,7 +92,36 @@ pub fn Lattice.new(positions: [Int], arcs: [Arc], start: Int, end: Int) -> Latti
 pub fn Lattice.pruned(self, beam: F64) -> Lattice {
   require beam >= 0.0
 
+  // It says nothing that this one doesn't, and still has the best path.
+  claim every phrase: List<Text> {
+    every span: Span {
+      if result.says_at(phrase, span) { @says_at(phrase, span) }
+    }
+  }
+
+  claim every path: List<u32> {
+    if @trellis.is_best_way(path, 0, @trellis.positions.size - 1) {
+      result.trellis.has_path_of(@trellis, path)
+    }
+  }
+
   trellis = @trellis.pruned(beam)
+  prove every nodes: List<u32> {
+    every phrase: List<Text> {
+      every from: u32 {
+        every to: u32 {
+          if trellis.is_part_of(@trellis, nodes) and reads(trellis, phrase, phrase.size, from, to) {
+            from < nodes.size
+              and to < nodes.size
+              and reads(@trellis, phrase, phrase.size, nodes[from], nodes[to])
+          }
+        }
+      }
+    }
+  } by {
+    part_reads_less(trellis, @trellis, nodes, phrase, phrase.size, from, to)
+  }
+
   Lattice { flow: Flow.new(trellis), trellis }
 }
 
@@ -103,7 +132,7 @@ pub fn Lattice.words(self) -> List<Word> {
   }
 
   claim every link in @trellis.links {
-    link.word is none or any word in result { word.arc == link.arc }
+    link.word is none or any word in result { is_word_on(word, @trellis, link) }
   }
 
   claim every word in result { 0.0 <= word.probability <= 1.0 }
@@ -118,7 +147,7 @@ pub fn Lattice.words(self) -> List<Word> {
     }
 
     invariant every link in @trellis.links[..id] {
-      link.word is none or any word in words { word.arc == link.arc }
+      link.word is none or any word in words { is_word_on(word, @trellis, link) }
     }
 
     invariant every word in words { 0.0 <= word.probability <= 1.0 }

@@ -60,6 +60,31 @@ pub proof fn best_transcript_is_found(lattice: Lattice, phrase: [Text], first: I
   }
 }
 
+// No beam is narrow enough to lose a word of the best transcript.
+pub proof fn pruning_keeps_the_best_words(lattice: Lattice, beam: F64) {
+  require beam >= 0.0
+
+  claim if lattice.best_transcript() returns best {
+    if lattice.pruned(beam) returns pruned {
+      if pruned.words() returns left {
+        every word in best {
+          any kept in left {
+            kept.arc == word.arc and kept.text == word.text and kept.span == word.span
+          }
+        }
+      }
+    }
+  }
+
+  if lattice.best_transcript() returns best {
+    prove every path: List<u32> {
+      if are_words_on(best, lattice.trellis, path) { lie_along(best, lattice.trellis, path) }
+    } by {
+      words_lie_along(best, lattice.trellis, path)
+    }
+  }
+}
+
 // The words are just those of the arcs that lie on a path, with their own positions.
 pub proof fn words_are_those_on_paths(positions: [Int], arcs: [Arc], start: Int, end: Int) {
   claim if Lattice.new(positions, arcs, start, end) returns lattice {
@@ -203,7 +228,7 @@ proof fn best_way_reads(
   last = path.last() else return
   link = trellis.links[last]
   earlier = path[..path.size - 1]
-  prove trellis.shortfalls[link.from] == 0.0
+  trellis.best_link_starts_on_best_path(last)
   prove trellis.is_best_way(earlier, 0, link.from)
   if link.word is none {
     best_way_reads(trellis, words, earlier, link.from, first, phrase, count)
@@ -266,4 +291,24 @@ proof fn best_has_a_place(
         and covers_from_behind(place.span, shorter)
     }
   }
+}
+
+spec fn lie_along(words: [Word], trellis: Trellis, path: [u32]) -> Bool {
+  every word in words {
+    any id in path {
+      id < trellis.links.size and is_word_on(word, trellis, trellis.links[id])
+    }
+  }
+}
+
+proof fn words_lie_along(words: [Word], trellis: Trellis, path: [u32]) {
+  require are_words_on(words, trellis, path)
+
+  decreases path.size
+
+  claim lie_along(words, trellis, path)
+
+  last = path.last() else return
+  before = if trellis.links[last].word is none { words } else { words[..words.size - 1] }
+  words_lie_along(before, trellis, path[..path.size - 1])
 }

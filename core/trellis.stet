@@ -1,13 +1,17 @@
 // A lattice in the form that's searched. Its nodes are numbered in reading order, so the first is
 // the start and the last is the end, and every node and link lies on a path between those two.
 
-part trellis_proof
+part pruning_proof, trellis_proof
 
 import graph
 import ./input { Arc, Problem, has_cycle, has_moderate_weights, has_weight }
+import ./meaning { has_word, is_silent, reads }
 import ./order { is_reading_order, reading_order }
 import ./span { Span }
-import ./walks { has_arc_into, has_arc_out_of, is_arc_on_path, is_valid }
+import ./walks {
+  arc_leads, has_arc_into, has_arc_out_of, is_arc_on_path, is_valid, leads, leads_on,
+  leads_to_itself,
+}
 
 // An arc that some path uses.
 pub data Link {
@@ -316,7 +320,13 @@ fn group_by_end(links: [Link], node_count: Size) -> graph.Network {
 pub fn Trellis.pruned(self, beam: F64) -> Trellis {
   require beam >= 0.0
 
+  claim any nodes: List<u32> { result.is_part_of(self, nodes) }
+  claim every path: List<u32> {
+    if @is_best_way(path, 0, @positions.size - 1) { result.has_path_of(self, path) }
+  }
+
   kept = @links.filter(link => link.shortfall + @shortfalls[link.to] <= beam)
+  prove has_best_links(kept, self)
 
   // Shortfalls give every path the same proportions that the original weights did.
   arcs = kept.map(link => Arc {
@@ -326,11 +336,33 @@ pub fn Trellis.pruned(self, beam: F64) -> Trellis {
     weight: :log(-link.shortfall),
   })
 
+  prove are_arcs_of(arcs, kept, self)
+  prove every path: List<u32> {
+    if @is_best_way(path, 0, @positions.size - 1) { stay_on_path(path, self, kept, arcs) }
+  } by {
+    leads_to_itself(arcs, @positions.size - 1)
+    best_way_stays(self, kept, arcs, path, @positions.size - 1)
+  }
+
   var pruned = Trellis.new(@positions, arcs, 0, @node_count() - 1) catch problem {
     panic("the best path has no shortfall, so it's always kept, but {problem}")
   }
 
+  spec made = pruned
   for edit link in pruned.links { link.arc = kept[link.arc].arc }
+  prove every id, link in made.links { pruned.copies(pruned.links[id], self, kept[link.arc]) }
+  prove every nodes: List<u32> {
+    if made.is_made_from(nodes, @positions, arcs, 0, @positions.size - 1) {
+      pruned.is_part_of(self, nodes)
+    }
+  }
+
+  prove every i, original in kept {
+    if is_arc_on_path(arcs, 0, arcs[i], @positions.size - 1) {
+      any link in pruned.links { pruned.copies(link, self, original) }
+    }
+  }
+
   pruned
 }
 

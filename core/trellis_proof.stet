@@ -174,3 +174,13 @@ spec fn lists_links_by_end(incoming: graph.Network, links: [Link]) -> Bool {
 spec fn fit_a_network(links: [Link], node_count: Int) -> Bool {
   node_count <= 1 << 30 and links.size <= 1 << 30 and every link in links { link.to < node_count }
 }
+
+pub proof fn Trellis.best_link_starts_on_best_path(self, id: u32) {
+  require id < @links.size, @links[id].shortfall == 0.0, @shortfalls[@links[id].to] == 0.0
+
+  claim @shortfalls[@links[id].from] == 0.0
+
+  link = @links[id]
+  prove 0.0 <= @shortfalls[link.from] <= link.shortfall + @shortfalls[link.to]
+  prove link.shortfall + @shortfalls[link.to] == 0.0
+}
