@@ -2,6 +2,22 @@
 
 part of lattices
 
+// A phrase is found just when its words lie along one real path, and each hit is where they do.
+pub proof fn hits_lie_on_real_paths(
+  positions: [Int],
+  arcs: [Arc],
+  start: Int,
+  end: Int,
+  phrase: List<Text>,
+) {
+  claim if Lattice.new(positions, arcs, start, end) returns lattice {
+    if lattice.find(phrase) returns hits {
+      (every hit in hits { is_said(positions, arcs, start, end, phrase, hit.span) })
+        and (hits.size > 0) == any span: Span { is_said(positions, arcs, start, end, phrase, span) }
+    }
+  }
+}
+
 // The best transcript is the words of a path from start to end, and no path is heavier.
 pub proof fn best_transcript_is_heaviest(positions: [Int], arcs: [Arc], start: Int, end: Int) {
   claim if Lattice.new(positions, arcs, start, end) returns lattice {
