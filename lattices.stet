@@ -14,7 +14,7 @@ import ./core/frontier { Reading, are_in_node_order }
 import ./core/heaviest { best_path_is_heaviest, is_heaviest, steps_of }
 import ./core/input { has_moderate_weights }
 import ./core/meaning {
-  is_best_silence, is_same_place, best_is_read, needs_every_word, reads, reads_at, reads_best,
+  best_is_read, is_best_silence, is_same_place, needs_every_word, reads, reads_at, reads_best,
 }
 import ./core/places { Ending, Place, combine, covers_from_behind }
 import ./core/readings { Search, follow }
@@ -55,6 +55,7 @@ pub fn Lattice.new(positions: [Int], arcs: [Arc], start: Int, end: Int) -> Latti
   claim if succeeds { is_valid(positions, arcs, start, end) }
   claim if is_valid(positions, arcs, start, end) and has_moderate_weights(arcs) { succeeds }
 
+  // It has just the arcs that lie on a path, with their words, positions and weights.
   claim if succeeds {
     result.trellis.is_weighed_by(arcs) and any nodes: List<u32> {
       result.trellis.is_made_from(nodes, positions, arcs, start, end)
@@ -143,19 +144,6 @@ pub fn Lattice.words(self) -> List<Word> {
   var words = List<Word>()
   for id in 0..@trellis.links.size {
     invariant every word in words {
-      any link in @trellis.links { is_word_on(word, @trellis, link) }
-    }
-
-    invariant every link in @trellis.links[..id] {
-      link.word is none or any word in words { is_word_on(word, @trellis, link) }
-    }
-
-    invariant every word in words { 0.0 <= word.probability <= 1.0 }
-    invariant every i in 0..words.size {
-      every j in 0..i { words[j].span.end <= words[i].span.end }
-    }
-
-    invariant every word in words {
       id > 0 and word.span.end <= @trellis.positions[@trellis.links[id - 1].to]
     }
 
@@ -173,15 +161,11 @@ pub fn Lattice.best_transcript(self) -> List<Word> {
   var words = List<Word>()
   path = @trellis.best_path()
   for done, id in path {
-    invariant every word in words { 0.0 <= word.probability <= 1.0 }
     invariant are_words_on(words, @trellis, path[..done])
 
-    spec before = words
     if @word_on(id) is some(word) { words.push(word) }
-    prove path[..done + 1][..done] == path[..done] and identical(words[..before.size], before)
   }
 
-  prove @is_best_transcript(words, path)
   words
 }
 
@@ -214,6 +198,7 @@ pub fn Lattice.find(self, phrase: [Text]) -> List<Hit> {
     }
   }
 
+  // Nor is any that a best path has, even where a shorter reading ties with it.
   claim every span: Span {
     if @says_best_at(phrase, span) {
       any hit in result { is_same_place(hit.span, span) }
@@ -226,16 +211,10 @@ pub fn Lattice.find(self, phrase: [Text]) -> List<Hit> {
   }
 
   places = @places_of(search.readings)
-  prove every reading in search.readings {
-    any place in places { @says_around(phrase, place.span, reading.to) }
-  }
-
   prove every span: Span {
     if @says_best_at(phrase, span) {
       any place in places { is_same_place(place.span, span) }
     }
-  } by {
-    best_has_a_place(self, phrase, span, search.readings, places)
   }
 
   hits = @hits_at(places, search)
@@ -243,7 +222,6 @@ pub fn Lattice.find(self, phrase: [Text]) -> List<Hit> {
     any hit in hits { @says_around(phrase, hit.span, reading.to) }
   }
 
-  prove every hit in hits { @says_at(phrase, hit.span) }
   prove every i in 0..hits.size {
     every j in 0..i { not is_same_place(hits[i].span, hits[j].span) }
   }
@@ -556,12 +534,7 @@ fn expected_count_of(hits: [Hit]) -> F64 {
   claim result >= 0.0 and result == total_count(hits)
 
   var sum = 0.0
-  for done, hit in hits {
-    invariant sum >= 0.0 and sum == total_count(hits[..done])
-
-    sum += hit.expected_count
-  }
-
+  for hit in hits { sum += hit.expected_count }
   sum
 }
 

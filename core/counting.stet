@@ -68,8 +68,6 @@ pub fn Counter.probability(self, ends: [u32]) -> Probability {
 
   var uncounted = Map<u32, List<Portion>>(), sum: Probability = 0.0, next_end = 0
   for node in ends[0]..=ends[ends.size - 1] {
-    invariant every _, listed in uncounted { have_states(listed, @matcher) }
-
     var arrivals = @arrivals(node, uncounted)
     if node == ends[next_end] {
       sum = either(sum, @weight_finishing(node, arrivals))

@@ -68,7 +68,6 @@ fn shares_of(trellis: Trellis) -> List<F64> {
 pub fn either(a: Probability, b: Probability) -> Probability {
   claim result >= a and result >= b
 
-  prove 0.0 <= min(a + b, 1.0) <= 1.0
   min(a + b, 1.0)
 }
 
@@ -76,6 +75,5 @@ pub fn either(a: Probability, b: Probability) -> Probability {
 pub fn both(a: Probability, b: Probability) -> Probability {
   claim result <= a and result <= b
 
-  prove 0.0 <= a * b <= 1.0
   a * b
 }

@@ -80,7 +80,6 @@ proof fn best_way_is_as_heavy(copied: Copied, best: [F64], path: [u32], to: Int)
   link = links[last]
   earlier = path[..path.size - 1]
   best_way_is_as_heavy(copied, best, earlier, link.from)
-  prove steps_of(links, path)[..earlier.size] == steps_of(links, earlier)
   adding_keeps_order(
     best[link.from],
     log_weight_of(copied.arcs, steps_of(links, earlier)),

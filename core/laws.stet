@@ -44,11 +44,8 @@ pub proof fn best_transcript_is_heaviest(positions: [Int], arcs: [Arc], start: I
         }
       } by {
         copied = Copied { positions, arcs, start, end, trellis, nodes }
-        best = Walk { steps: steps_of(trellis.links, path) }
         best_path_is_heaviest(copied, path)
         words_are_the_arcs(copied, words, path)
-        prove is_heaviest(arcs, best.steps, start, end)
-          and are_words_along(words, positions, arcs, best.steps)
       }
     }
   }
@@ -116,6 +113,8 @@ pub proof fn words_are_those_on_paths(positions: [Int], arcs: [Arc], start: Int,
     }
   }
 }
+
+// The rest has the terms of those rules, and the lemmas that prove them.
 
 spec fn is_word_of(word: Word, positions: [Int], arcs: [Arc]) -> Bool {
   arcs.get(word.arc) is some(arc)
@@ -245,18 +244,14 @@ proof fn best_way_reads(
   link = trellis.links[last]
   earlier = path[..path.size - 1]
   trellis.best_link_starts_on_best_path(last)
-  prove trellis.is_best_way(earlier, 0, link.from)
   if link.word is none {
     best_way_reads(trellis, words, earlier, link.from, first, phrase, count)
   } else if first + count < words.size {
     best_way_reads(trellis, words[..words.size - 1], earlier, link.from, first, phrase, count)
   } else {
     prove is_word_on(words[first + count - 1], trellis, link)
-    prove words[first + count - 1].text == phrase[count - 1]
     prove is_best_silence(trellis.links, node, node)
-    if count == 1 {
-      prove is_best_reading(trellis, phrase, count, link.from, node, start, end)
-    } else {
+    if count > 1 {
       best_way_reads(trellis, words[..words.size - 1], earlier, link.from, first, phrase, count - 1)
       prove every from: u32 {
         every to: u32 {
@@ -279,33 +274,6 @@ spec fn Lattice.covers_the_best(self, places: [Place], readings: [Reading]) -> B
           covers_from_behind(place.span, @trellis.span(reading.from, reading.to))
         }
       }
-  }
-}
-
-proof fn best_has_a_place(
-  lattice: Lattice,
-  phrase: [Text],
-  span: Span,
-  readings: [Reading],
-  places: [Place],
-) {
-  require lattice.says_best_at(phrase, span), lattice.covers_the_best(places, readings)
-  require every from: u32 {
-    every to: u32 {
-      if reads_best(lattice.trellis, phrase, phrase.size, from, to) {
-        any reading in readings { reading.to == to and reading.is_best_from(from) }
-      }
-    }
-  }
-
-  claim any place in places { is_same_place(place.span, span) }
-
-  prove any place in places {
-    any shorter: Span {
-      shorter.end == span.end
-        and span.start <= shorter.start
-        and covers_from_behind(place.span, shorter)
-    }
   }
 }
 

@@ -16,8 +16,6 @@ pub fn Matcher.new(phrase: [u32]) -> Matcher {
 
   var fallbacks: List<Size> = [0, 0]
   for state in 1..phrase.size {
-    invariant fallbacks.size == state + 1 and are_shorter(fallbacks)
-
     fallbacks.push(after_word(phrase, fallbacks, fallbacks[state], phrase[state]))
   }
 

@@ -32,19 +32,10 @@ pub fn reading_order(positions: [Int], arcs: [Arc], start: Int, end: Int) -> Lis
   order.retain(node => is_after_start[node] and is_before_end[node])
   prove runs_backward(order, arcs)
   order.reverse()
-  prove runs_forward(order, arcs)
   prove has_path_nodes(order, arcs, positions.size, start, end)
-  spec unsorted = order
   order.sort_by_int(node => positions[node])  // It's stable, so arcs of no length stay in order.
-  prove every j in 0..order.size {
-    every i in 0..j { not has_arc(arcs, order[j], order[i]) }
-  } by {
-    tied_items_kept_order(order, unsorted, i, j, (a, b) => positions[a] < positions[b])
-  }
 
-  prove runs_forward(order, arcs)
   proof leads_to_itself(arcs, start)
-  prove order.has(u32(start))
   proof ends_are_outermost(order, arcs, positions.size, start, end)
   order
 }
@@ -123,8 +114,6 @@ fn goes_round(all: graph.Graph, nodes: [u32]) -> Bool {
   }
 
   for i, node in nodes {
-    invariant every j in 0..i { all.has_edge(nodes[j], next_of(nodes, j)) }
-
     next = nodes.get(i + 1) else nodes[0]
     if node >= all.node_count or not all.successors(node).has(next) { return false }
   }

@@ -94,10 +94,6 @@ fn mark_places(endings: [Ending]) -> List<Span> {
     }
 
     invariant every entry in by_end.entries() {
-      any each in endings { each.span == entry.value }
-    }
-
-    invariant every entry in by_end.entries() {
       any earlier in 0..done { best_first[earlier].span == entry.value }
     }
 
@@ -135,6 +131,7 @@ fn best_first_of(endings: [Ending]) -> List<Ending> {
   endings.sorted_by(ending => ending.shortfall)
 }
 
+// They're in order of where they end, and no shortfall is negative or NaN.
 pub spec fn are_in_order(endings: [Ending]) -> Bool {
   every i in 0..endings.size {
     endings[i].shortfall >= 0.0 and every j in 0..i { endings[j].span.end <= endings[i].span.end }

@@ -78,8 +78,6 @@ proof fn best_way_stays(trellis: Trellis, kept: [Link], arcs: [Arc], path: [u32]
   leads_on(arcs, link.from, to, trellis.positions.size - 1)
   trellis.best_link_starts_on_best_path(last)
   best_way_stays(trellis, kept, arcs, path[..path.size - 1], link.from)
-  leads_on(arcs, 0, link.from, to)
-  prove is_arc_on_path(arcs, 0, arcs[index], trellis.positions.size - 1)
 }
 
 // A part of a trellis has no reading that the whole lacks.

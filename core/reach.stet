@@ -22,24 +22,17 @@ pub fn reached(arcs: [Arc], node_count: Size, origin: Int, direction: Direction)
   // allow(slow-guard): the list has one item
   marked = possible.mark_reached(edit flags, [origin], (_, _) => true)
 
-  prove every arc in arcs {
-    if has_weight(arc) { edges.has(edge_of(arc, direction)) }
-  }
-
   prove every edge in edges {
     if flags[edge.0] { flags[edge.1] }
   }
 
-  prove is_closed(arcs, flags, direction == :forward)
   prove every node in 0..node_count {
     if reaches(arcs, origin, node, direction) { flags[node] }
   } by {
     stays_inside(arcs, flags, direction == :forward, origin, node)
-    stays_inside(arcs, flags, direction == :forward, node, origin)
-  }
 
-  prove every edge in edges {
-    any arc in arcs { has_weight(arc) and edge == edge_of(arc, direction) }
+    // Going backward, it's the unmarked nodes that no arc leads out of.
+    stays_inside(arcs, flags, direction == :forward, node, origin)
   }
 
   prove every i in 0..marked.size {
@@ -78,7 +71,6 @@ proof fn marked_are_reached(
 
   claim reaches(arcs, origin, marked[at], direction)
 
-  leads_to_itself(arcs, origin)
   prove every j in 0..at {
     every index, arc in arcs {
       if has_weight(arc) and edge_of(arc, direction) == (Int(marked[j]), Int(marked[at])) {
@@ -91,6 +83,7 @@ proof fn marked_are_reached(
     if direction is :forward {
       leads_on(arcs, origin, arc.from, arc.to)
     } else {
+      // Going backward, the arc joins the front of the walk.
       leads_on(arcs, arc.from, arc.to, origin)
     }
   }

@@ -96,9 +96,7 @@ fn begin(trellis: Trellis, word: u32) -> Frontier {
 
   var frontier = Frontier.new()
   ids = trellis.links_with(word)
-  for done, id in ids {
-    invariant every i in 0..done { begins_best(trellis.links[ids[i]], word, frontier) }
-
+  for id in ids {
     link = trellis.links[id]
     frontier.offer(Reading { from: link.from, to: link.to, shortfall: link.shortfall })
   }
@@ -220,7 +218,6 @@ fn extend(
       is_followed(trellis.links[ids[i]], word, [], waiting, advanced)
     }
 
-    invariant waiting.keeps_best_of(old waiting) and advanced.keeps_best_of(old advanced)
     invariant every i in 0..done {
       every from: u32 {
         if reading.is_best_from(from) {
@@ -231,7 +228,6 @@ fn extend(
 
     link = trellis.links[id]
     longer = Reading { ..reading, to: link.to, shortfall: reading.shortfall + link.shortfall }
-    prove longer.shortfall >= 0.0
     prove if reading.shortfall == 0.0 and link.shortfall == 0.0 { longer.shortfall == 0.0 }
     if link.word is none {
       waiting.offer(longer)

@@ -56,6 +56,8 @@ spec fn words_on(arcs: [Arc], steps: [Int]) -> [Text] {
 
 spec fn word_of(arcs: [Arc], step: Int) -> Text? { arcs.get(step)?.word }
 
+// The rest is the proof.
+
 // The caller's lattice, and a trellis whose node n is the caller's `nodes[n]`.
 pub spec data Copied {
   positions: List<Int>,
@@ -187,10 +189,11 @@ proof fn reading_is_spelled(copied: Copied, phrase: [Text], count: Int, from: u3
       link => link.from == from and link.to == to and has_word(link, word)
     ) is some(link) {
       prove words_on(arcs, [Int(link.arc)]) == phrase[..1]
+
+      // The link's arc is a walk by itself.
       walk_spells(arcs, Walk { steps: [Int(link.arc)] }, phrase[..1], nodes[from], nodes[to])
     }
   } else {
-    prove phrase[..count] == phrase[..count - 1] + [phrase[count - 1]]
     prove every middle: u32 {
       every link in trellis.links {
         if reads(trellis, phrase, count - 1, from, middle)
@@ -235,12 +238,9 @@ proof fn walk_is_read(
   prove link.to == to
   if link.word is some(word) {
     prove phrase[..count] == words_on(arcs, earlier) + [trellis.vocabulary.key_at(word)]
-    prove trellis.vocabulary.position(phrase[count - 1]) == Int(word)
     prove words_on(arcs, earlier) == phrase[..count - 1]
     if earlier.size > 0 {
       walk_is_read(copied, earlier, phrase, count - 1, from, link.from)
-    } else {
-      prove count == 1 and link.from == from
     }
 
     prove reads(trellis, phrase, count, from, to)
@@ -262,5 +262,4 @@ pub proof fn last_step_has_link(copied: Copied, steps: [Int], from: Int, to: Int
   leads_on(arcs, start, nodes[from], arcs[last].from)
   arc_leads(arcs, last)
   leads_on(arcs, arcs[last].from, nodes[to], end)
-  prove is_arc_on_path(arcs, start, arcs[last], end)
 }

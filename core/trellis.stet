@@ -61,11 +61,7 @@ pub fn Trellis.new(positions: [Int], arcs: [Arc], start: Int, end: Int) -> Trell
   order = reading_order(positions, arcs, start, end)
   var links = links_between(order, positions, arcs, start, end)
   set_shortfalls(edit links, arcs, order.size)
-  spec weighed = links
   vocabulary = set_words(edit links, arcs)
-  prove every best: List<F64> {
-    if are_best_weights(best, weighed, arcs) { are_best_weights(best, links, arcs) }
-  }
 
   prove join_the_nodes(links, order.size)
   prove are_path_arcs(links, order, arcs, start, end)
@@ -78,7 +74,6 @@ pub fn Trellis.new(positions: [Int], arcs: [Arc], start: Int, end: Int) -> Trell
     vocabulary,
   }
 
-  prove trellis.is_made_from(order, positions, arcs, start, end)
   trellis
 }
 
@@ -124,7 +119,6 @@ fn links_between(order: [u32], positions: [Int], arcs: [Arc], start: Int, end: I
 
   var numbers = List<u32?>.filled(positions.size, none)
   for number, node in order {
-    invariant numbers.size == positions.size
     invariant every earlier in 0..number { numbers[order[earlier]] == u32(earlier) }
     invariant every each in 0..numbers.size {
       if numbers[each] is some(given) { given < number and order[given] == each }
@@ -135,7 +129,6 @@ fn links_between(order: [u32], positions: [Int], arcs: [Arc], start: Int, end: I
 
   var links = List<Link>()
   for index, arc in arcs {
-    invariant links.size <= index
     invariant every link in links { link.arc < index and stands_for_arc(link, order, arcs) }
     invariant every j in 0..links.size {
       every i in 0..j { links[i].arc != links[j].arc }
@@ -171,9 +164,7 @@ fn set_shortfalls(edit links: [Link], arcs: [Arc], node_count: Size) fails Probl
 
   log_weights = log_weights_of(links, arcs)
   best = best_log_weights(links, log_weights, node_count)
-  prove if has_moderate_weights(arcs) { are_moderate(log_weights) }
   for id, edit link in links {
-    invariant have_same_ends(links, old links)
     invariant every done in 0..id {
       0.0 <= links[done].shortfall <= F64.max_value()
         and best[links[done].to].is_finite()
@@ -225,6 +216,8 @@ fn best_log_weights(links: [Link], log_weights: [F64], node_count: Size) -> List
   best[0] = 0.0
   for id, link in links {
     invariant best.size == node_count and best[0] == 0.0
+
+    // The links are sorted by their ends, so a node's best is final before any link leaves it.
     invariant every done in 0..id {
       not best[links[done].to] < best[links[done].from] + log_weights[done]
     }
@@ -285,8 +278,6 @@ fn set_words(edit links: [Link], arcs: [Arc]) -> Map<Text, List<u32>> {
   var vocabulary = Map<Text, List<u32>>()
   for id in 0..links.size {
     invariant lists_links_by_word(vocabulary, links[..id])
-    invariant have_same_ends(links, old links)
-    invariant every link in links[..id] { has_text(link, vocabulary, arcs[link.arc].word) }
 
     if arcs[links[id].arc].word is some(text) {
       word = vocabulary.position_or_insert(text, [])
@@ -443,7 +434,6 @@ pub fn Trellis.best_path(self) -> List<u32> {
   var path = List<u32>(), node = @node_count() - 1
   while node > 0 {
     decreases node
-    invariant 0 <= node < @positions.size
     invariant every id in path { id < @links.size and @links[id].shortfall == 0.0 }
     invariant every i in 1..path.size { @links[path[i]].to == @links[path[i - 1]].from }
     invariant if path.size == 0 {

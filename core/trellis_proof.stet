@@ -142,8 +142,6 @@ proof fn stays_in_reach(total: F64, weight: F64, from: u32, to: u32) {
   require is_in_reach(total, from), -1e30 <= weight <= 1e30, from < to
 
   claim is_in_reach(total + weight, to)
-
-  prove F64(from) + 1.0 <= F64(to)
 }
 
 proof fn shortfall_is_sound(best: F64, offered: F64) {
@@ -181,6 +179,5 @@ pub proof fn Trellis.best_link_starts_on_best_path(self, id: u32) {
   claim @shortfalls[@links[id].from] == 0.0
 
   link = @links[id]
-  prove 0.0 <= @shortfalls[link.from] <= link.shortfall + @shortfalls[link.to]
   prove link.shortfall + @shortfalls[link.to] == 0.0
 }

@@ -44,11 +44,7 @@ pub proof fn walk_leads(arcs: [Arc], walk: Walk, from: Int, to: Int) {
   claim leads(arcs, from, to)
 }
 
-pub proof fn leads_to_itself(arcs: [Arc], node: Int) {
-  claim leads(arcs, node, node)
-
-  walk_leads(arcs, Walk { steps: [] }, node, node)
-}
+pub proof fn leads_to_itself(arcs: [Arc], node: Int) { claim leads(arcs, node, node) }
 
 pub proof fn arc_leads(arcs: [Arc], index: Int) {
   require 0 <= index < arcs.size, has_weight(arcs[index])
