@@ -9,6 +9,7 @@ fn main() {
   silence_everywhere()
   one_crowded_place()
   slivers_everywhere()
+  long_cycle()
 }
 
 // An archive of 10,000 utterances, with 3 million arcs and a few very common words.
@@ -126,6 +127,24 @@ fn slivers_everywhere() {
   check(hits.size == slots, "a hit for each mention")
   check(hits[..slots / 2].all(hit => hit.probability.is_near(0.55, 1e-9)), "the best path's hits")
   check(hits[slots / 2..].all(hit => hit.probability.is_near(0.45, 1e-9)), "the other path's hits")
+}
+
+// The only cycle passes through every one of a million nodes.
+fn long_cycle() {
+  size = 1_000_000
+  arcs = List.filled_by(size, from => {
+    Arc { from, to: (from + 1) % size, word: "again", weight: :log(-1.0) }
+  })
+
+  length = timed("refuse a cycle of a million arcs", () => {
+    _ = Lattice.new(List.filled(size, 0), arcs, 0, size - 1) catch problem {
+      return if problem is :cycle(nodes) { nodes.size } else { 0 }
+    }
+
+    0
+  })
+
+  check(length == size, "the whole cycle is reported")
 }
 
 fn timed<T: Owned, E>(job: Str, run: fn() -> T fails E) -> T fails E {

@@ -98,3 +98,13 @@ test "words are in order of where they end, and the best transcript's are among 
     expect lattice.best_transcript().all(found => words.has(found))
   }
 }
+
+test "more equal paths than a float can count keep their proportions" {
+  var arcs = List<Arc>()
+  for node in 0..2000 {
+    arcs.extend([word(node, node + 1, "yes"), silence(node, node + 1)])
+  }
+
+  words = lattice_of(List.filled_by(2001, node => node), arcs).words()
+  expect words.size == 2000 and words.all(found => found.probability.is_near(0.5, 1e-9))
+}
