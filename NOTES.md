@@ -15,8 +15,8 @@ None.
 ## Other rules
 - A cycle is refused even if no path could use it.
 - A lattice is also refused if it has no path of any weight, an arc to a node that doesn't exist, an
-  empty word, a weight that's negative, infinite or NaN, log weights whose sum overflows, or more
-  than 2^30 nodes or arcs.
+  empty word, a weight that's negative, infinite or NaN, log weights whose sum or difference
+  overflows, or more than 2^30 nodes or arcs.
 - An arc of zero weight, and one that's on no path from start to end, is ignored.
 - A path too unlikely for a float still gives its hits, with a probability of 0.
 - An empty phrase finds nothing.
@@ -25,7 +25,7 @@ None.
   one that starts there.
 - A reading that covers the same place as several hits chooses between the last of them to end
   before it does and the next. It joins the one that it overlaps more, or in a tie the earlier.
-- Where probabilities or counts are exactly equal, the document that was added first comes first,
-  and then the earlier place.
+- Of equally good readings that end at one node, the shortest gives the span. Of those that end at
+  different positions, the one that ends first marks its place first.
 - Where paths tie for best, the arc that was listed first wins, working back from the end.
 - Pruning never changes the best transcript. A negative or NaN beam is the caller's bug, and panics.

@@ -68,30 +68,71 @@ once*. An expected count includes every occurrence. So if 50% of the weight hear
   shorter one lies outside that hit, or a longer one mostly does.
 - **After pruning, probabilities are shares of what's left,** so they can rise.
 - **No silence is too long to step over,** so a phrase's words may be far apart.
+- **Log weights are added up as floats,** so a huge one blurs the choices that follow it. Where even
+  the best path's total is -1e10, probabilities are good to about six digits. At -1e17, weights of
+  0.1 and 0.9 tie. So write an impossible arc as `:linear(0.0)`, and not as a huge cost.
 
 The index is in memory, and isn't saved. Three million arcs in 10,000 documents take about a second
 to index and 500 MB. Searching them takes about a millisecond for a typical phrase, and 150 ms for
 the commonest word. At worst, time and memory grow as the arcs times the phrase's length.
 
 ## What's proved
-These are about calls that return. It isn't proved that no call panics.
-- A lattice that contains a cycle is refused.
-- Each hit and location is the exact span of connected arcs that have the phrase's words in order,
-  with only silences between them.
-- If a lattice has such arcs, `find` returns a hit, `contains` is true, and `search_words` has a
-  location in that document. If it doesn't, they report nothing there.
-- No two of the hits that `find` returns cover the same place.
-- For each node where the phrase can end, `find` returns a hit that covers the same place as one of
-  the readings that end there.
+These are about calls that return, and they assume the claims of Stet's own libraries. A *path* is
+a chain of your arcs from start to end, none of whose weights is zero. core/laws.stet has the rules
+that span several calls.
+
+**Making a lattice**
+- A lattice that contains a cycle is refused. So is one with no path, a node that doesn't exist, an
+  arc that goes backward, an empty word, a weight that's negative, infinite or NaN, or more than
+  2^30 nodes or arcs.
+- Any other is accepted, provided that its log weights lie within ±1e30. That the logarithm of a
+  linear weight always does is only tested.
+- `words` returns just the words that are on some path, with their arcs' texts and positions, in
+  order of where they end.
+
+**Searching**
+- Each hit is the exact span where one path has the phrase's words in order, with only silences
+  between them. If any path has them, `find` returns a hit and `contains` is true. If none does,
+  they report nothing.
+- No two hits cover the same place. The likeliest comes first, and in a tie the one that ends first.
+- For each node where the phrase can end, a hit covers the same place as one of the readings that
+  end there.
+- The best transcript is the words of a path, and no path's log weights add up to more. Those sums
+  are rounded, as floats are.
+- Wherever the best transcript has a phrase, a hit covers the same place.
+- Every probability lies between 0 and 1, and no expected count is negative or NaN. That rests on a
+  check below, and on capping sums at 1. Their values are only tested.
+
+**Pruning**
+- A pruned lattice says a phrase only where the original does, and still has each word of the best
+  transcript. Which other arcs it keeps is only tested.
+
+**An index**
+- `search_words` has one location for each hit that `find` gives in each document, with the same
+  span and probability, and no others.
+- It has one count for each document with hits, which is the sum of their expected counts.
+- Both lists are ranked, highest first. Ties go to the document that was added first, and then to
+  the place that ends first.
 - Adding a document changes no other, and fails only if its name is in use.
 
-The proofs about searching are in terms of the arcs that a Lattice keeps. That those are just the
-given arcs that lie on a path from start to end, with their words and positions, is only tested.
+**Panics.** No index, sum or conversion in the package's own code can fail, and every loop ends.
+That leaves a negative or NaN beam, the checks below, and the libraries that it calls.
+
+## What's checked as it runs
+These aren't proved. Only a bug could make one false, and the call would then panic.
+- A cycle that a lattice is refused for is really there.
+- When a lattice is made or pruned, each arc's share of the weight that reaches its end lies between
+  0 and 1. The prover can't follow `exp` and `ln`.
+- What's left after pruning is a valid lattice.
 
 ## What's only tested
-Hundreds of small random lattices are compared with a list of all their paths. That covers the
-probabilities and expected counts, that each path is counted once, the best transcript, that each of
-its phrases has a hit that covers the same place, ranking and pruning. Other tests cover which
-readings mark the places and which place the others join, digits whose boundaries shift, that an
-index has the same hits as `find`, splitting a phrase into words, and which lattices are accepted.
-test/large.stet checks lattices of up to a million arcs.
+Thousands of small random lattices, with linear, log and mixed weights, are compared with a list of
+all their paths. That covers:
+- The values of probabilities and expected counts, and that each path is counted once.
+- Which reading marks each place, and which place the others join. That uses log weights whose ties
+  are exact, and compares each hit's span, probability and count.
+- Which arcs a beam keeps and their proportions, and that the best transcript is the same afterward.
+- Which of several tied paths is the best transcript.
+
+Other tests cover that a `Problem` names a real fault, extreme weights, digits whose boundaries
+shift, and splitting a phrase into words. test/large.stet checks lattices of up to a million arcs.
