@@ -116,6 +116,30 @@ test "the best transcript keeps its hit when it ties with a shorter reading and 
   expect described(lattice.find(["no"])) == ["90-100 1.00 1.00"]
 }
 
+test "of two readings that tie and end together, the shorter marks the place, at any node" {
+  // Nodes 3 and 4 are both at 600.
+  positions = [0, 300, 400, 600, 600, 900]
+  arcs = [
+    word(0, 3, "no", 0.4),
+    word(3, 5, "way"),
+    word(0, 2, "oh", 0.4),
+    word(2, 4, "no"),
+    word(4, 5, "way"),
+    word(0, 1, "no", 0.2),
+    word(1, 5, "way"),
+  ]
+
+  for lattice in [
+    lattice_of(positions, arcs),
+    lattice_of(positions, arcs + [silence(3, 4, 0.0)]),
+    lattice_of(positions, arcs + [silence(4, 3, 0.0)]),
+    lattice_of(positions, arcs.reversed()),
+    lattice_of(positions, arcs).pruned(F64.infinity()),
+  ] {
+    expect described(lattice.find(["no"])) == ["400-600 0.80 0.80", "0-300 0.20 0.20"]
+  }
+}
+
 test "the likeliest hit comes first" {
   arcs = [word(0, 1, "tea"), word(0, 1, "tee", 3.0), word(1, 2, "tea", 3.0), word(1, 2, "t")]
   expect described(lattice_of([0, 1, 2], arcs).find(["tea"])) == ["1-2 0.75 0.75", "0-1 0.25 0.25"]
