@@ -83,7 +83,7 @@ test "places are those that comparing every pair of spans gives" (
   spans = rows.map(((a, b, shortfall)) => (Int(min(a, b)), Int(max(a, b)), F64(shortfall)))
   endings = endings_of(spans.sorted_by(row => row.1))
   var places = List<Place>()
-  for ending in endings.sorted_by(ending => (ending.shortfall, ending.node)) {
+  for ending in endings.sorted_by(one => (one.shortfall, one.span.end, -one.span.start)) {
     if not places.any(place => are_one_place(place.span, ending.span)) {
       places.push(Place { span: ending.span, nodes: [] })
     }

@@ -1,7 +1,6 @@
 // Works out a phrase's hits from the list of all the paths, and compares them with `find`'s.
 
 import lattices { Hit, Span }
-import ../core/order { reading_order }
 import ./model { Route, Sample, are_one_place, in_common, is_close, lattice_of, phrases, word }
 
 // One time that a path says the phrase, with the node where it finishes.
@@ -16,9 +15,9 @@ fn occurrences_on(sample: Sample, route: Route, phrase: [Text]) -> List<Occurren
 }
 
 // For each node where the phrase can end, the occurrence on the heaviest path, or in a tie the
-// shortest. No rule orders the nodes that share a position, so the order is the package's.
-fn best_endings(sample: Sample, all: [Occurrence]) -> List<Occurrence> {
-  reading_order(sample.positions, sample.arcs, sample.start, sample.end).filter_map(node => {
+// shortest.
+fn best_endings(all: [Occurrence]) -> List<Occurrence> {
+  Set.of(all.map(one => one.node)).filter_map(node => {
     all.filter(one => one.node == node).min_by(one => (-one.log_weight, -one.span.start))
   })
 }
@@ -26,7 +25,7 @@ fn best_endings(sample: Sample, all: [Occurrence]) -> List<Occurrence> {
 // The places' spans, in order of position.
 fn places_of(endings: [Occurrence]) -> List<Span> {
   var places = List<Span>()
-  for ending in endings.sorted_by(ending => -ending.log_weight) {
+  for ending in endings.sorted_by(one => (-one.log_weight, one.span.end, -one.span.start)) {
     if not places.any(place => are_one_place(place, ending.span)) { places.push(ending.span) }
   }
 
@@ -44,7 +43,7 @@ fn home_of(span: Span, places: [Span]) -> Span {
 // The hits in order of position.
 fn plain_hits(sample: Sample, phrase: [Text]) -> List<Hit> {
   routes = sample.routes()
-  endings = best_endings(sample, routes.flat_map(route => occurrences_on(sample, route, phrase)))
+  endings = best_endings(routes.flat_map(route => occurrences_on(sample, route, phrase)))
   places = places_of(endings)
   places.map(span => {
     nodes = endings.filter(ending => home_of(ending.span, places) == span).map(end => end.node)
