@@ -11,6 +11,8 @@ None.
 4. A document's expected count includes every occurrence on every path, once.
 5. No two hits in a document cover the same place, and the likeliest hit comes first.
 6. A lattice that contains a cycle is refused.
+7. Hits depend only on the paths, and not on how the nodes are numbered or the arcs are listed,
+   apart from the rounding of their probabilities.
 
 ## Other rules
 - A cycle is refused even if no path could use it.
@@ -25,7 +27,7 @@ None.
   one that starts there.
 - A reading that covers the same place as several hits chooses between the last of them to end
   before it does and the next. It joins the one that it overlaps more, or in a tie the earlier.
-- Of equally good readings that end at one node, the shortest gives the span. Of those that end at
-  different positions, the one that ends first marks its place first.
+- Of equally good readings, the one that ends first marks its place first, and of those that end
+  together, the shortest.
 - Where paths tie for best, the arc that was listed first wins, working back from the end.
 - Pruning never changes the best transcript. A negative or NaN beam is the caller's bug, and panics.

@@ -61,9 +61,6 @@ pub fn combine(endings: [Ending]) -> List<Place> {
 
 // Takes each ending's span, best first, unless it covers the same place as one that's already
 // taken.
-//
-// Ties have to stay in their nodes' order. An ending may have a shorter span than the best
-// transcript does, and a place that ended later could cover the one without covering the other.
 fn mark_places(endings: [Ending]) -> List<Span> {
   claim every span in result {
     any ending in endings { ending.span == span }
@@ -111,6 +108,9 @@ fn mark_places(endings: [Ending]) -> List<Span> {
   by_end.values()
 }
 
+// In a tie, the one that ends first has to come first. An ending may have a shorter span than the
+// best transcript does, and a place that ended later could cover the one without covering the
+// other. Of those that end together, the shortest comes first, as it does at one node.
 fn best_first_of(endings: [Ending]) -> List<Ending> {
   claim every ending in endings {
     any moved in result { identical(moved, ending) }
@@ -128,7 +128,7 @@ fn best_first_of(endings: [Ending]) -> List<Ending> {
     }
   }
 
-  endings.sorted_by(ending => ending.shortfall)
+  endings.sorted_by(ending => (ending.shortfall, ending.span.end, ending.span.length()))
 }
 
 // They're in order of where they end, and no shortfall is negative or NaN.

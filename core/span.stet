@@ -12,7 +12,7 @@ internal fn Span.covers_same_place(self, other: Span) -> Bool {
   @overlaps(other) and 2 * @shared_length(other) >= min(@length(), other.length())
 }
 
-fn Span.length(self) -> i128 { i128(@end) - i128(@start) }
+internal fn Span.length(self) -> i128 { i128(@end) - i128(@start) }
 
 // The length that two overlapping spans have in common.
 internal fn Span.shared_length(self, other: Span) -> i128 {

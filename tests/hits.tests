@@ -136,7 +136,7 @@ test "of two readings that tie and end together, the shorter marks the place, at
     lattice_of(positions, arcs.reversed()),
     lattice_of(positions, arcs).pruned(F64.infinity()),
   ] {
-    expect described(lattice.find(["no"])) == ["400-600 0.80 0.80", "0-300 0.20 0.20"]
+    expect described(lattice.find(["no"])) == ["0-300 0.60 0.60", "400-600 0.40 0.40"]
   }
 }
 
