@@ -1,0 +1,49 @@
+// Checks that a search's time grows no faster than the phrase's length.
+
+import lattices { Arc, Lattice }
+import tasks
+
+const slots = 4000
+const short = 20
+const long = 2000
+
+// How many times slower than in proportion a search may be, since timings are noisy.
+const leeway = 3
+
+fn main() {
+  check_growth("one word, repeated", List.filled(slots, "zero"))
+}
+
+// In each slot, the best guess is one of these words, but it could be another or a silence.
+fn doubtful(words: [Text]) -> Lattice {
+  var arcs = List<Arc>()
+  for from, word in words {
+    arcs.push(Arc { from, to: from + 1, word, weight: :linear(0.9) })
+    arcs.push(Arc { from, to: from + 1, word: "other", weight: :linear(0.05) })
+    arcs.push(Arc { from, to: from + 1, word: none, weight: :linear(0.05) })
+  }
+
+  Lattice.new(List.filled_by(words.size + 1, node => node), arcs, start: 0, end: words.size)
+}
+
+// Searches for the start of a transcript, and then for much more of it.
+fn check_growth(name: Str, words: [Text]) {
+  lattice = doubtful(words)
+  start = Clock.monotonic()
+  if lattice.find(words[..short]).is_empty() { panic("{name}: the short phrase wasn't found") }
+
+  middle = Clock.monotonic()
+  limit = (middle - start) * (leeway * long / short)
+  hits = tasks.isolated(limits: tasks.Limits { cpu: :total(limit) }, () => {
+    lattice.find(words[..long])
+  }) catch tasks.StopReport(_) {
+    panic(
+      "{name}: {long} words took over {limit.ms()} ms, and {short} took {(middle - start).ms()}"
+    )
+  }
+
+  if hits.is_empty() { panic("{name}: the long phrase wasn't found") }
+  Console.print(
+    "{name}: {(middle - start).ms()} ms, and then {(Clock.monotonic() - middle).ms()} ms"
+  )
+}
