@@ -1,6 +1,7 @@
 // Checks that a search's time grows no faster than the phrase's length.
 
 import lattices { Arc, Lattice }
+import random
 import tasks
 
 const slots = 4000
@@ -11,7 +12,17 @@ const long = 2000
 const leeway = 3
 
 fn main() {
-  check_growth("one word, repeated", List.filled(slots, "zero"))
+  // The more a phrase repeats itself, the more ways a path has to be partway through it.
+  var rng = random.new(1)
+  for period in [1, 2, 3, 10, slots] {
+    pattern = List.filled_by(period, _ => "w{rng.below(2 * period)}")
+    check_growth("period {period}", List.filled_by(slots, slot => pattern[slot % period]))
+  }
+
+  // This one repeats itself at every scale.
+  var earlier: List<Text> = ["zero"], words: List<Text> = ["zero", "one"]
+  while words.size < slots { earlier = replace(edit words, words + earlier) }
+  check_growth("Fibonacci", words[..slots])
 }
 
 // In each slot, the best guess is one of these words, but it could be another or a silence.
