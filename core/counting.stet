@@ -101,19 +101,28 @@ fn Counter.arrivals(self, node: u32, uncounted: Map<u32, List<Portion>>) -> List
     link = @trellis.links[id]
     for portion in uncounted.get(link.from) else @portions.get(link.from) else unmatched {
       state = @matcher.step(portion.state, link.word)
-      add(edit arrivals, Portion { state, fraction: both(portion.fraction, @flow.shares[id]) })
+      arrivals.push(Portion { state, fraction: both(portion.fraction, @flow.shares[id]) })
     }
   }
 
-  arrivals
+  by_state(arrivals)
 }
 
-// Keeps the portions sorted by state, with one for each.
-fn add(edit portions: List<Portion>, more: Portion) {
-  at = portions.partition_point(portion => portion.state < more.state)
-  if at < portions.size and portions[at].state == more.state {
-    portions[at].fraction = either(portions[at].fraction, more.fraction)
-  } else {
-    portions.insert(at, more)
+// Returns one portion for each state, which is the sum of those that have it.
+fn by_state(take portions: List<Portion>) -> List<Portion> {
+  claim every sum in result {
+    any portion in old portions { portion.state == sum.state }
   }
+
+  portions.sort_by_int(portion => portion.state)
+  var sums = List<Portion>()
+  for portion in portions {
+    if edit sums.last() is some(sum) and sum.state == portion.state {
+      sum.fraction = either(sum.fraction, portion.fraction)
+    } else {
+      sums.push(portion)
+    }
+  }
+
+  sums
 }

@@ -22,3 +22,19 @@ test "a false start can hold the beginning of the real one" {
 
   expect states == [1, 2, 2, 3, 4, 5, 3, 4, 5, 6, 1]
 }
+
+test "every state moves to the longest start of the phrase that has then just been said" {
+  // The digits in base 3 give every phrase of up to seven words from three.
+  for number in 3..2 * 3.pow(7) {
+    phrase = number.to_radix(3, 0).bytes[1..].map(digit => u32(digit - '0'))
+    matcher = Matcher.new(phrase)
+    for state in 0..=phrase.size {
+      for word in 0..4 {
+        said = phrase[..state] + [u32(word)]
+        var longest = min(said.size, phrase.size)
+        while said.last_items(longest) != phrase[..longest] { longest -= 1 }
+        expect matcher.step(state, u32(word)) == longest
+      }
+    }
+  }
+}
