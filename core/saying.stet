@@ -188,8 +188,6 @@ proof fn reading_is_spelled(copied: Copied, phrase: [Text], count: Int, from: u3
     if trellis.links.first_where(
       link => link.from == from and link.to == to and has_word(link, word)
     ) is some(link) {
-      prove words_on(arcs, [Int(link.arc)]) == phrase[..1]
-
       // The link's arc is a walk by itself.
       walk_spells(arcs, Walk { steps: [Int(link.arc)] }, phrase[..1], nodes[from], nodes[to])
     }
