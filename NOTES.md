@@ -1,7 +1,21 @@
 # Notes
 
 ## Open questions
-None.
+- **Should a lattice be refused when its log weights are too large to add up accurately?** If every
+  path has an arc of -1e17, or of -1e30 as a stand-in for zero, weights of 0.1 and 0.9 both come out
+  as 0.5, and the best transcript may take the 0.1. Today that's accepted without warning. Refusing
+  it needs a limit, which the spec doesn't give.
+- **Should a reading join the hit that it overlaps most, out of all those that it covers?** Today it
+  only chooses between the two on either side of its end. With 0.6 for "no" at 0–500 and 500–600,
+  and 0.4 for "no" at 0–600, the hits have 1 and 0.6. If that last reading ends at 601, they have
+  0.6 and 1. Choosing among all would be steadier, but counting takes linear time only because a
+  reading joins a hit beside its end.
+- **Should an unlikely reading be able to split a likely hit?** With 0.51 for "five" at 0–300 and
+  0.49 at 150–600, there's one hit, which has 1. Add a reading of 1e-12 at 290–610, and it marks its
+  own place. The 0.49 then joins that, and is reported with its span. The alternative is that a
+  reading only joins a place that was marked by one at least as good.
+- **Should probabilities that differ only by rounding tie?** Today they don't, so hits that are all
+  certain may not be in order of position or document. The alternative is to round them first.
 
 ## What must always hold
 1. A phrase is found only when its words lie along one real path, with nothing but silence between
@@ -17,16 +31,15 @@ None.
 ## Other rules
 - A cycle is refused even if no path could use it.
 - A lattice is also refused if it has no path of any weight, an arc to a node that doesn't exist, an
-  empty word, a weight that's negative, infinite or NaN, log weights whose sum or difference
-  overflows, or more than 2^30 nodes or arcs.
-- An arc of zero weight, and one that's on no path from start to end, is ignored.
+  arc that goes backward, an empty word, a weight that's negative, infinite or NaN, log weights
+  whose sum or difference overflows, or more than 2^30 nodes or arcs.
+- An arc of zero weight, and one that's on no path from start to end, is checked and then ignored.
 - A path too unlikely for a float still gives its hits, with a probability of 0.
 - An empty phrase finds nothing.
 - Occurrences that share words each count, so "very very very" has "very very" twice.
 - A span of no length is the same place as one that ends there or runs across it, but only touches
   one that starts there.
-- A reading that covers the same place as several hits chooses between the last of them to end
-  before it does and the next. It joins the one that it overlaps more, or in a tie the earlier.
+- A reading that overlaps equally the two hits that it's choosing between joins the earlier.
 - Of equally good readings, the one that ends first marks its place first, and of those that end
   together, the shortest.
 - Where paths tie for best, the arc that was listed first wins, working back from the end.

@@ -55,9 +55,10 @@ length. Exactly half is enough. So spans that only touch are separate, and those
 or lie one inside the other, are one place.
 
 The best readings of a phrase mark the places, and each place is a hit with that reading's span. A
-reading that covers the same place as none of them marks its own, and one that could join two goes
-to the one that it overlaps more. So two hits may overlap a little, as 0–300 and 290–600 do, but
-they never cover the same place.
+reading that covers the same place as none of them marks its own. One that could join several
+chooses between the last of them to end before it does and the next, and goes to the one that it
+overlaps more. So two hits may overlap a little, as 0–300 and 290–600 do, but they never cover the
+same place.
 
 A hit's probability is the share of all the weight on paths that say the phrase there *at least
 once*. An expected count includes every occurrence. So if 50% of the weight hears "no" and 30% hears
@@ -66,11 +67,16 @@ once*. An expected count includes every occurrence. So if 50% of the weight hear
 ## Limits
 - **Readings that end at one node stay together,** and go where the best of them does, even where a
   shorter one lies outside that hit, or a longer one mostly does.
+- **Even a very unlikely reading can mark a place,** and likelier ones may then join it. So a hit's
+  span isn't always that of the likeliest reading in it.
 - **After pruning, probabilities are shares of what's left,** so they can rise.
 - **No silence is too long to step over,** so a phrase's words may be far apart.
-- **Log weights are added up as floats,** so a huge one blurs the choices that follow it. Where even
-  the best path's total is -1e10, probabilities are good to about six digits. At -1e17, weights of
-  0.1 and 0.9 tie. So write an impossible arc as `:linear(0.0)`, and not as a huge cost.
+- **Log weights are added up as floats,** so a huge one on the likely paths blurs the choices before
+  and after it. With -1e10, probabilities are good to about six digits. With -1e17, weights of 0.1
+  and 0.9 tie, and the best transcript may take the 0.1. So write an impossible arc as
+  `:linear(0.0)`, and not as a huge cost.
+- **Only equal floats tie.** A hit that's on every path may have 0.9999999999999998, and so rank
+  below another that has 1.
 
 The index is in memory, and isn't saved. Three million arcs in 10,000 documents take about a second
 to index and 500 MB. Searching them takes about a millisecond for a typical phrase, and 150 ms for
@@ -98,7 +104,7 @@ that span several calls.
 - For each node where the phrase can end, a hit covers the same place as one of the readings that
   end there.
 - The best transcript is the words of a path, and no path's log weights add up to more. Those sums
-  are rounded, as floats are.
+  are rounded, as floats are, and taking the logarithm of a linear weight is only tested.
 - Wherever the best transcript has a phrase, a hit covers the same place.
 - Every probability lies between 0 and 1, and no expected count is negative or NaN. That rests on a
   check below, and on capping sums at 1. Their values are only tested.
@@ -133,6 +139,9 @@ all their paths. That covers:
   are exact, and compares each hit's span, probability and count.
 - Which arcs a beam keeps and their proportions, and that the best transcript is the same afterward.
 - Which of several tied paths is the best transcript.
+- That hits stay the same if the nodes are renumbered, the arcs are shuffled, ignored arcs are
+  added, or a beam removes nothing.
 
 Other tests cover that a `Problem` names a real fault, extreme weights, digits whose boundaries
-shift, and splitting a phrase into words. test/large.stet checks lattices of up to a million arcs.
+shift, and splitting a phrase into words. test/large.stet checks lattices of up to a million arcs,
+and test/long_phrases.stet checks that time grows in proportion to a phrase's length.

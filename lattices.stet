@@ -34,7 +34,7 @@ pub data Word { text: Text, span: Span, probability: F64, arc: Int }
 
 // A place where a phrase may have been said.
 pub data Hit {
-  // Where the phrase lies on the heaviest path that has it here.
+  // Where the phrase lies in the reading that marks the place.
   span: Span,
 
   // The share of all the weight that's on paths which have the phrase here at least once.

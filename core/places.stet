@@ -11,7 +11,7 @@ import ./span { Span }
 // the best whole path with that reading falls short of the best path of all.
 pub data Ending { node: u32, span: Span, shortfall: F64 }
 
-// Its span is that of its best ending, and it has the nodes of all of them, in order.
+// Its span is that of the ending that marked it, and it has the nodes of all its endings, in order.
 pub data Place { span: Span, nodes: List<u32> }
 
 // Takes endings in their nodes' order, and returns places in the order of their positions.

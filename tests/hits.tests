@@ -100,6 +100,21 @@ test "a reading that shares as much with each of two places joins the earlier" {
   expect hits_on(paths, ["no"]) == ["0-300 1.00 1.00", "300-600 0.70 0.70"]
 }
 
+test "a reading that ends after two places joins the later, even if it overlaps the other more" {
+  best = (0.6, "0 no 500 no 600 - 900")
+  expect hits_on([best, (0.4, "0 no 600 - 900")], ["no"])
+    == ["0-500 1.00 1.00", "500-600 0.60 0.60"]
+  expect hits_on([best, (0.4, "0 no 601 - 900")], ["no"])
+    == ["500-600 1.00 1.00", "0-500 0.60 0.60"]
+}
+
+test "a very unlikely reading can mark a place that a likely one then joins" {
+  likely: List<(F64, Str)> = [(0.51, "0 five 300 - 900"), (0.49, "0 oh 150 five 600 - 900")]
+  expect hits_on(likely, ["five"]) == ["0-300 1.00 1.00"]
+  expect hits_on(likely + [(1e-12, "0 oh 290 five 610 - 900")], ["five"])
+    == ["0-300 0.51 0.51", "290-610 0.49 0.49"]
+}
+
 test "the best transcript keeps its hit when it ties with a shorter reading and a later one" {
   arcs = [
     word(0, 3, "no"),
