@@ -13,6 +13,7 @@ import ./core/flow { Flow, both }
 import ./core/frontier { Reading, are_in_node_order }
 import ./core/heaviest { best_path_is_heaviest, is_heaviest, steps_of }
 import ./core/input { has_moderate_weights }
+import ./core/limits { is_within_limits }
 import ./core/meaning {
   best_is_read, is_best_silence, is_same_place, needs_every_word, reads, reads_at, reads_best,
 }
@@ -53,6 +54,7 @@ pub type Lattice { trellis: Trellis, flow: Flow }
 pub fn Lattice.new(positions: [Int], arcs: [Arc], start: Int, end: Int) -> Lattice fails Problem {
   claim if input.has_cycle(arcs) { fails }
   claim if succeeds { is_valid(positions, arcs, start, end) }
+  claim if succeeds { is_within_limits(arcs, start, end) }
   claim if is_valid(positions, arcs, start, end) and has_moderate_weights(arcs) { succeeds }
 
   // It has just the arcs that lie on a path, with their words, positions and weights.

@@ -131,6 +131,10 @@ fn log_of(weight: Weight) -> F64 {
   }
 }
 
+pub fn Sample.log_weights(self, route: Route) -> List<F64> {
+  route.arcs.map(index => log_of(@arcs[index].weight))
+}
+
 // The indexes of a route's arcs that aren't silences.
 pub fn Sample.spoken(self, route: Route) -> List<Int> {
   route.arcs.filter(index => @arcs[index].word is not none)
