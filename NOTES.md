@@ -1,10 +1,6 @@
 # Notes
 
 ## Open questions
-- **Should a lattice be refused when its log weights are too large to add up accurately?** If every
-  path has an arc of -1e17, or of -1e30 as a stand-in for zero, weights of 0.1 and 0.9 both come out
-  as 0.5, and the best transcript may take the 0.1. Today that's accepted without warning. Refusing
-  it needs a limit, which the spec doesn't give.
 - **Should a reading join the hit that it overlaps most, out of all those that it covers?** Today it
   only chooses between the two on either side of its end. With 0.6 for "no" at 0–500 and 500–600,
   and 0.4 for "no" at 0–600, the hits have 1 and 0.6. If that last reading ends at 601, they have
@@ -27,12 +23,16 @@
 6. A lattice that contains a cycle is refused.
 7. Hits depend only on the paths, and not on how the nodes are numbered or the arcs are listed,
    apart from the rounding of their probabilities.
+8. A lattice past either of README.md's limits on log weights is never accepted, and one within both
+   is never refused for that reason.
+9. A lattice that's accepted can be pruned with any valid beam.
 
 ## Other rules
 - A cycle is refused even if no path could use it.
 - A lattice is also refused if it has no path of any weight, an arc to a node that doesn't exist, an
   arc that goes backward, an empty word, a weight that's negative, infinite or NaN, log weights
   whose sum or difference overflows, or more than 2^30 nodes or arcs.
+- Any of those problems, or a cycle, is reported in place of `:huge_weight`.
 - An arc of zero weight, and one that's on no path from start to end, is checked and then ignored.
 - A path too unlikely for a float still gives its hits, with a probability of 0.
 - An empty phrase finds nothing.

@@ -71,10 +71,20 @@ once*. An expected count includes every occurrence. So if 50% of the weight hear
   span isn't always that of the likeliest reading in it.
 - **After pruning, probabilities are shares of what's left,** so they can rise.
 - **No silence is too long to step over,** so a phrase's words may be far apart.
-- **Log weights are added up as floats,** so a huge one on the likely paths blurs the choices before
-  and after it. With -1e10, probabilities are good to about six digits. With -1e17, weights of 0.1
-  and 0.9 tie, and the best transcript may take the 0.1. So write an impossible arc as
-  `:linear(0.0)`, and not as a huge cost.
+- **Log weights are added up as floats,** so huge ones would drown the choices around them. A
+  lattice is refused with `:huge_weight(arc)` if it's past either of these limits:
+  - *Too low:* on every path, the log weights add up to less than -1e11. It names the lowest arc on
+    such a path.
+  - *Too high:* on some path, the positive log weights alone add up to more than 1e11. It names the
+    highest arc on such a path.
+
+  Exactly -1e11 or 1e11 is accepted. A linear weight counts as its logarithm, and an arc of zero
+  weight or on no path plays no part. A huge cost that some path avoids is accepted, and its word is
+  found with a probability of 0. But write an impossible arc as `:linear(0.0)`.
+- **Near those limits, trust about four decimal places of a probability.** Each arc's log weight
+  can then be off by 0.000015, and that adds up along a stretch where two paths differ. Four places
+  holds for a stretch of ten arcs. At worst, 100 arcs leave three places, and 1,000 leave two. Sums
+  that are ten times smaller give about one place more.
 - **Only equal floats tie.** A hit that's on every path may have 0.9999999999999998, and so rank
   below another that has 1.
 
@@ -91,6 +101,10 @@ that span several calls.
 - A lattice that contains a cycle is refused. So is one with no path, a node that doesn't exist, an
   arc that goes backward, an empty word, a weight that's negative, infinite or NaN, or more than
   2^30 nodes or arcs.
+- A lattice past either limit on log weights is refused. One that's refused with `:huge_weight` is
+  past a limit and has none of the faults above, and the arc is the lowest on a path that's too low,
+  or the highest on one that's too high. The sums are rounded, as floats are, and taking the
+  logarithm of a linear weight is only tested.
 - Any other is accepted, provided that its log weights lie within ±1e30. That the logarithm of a
   linear weight always does is only tested.
 - `words` returns just the words that are on some path, with their arcs' texts and positions, in
@@ -141,7 +155,10 @@ all their paths. That covers:
 - Which of several tied paths is the best transcript.
 - That hits stay the same if the nodes are renumbered, the arcs are shuffled, ignored arcs are
   added, or a beam removes nothing.
+- That a lattice with huge weights, if it's accepted, can be pruned, and that its words'
+  probabilities are within 0.0001 of what exact sums give.
 
-Other tests cover that a `Problem` names a real fault, extreme weights, digits whose boundaries
-shift, and splitting a phrase into words. test/large.stet checks lattices of up to a million arcs,
-and test/long_phrases.stet checks that time grows in proportion to a phrase's length.
+Other tests cover that a `Problem` names a real fault, that an overflow is reported before a limit,
+extreme weights, rounding along long paths, digits whose boundaries shift, and splitting a phrase
+into words. test/large.stet checks lattices of up to a million arcs, and test/long_phrases.stet
+checks that time grows in proportion to a phrase's length.

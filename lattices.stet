@@ -13,7 +13,7 @@ import ./core/flow { Flow, both }
 import ./core/frontier { Reading, are_in_node_order }
 import ./core/heaviest { best_path_is_heaviest, is_heaviest, steps_of }
 import ./core/input { has_moderate_weights }
-import ./core/limits { is_within_limits }
+import ./core/limits { find_huge_weight, is_copy_of, is_to_blame, is_verdict, is_within_limits }
 import ./core/meaning {
   best_is_read, is_best_silence, is_same_place, needs_every_word, reads, reads_at, reads_best,
 }
@@ -51,11 +51,24 @@ pub type Lattice { trellis: Trellis, flow: Flow }
 
 // Node n is at `positions[n]`, in any unit, such as milliseconds or pixels along a line. Nodes and
 // arcs can be in any order, and those that are on no path from start to end are ignored.
+//
+// It fails with `:huge_weight` if the log weights add up to less than -1e11 on every path, or the
+// positive ones add up to more than 1e11 on any.
 pub fn Lattice.new(positions: [Int], arcs: [Arc], start: Int, end: Int) -> Lattice fails Problem {
   claim if input.has_cycle(arcs) { fails }
   claim if succeeds { is_valid(positions, arcs, start, end) }
   claim if succeeds { is_within_limits(arcs, start, end) }
-  claim if is_valid(positions, arcs, start, end) and has_moderate_weights(arcs) { succeeds }
+  claim if is_valid(positions, arcs, start, end)
+      and has_moderate_weights(arcs)
+      and is_within_limits(arcs, start, end) {
+    succeeds
+  }
+
+  claim if fails :huge_weight(arc) {
+    is_valid(positions, arcs, start, end)
+      and not is_within_limits(arcs, start, end)
+      and is_to_blame(arcs, arc, start, end)
+  }
 
   // It has just the arcs that lie on a path, with their words, positions and weights.
   claim if succeeds {
@@ -74,6 +87,17 @@ pub fn Lattice.new(positions: [Int], arcs: [Arc], start: Int, end: Int) -> Latti
   }
 
   trellis = Trellis.new(positions, arcs, start, end)
+  huge = find_huge_weight(trellis, arcs)
+  prove every nodes: List<u32> {
+    if trellis.is_made_from(nodes, positions, arcs, start, end) {
+      is_verdict(huge, arcs, start, end)
+    }
+  } by {
+    prove is_copy_of(Copied { positions, arcs, start, end, trellis, nodes }, trellis, arcs)
+  }
+
+  if huge is some(arc) { fail :huge_weight(arc) }
+
   prove every nodes: List<u32> {
     every phrase: List<Text> {
       every span: Span {

@@ -87,7 +87,7 @@ proof fn best_way_is_as_heavy(copied: Copied, best: [F64], path: [u32], to: Int)
   )
 }
 
-proof fn adding_keeps_order(lower: F64, higher: F64, weight: F64) {
+pub proof fn adding_keeps_order(lower: F64, higher: F64, weight: F64) {
   require lower <= higher, weight.is_finite()
 
   claim lower + weight <= higher + weight

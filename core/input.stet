@@ -16,6 +16,7 @@ pub type Problem =
   | goes_backward(Int)
   | no_path
   | too_large
+  | huge_weight(Int)  // The lowest arc on a path that's too low, or the highest on one too high.
 
 pub Problem is Shown {
   fn text(self) -> Text {
@@ -27,6 +28,8 @@ pub Problem is Shown {
       :goes_backward(arc) => "arc {arc} ends at an earlier position than it starts"
       :no_path => "no path with any weight leads from the start to the end"
       :too_large => "the lattice has more than 2^30 nodes or arcs"
+      :huge_weight(arc) => "the log weights are too large to add up accurately, as at arc {arc} "
+        + "(an impossible arc should be given zero weight)"
     }
   }
 }

@@ -53,6 +53,7 @@ pub fn Trellis.new(positions: [Int], arcs: [Arc], start: Int, end: Int) -> Trell
   claim if has_cycle(arcs) { fails }
   claim if succeeds { is_valid(positions, arcs, start, end) }
   claim if is_valid(positions, arcs, start, end) and has_moderate_weights(arcs) { succeeds }
+  claim never fails :huge_weight(_)
   claim if succeeds { result.is_weighed_by(arcs) }
   claim if succeeds {
     any nodes: List<u32> { result.is_made_from(nodes, positions, arcs, start, end) }

@@ -25,7 +25,7 @@ pub spec fn is_on_path(arcs: [Arc], start: Int, node: Int, end: Int) -> Bool {
   leads(arcs, start, node) and leads(arcs, node, end)
 }
 
-// All that a lattice needs, except that its log weights mustn't overflow as they're added up.
+// All that a lattice needs, except that its log weights mustn't be too large to add up.
 pub spec fn is_valid(positions: [Int], arcs: [Arc], start: Int, end: Int) -> Bool {
   positions.size <= 1 << 30
     and arcs.size <= 1 << 30

@@ -10,6 +10,8 @@ fn main() {
   one_crowded_place()
   slivers_everywhere()
   long_cycle()
+  long_path_past_a_limit(-1.0)
+  long_path_past_a_limit(1.0)
 }
 
 // An archive of 10,000 utterances, with 3 million arcs and a few very common words.
@@ -145,6 +147,25 @@ fn long_cycle() {
   })
 
   check(length == size, "the whole cycle is reported")
+}
+
+// No one of a million arcs is near a limit, but together they're past it.
+fn long_path_past_a_limit(sign: F64) {
+  size = 1_000_000
+  arcs = List.filled_by(size, from => {
+    log_weight = sign * if from == 1234 { 3e5 } else { 2e5 }
+    Arc { from, to: from + 1, word: "far", weight: :log(log_weight) }
+  })
+
+  named = timed("refuse a path of a million arcs that adds up to {sign * 2e11}", () => {
+    _ = Lattice.new(List.filled(size + 1, 0), arcs, 0, size) catch problem {
+      return problem == :huge_weight(1234)
+    }
+
+    false
+  })
+
+  check(named, "the arc that stands out is named")
 }
 
 fn timed<T: Owned, E>(job: Str, run: fn() -> T fails E) -> T fails E {

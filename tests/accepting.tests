@@ -69,6 +69,7 @@ fn has(sample: Sample, problem: Problem) -> Bool {
       not reached.has(end)
     }
     :too_large => false
+    :huge_weight(index) => not has_long_walk(sample) and sample.is_to_blame(index)
   }
 }
 
@@ -104,7 +105,7 @@ test "a lattice is refused just when it has a fault, and the problem names a rea
       expect not has(sample, :goes_backward(index))
     }
 
-    expect not has_long_walk(sample) and not has(sample, :no_path)
+    expect not has_long_walk(sample) and not has(sample, :no_path) and not sample.is_past_a_limit()
     accepted += 1
   }
 
@@ -120,8 +121,14 @@ test "however extreme the weights, probabilities are probabilities, and the best
       if rng.chance(0.4) { arc.weight = weights[rng.below(weights.size)] }
     }
 
-    whole = sample.lattice() catch :bad_weight(_) {
-      expect sample.arcs.any(arc => arc.weight is :log(score) and score.abs() >= 1e308)
+    whole = sample.lattice() catch problem {
+      if problem is :huge_weight(_) {
+        expect has(sample, problem)
+      } else {
+        expect problem is :bad_weight(_)
+        expect sample.arcs.any(arc => arc.weight is :log(score) and score.abs() >= 1e308)
+      }
+
       continue
     }
 

@@ -135,6 +135,33 @@ pub fn Sample.log_weights(self, route: Route) -> List<F64> {
   route.arcs.map(index => log_of(@arcs[index].weight))
 }
 
+fn is_too_low(route: Route) -> Bool { route.log_weight < -1e11 }
+
+fn Sample.is_too_high(self, route: Route) -> Bool {
+  var sum = 0.0
+  for log_weight in @log_weights(route) {
+    if log_weight > 0.0 { sum += log_weight }
+  }
+
+  sum > 1e11
+}
+
+pub fn Sample.is_past_a_limit(self) -> Bool {
+  routes = @routes()
+  routes.all(route => is_too_low(route)) or routes.any(route => @is_too_high(route))
+}
+
+// Whether the lattice is past a limit, and this is an arc to name for it.
+pub fn Sample.is_to_blame(self, index: Int) -> Bool {
+  routes = @routes()
+  are_all_low = routes.all(route => is_too_low(route))
+  log_weight = log_of(@arcs[index].weight)
+  routes.filter(route => route.arcs.has(index)).any(route => {
+    (are_all_low and @log_weights(route).min() == log_weight)
+      or (@is_too_high(route) and @log_weights(route).max() == log_weight)
+  })
+}
+
 // The indexes of a route's arcs that aren't silences.
 pub fn Sample.spoken(self, route: Route) -> List<Int> {
   route.arcs.filter(index => @arcs[index].word is not none)
