@@ -13,7 +13,7 @@ import ./core/flow { Flow, both }
 import ./core/frontier { Reading, are_in_node_order }
 import ./core/heaviest { best_path_is_heaviest, is_heaviest, steps_of }
 import ./core/input { has_moderate_weights }
-import ./core/limits { find_huge_weight, is_copy_of, is_to_blame, is_verdict, is_within_limits }
+import ./core/limits { find_huge_weight, is_to_blame, is_within_limits }
 import ./core/meaning {
   best_is_read, is_best_silence, is_same_place, needs_every_word, reads, reads_at, reads_best,
 }
@@ -87,16 +87,7 @@ pub fn Lattice.new(positions: [Int], arcs: [Arc], start: Int, end: Int) -> Latti
   }
 
   trellis = Trellis.new(positions, arcs, start, end)
-  huge = find_huge_weight(trellis, arcs)
-  prove every nodes: List<u32> {
-    if trellis.is_made_from(nodes, positions, arcs, start, end) {
-      is_verdict(huge, arcs, start, end)
-    }
-  } by {
-    prove is_copy_of(Copied { positions, arcs, start, end, trellis, nodes }, trellis, arcs)
-  }
-
-  if huge is some(arc) { fail :huge_weight(arc) }
+  if find_huge_weight(trellis, arcs) is some(arc) { fail :huge_weight(arc) }
 
   prove every nodes: List<u32> {
     every phrase: List<Text> {

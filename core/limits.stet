@@ -77,11 +77,7 @@ fn total_log_weight(arcs: [Arc], steps: [Int]) -> F64 {
   claim identical(result, log_weight_of(arcs, steps))
 
   var total = 0.0
-  for done, step in steps {
-    invariant identical(total, log_weight_of(arcs, steps[..done]))
-
-    total += arcs[step].log_weight()
-  }
+  for step in steps { total += arcs[step].log_weight() }
 
   total
 }

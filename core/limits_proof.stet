@@ -2,11 +2,12 @@
 
 part of limits
 
-pub spec fn is_copy_of(copied: Copied, trellis: Trellis, arcs: [Arc]) -> Bool {
+spec fn is_copy_of(copied: Copied, trellis: Trellis, arcs: [Arc]) -> Bool {
   copied.is_faithful() and identical(copied.trellis, trellis) and identical(copied.arcs, arcs)
 }
 
-pub spec fn is_verdict(found: Int?, arcs: [Arc], start: Int, end: Int) -> Bool {
+// Whether an arc was found just if a limit is passed, and it's one to blame.
+spec fn is_verdict(found: Int?, arcs: [Arc], start: Int, end: Int) -> Bool {
   (found is none) == is_within_limits(arcs, start, end)
     and if found is some(index) { is_to_blame(arcs, index, start, end) }
 }
