@@ -1,17 +1,7 @@
 # Notes
 
 ## Open questions
-- **Should a reading join the hit that it overlaps most, out of all those that it covers?** Today it
-  only chooses between the two on either side of its end. With 0.6 for "no" at 0–500 and 500–600,
-  and 0.4 for "no" at 0–600, the hits have 1 and 0.6. If that last reading ends at 601, they have
-  0.6 and 1. Choosing among all would be steadier, but counting takes linear time only because a
-  reading joins a hit beside its end.
-- **Should an unlikely reading be able to split a likely hit?** With 0.51 for "five" at 0–300 and
-  0.49 at 150–600, there's one hit, which has 1. Add a reading of 1e-12 at 290–610, and it marks its
-  own place. The 0.49 then joins that, and is reported with its span. The alternative is that a
-  reading only joins a place that was marked by one at least as good.
-- **Should probabilities that differ only by rounding tie?** Today they don't, so hits that are all
-  certain may not be in order of position or document. The alternative is to round them first.
+None.
 
 ## What must always hold
 1. A phrase is found only when its words lie along one real path, with nothing but silence between

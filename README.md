@@ -67,6 +67,8 @@ once*. An expected count includes every occurrence. So if 50% of the weight hear
 ## Limits
 - **Readings that end at one node stay together,** and go where the best of them does, even where a
   shorter one lies outside that hit, or a longer one mostly does.
+- **A reading chooses only between the hits on either side of its end,** even if it overlaps another
+  more. So moving its end by 1 ms can send it to a different hit.
 - **Even a very unlikely reading can mark a place,** and likelier ones may then join it. So a hit's
   span isn't always that of the likeliest reading in it.
 - **After pruning, probabilities are shares of what's left,** so they can rise.
@@ -86,7 +88,8 @@ once*. An expected count includes every occurrence. So if 50% of the weight hear
   holds for a stretch of ten arcs. At worst, 100 arcs leave three places, and 1,000 leave two. Sums
   that are ten times smaller give about one place more.
 - **Only equal floats tie.** A hit that's on every path may have 0.9999999999999998, and so rank
-  below another that has 1.
+  below another that has 1. Hits too unlikely for a float all tie at 0, so one with a log weight of
+  -5000 can rank above one with -800.
 
 The index is in memory, and isn't saved. Three million arcs in 10,000 documents take about a second
 to index and 500 MB. Searching them takes about a millisecond for a typical phrase, and 150 ms for

@@ -165,6 +165,18 @@ test "a reading too unlikely for a float is still found" {
   expect lattice_of([0, 1], arcs).find(["remote"]).map(hit => hit.probability) == [0.0]
 }
 
+test "hits too unlikely for a float tie at 0, so the earlier comes first" {
+  arcs = [
+    word(0, 1, "likely"),
+    Arc { ..word(0, 1, "remote"), weight: :log(-5000.0) },
+    word(1, 2, "likely"),
+    Arc { ..word(1, 2, "remote"), weight: :log(-800.0) },
+  ]
+
+  expect lattice_of([0, 1, 2], arcs).find(["remote"]).map(hit => (hit.span.start, hit.probability))
+    == [(0, 0.0), (1, 0.0)]
+}
+
 test "hits are real readings, ranked and apart, and account for every occurrence" {
   scale = each(Scale.all)
   for seed in 0..500 {
