@@ -1,7 +1,9 @@
 # Notes
 
 ## Open questions
-None.
+1. Is an SLF field that's unknown refused when it's repeated, as in `p=0.9 p=0.8`? The ticket says
+   both that unknown fields are ignored and that a repeated field is refused. It's ignored for now,
+   since it can't change an answer.
 
 ## What must always hold
 1. A phrase is found only when its words lie along one real path, with nothing but silence between
@@ -16,6 +18,11 @@ None.
 8. A lattice past either of README.md's limits on log weights is never accepted, and one within both
    is never refused for that reason.
 9. A lattice that's accepted can be pruned with any valid beam.
+10. A lattice that's written as SLF, and read back with an empty list of markers, has the same words,
+    spans, best transcript and hits, apart from arcs' numbers and the rounding of probabilities.
+11. SLF text that's cut short before the end of its last node or link line is never accepted.
+12. Reading SLF takes time and memory in proportion to the text's length, whatever counts its header
+    gives, and however many links take their word from one node.
 
 ## Other rules
 - A cycle is refused even if no path could use it.
@@ -34,3 +41,24 @@ None.
   together, the shortest.
 - Where paths tie for best, the arc that was listed first wins, working back from the end.
 - Pruning never changes the best transcript. A negative or NaN beam is the caller's bug, and panics.
+
+## Other rules for SLF
+- A byte order mark is skipped, and so are spaces and tabs at the start of a line, even before `#`.
+- A field is known only on its own kind of line, so `t` on a link's line is ignored. `SUBLAT` is
+  refused on any line.
+- An unknown field has to be `name=value`, with its quotes closed, but its value is never decoded.
+- A field is repeated if it's given under both its names, or on two lines of the header.
+- Only a double quote at the start of a value opens quotes, and the value has to end where they
+  close. A backslash at the end of a line, an escape above `\377` and bytes that aren't UTF-8 are
+  refused.
+- Counts, and the numbers of nodes and links, are whole numbers with no point or exponent.
+- A time is rounded from its digits, and not through a float. Half a millisecond goes away from zero,
+  and a time whose milliseconds don't fit in an Int is refused.
+- `W=` and `W=""` are an empty word, which is refused, and not a silence.
+- A number in the header has to be valid even if the caller overrides it, and the caller's numbers
+  have to be finite too.
+- A score that overflows is refused as a `:bad_weight`, and never taken for a weight of zero.
+- If every node is entered, or every node is left, the text is refused for the cycle that it has.
+- A problem that names an arc gives its link's line. A cycle, a missing node or link, and a choice
+  of starts or ends give none.
+- Writing leaves out the arcs that were ignored or pruned, so `!NULL` on one of those doesn't stop it.
