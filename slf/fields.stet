@@ -1,0 +1,143 @@
+// The `name=value` fields that SLF's lines are made of.
+
+import ./problem { SlfProblem, SlfReason }
+
+internal const blanks = ascii_set(" \t")
+const name_ends = ascii_set("= \t")
+
+// Its value is as it was written, apart from any quotes. Only known fields are ever decoded.
+internal data Field { name: Str, written: [u8], line: Int }
+
+// The fields of one node or link, or of the whole header. `line` is blamed for one that's missing.
+internal type Fields { all: List<Field>, line: Int? }
+
+internal fn Fields.new() -> Fields { Fields { all: [], line: none } }
+
+internal fn Fields.of_line(text: Str, line: Int) -> Fields fails SlfProblem {
+  Fields { all: split(text, line), line }
+}
+
+internal fn Fields.add_line(edit self, text: Str, line: Int) fails SlfProblem {
+  from text
+
+  @all.append(split(text, line))
+}
+
+// Each call looks at every field, so a line with many unknown ones takes no more than its length.
+internal fn Fields.get(self, name: Str) -> Field? fails SlfProblem {
+  var found: Field? = none
+  for field in @all {
+    if field.name != name { continue }
+    if found is not none { fail field.problem(:repeated_field(name)) }
+    found = field
+  }
+
+  found
+}
+
+internal fn Fields.required(self, name: Str) -> Field fails SlfProblem {
+  @get(name) else fail SlfProblem { line: @line, reason: :missing_field(name) }
+}
+
+internal fn Fields.float(self, name: Str) -> F64? fails SlfProblem { (try @get(name)).float() }
+
+fn split(text: Str, line: Int) -> List<Field> fails SlfProblem {
+  var fields = List<Field>(), rest = text.bytes.trim_start_chars(blanks)
+  while not rest.is_empty() {
+    decreases rest.size
+
+    size = rest.find_in_or_end(name_ends)
+    if size == 0 or rest.get(size) != '=' { fail SlfProblem { line, reason: :not_a_field } }
+    name = short_name(rest[..size].utf8() else panic("text that's cut at ASCII is still UTF-8"))
+    if name == "SUBLAT" { fail SlfProblem { line, reason: :sublattice } }
+
+    (written, after) = cut_value(rest[size + 1..], name) catch reason {
+      fail SlfProblem { line, reason }
+    }
+
+    fields.push(Field { name, written, line })
+    rest = after.trim_start_chars(blanks)
+  }
+
+  fields
+}
+
+fn short_name(name: Str) -> Str {
+  match name {
+    "NODES" => "N"
+    "LINKS" => "L"
+    "time" => "t"
+    "WORD" => "W"
+    "START" => "S"
+    "END" => "E"
+    "acoustic" => "a"
+    "language" => "l"
+    else => name
+  }
+}
+
+// Returns the value that the text starts with, without its quotes, and what follows it.
+fn cut_value(text: [u8], name: Str) -> ([u8], [u8]) fails SlfReason {
+  claim if succeeds { result.1.size <= text.size }
+
+  inside = text.strip_prefix("\"") else {
+    size = find_unescaped(text, blanks) else fail :bad_escape(name)
+    return (text[..size], text[size..])
+  }
+
+  size = find_unescaped(inside, "\"") else fail :bad_escape(name)
+  after = inside[size..].strip_prefix("\"") else fail :bad_quotes(name)
+  if after.first() is some(next) and not blanks.has(next) { fail :bad_quotes(name) }
+  (inside[..size], after)
+}
+
+// Returns where the first of the stops is, or else the text's size. It's none if the text ends in
+// the middle of an escape.
+fn find_unescaped(text: [u8], stops: AsciiSet) -> Size? {
+  claim if result is some(at) { at <= text.size }
+
+  var is_escaped = false
+  for at, byte in text {
+    if not is_escaped and stops.has(byte) { return at }
+    is_escaped = not is_escaped and byte == '\\'
+  }
+
+  if is_escaped { none } else { text.size }
+}
+
+internal fn Field.problem(self, take reason: SlfReason) -> SlfProblem {
+  SlfProblem { line: @line, reason }
+}
+
+internal fn Field.text(self) -> Text fails SlfProblem {
+  unescaped(@written) else fail @problem(:bad_escape(@name))
+}
+
+internal fn Field.int(self) -> Int fails SlfProblem {
+  @text().to_int() else fail @problem(:bad_number(@name))
+}
+
+// `to_float` refuses a number that isn't finite.
+internal fn Field.float(self) -> F64 fails SlfProblem {
+  @text().to_float() else fail @problem(:bad_number(@name))
+}
+
+fn unescaped(written: [u8]) -> Text? {
+  var bytes = List<u8>(), rest = written
+  while rest.find('\\') is some(at) {
+    decreases rest.size
+
+    bytes.extend(rest[..at])
+    escape = rest[at + 1..]
+    if escape.size >= 3 and escape[..3].parse_digits(8) is some(code) {
+      bytes.push(try u8.of(code))
+      rest = escape[3..]
+    } else {
+      bytes.push(try escape.first())
+      rest = escape[1..]
+    }
+  }
+
+  bytes.extend(rest)
+  bytes.into_text()
+}

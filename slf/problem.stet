@@ -1,0 +1,34 @@
+// What can be wrong with SLF text.
+
+// Why SLF text was refused. Lines count from 1, and `line` is none if no one line is to blame.
+pub data SlfProblem { line: Int?, reason: SlfReason }
+
+// A field is named by its short name, such as "a" for `acoustic`.
+pub type SlfReason =
+  | not_a_field
+  | bad_quotes(Text)
+  | bad_escape(Text)
+  | repeated_field(Text)
+  | missing_field(Text)
+  | bad_number(Text)
+  | sublattice
+
+pub SlfProblem is Shown {
+  fn text(self) -> Text {
+    if @line is some(line) { "line {line}: {@reason}" } else { "{@reason}" }
+  }
+}
+
+pub SlfReason is Shown {
+  fn text(self) -> Text {
+    match self {
+      :not_a_field => "a field isn't written as name=value"
+      :bad_quotes(name) => "the quotes in {name} don't close where its value ends"
+      :bad_escape(name) => "{name} has an escape that's unfinished or doesn't give UTF-8"
+      :repeated_field(name) => "{name} is given twice"
+      :missing_field(name) => "{name} is missing"
+      :bad_number(name) => "{name} isn't a number of the right kind, or is out of range"
+      :sublattice => "sublattices aren't supported"
+    }
+  }
+}
