@@ -1,6 +1,7 @@
 // The `name=value` fields that SLF's lines are made of.
 
 import ./problem { SlfProblem, SlfReason }
+import ./times { to_milliseconds }
 
 internal const blanks = ascii_set(" \t")
 const name_ends = ascii_set("= \t")
@@ -40,6 +41,8 @@ internal fn Fields.required(self, name: Str) -> Field fails SlfProblem {
 }
 
 internal fn Fields.float(self, name: Str) -> F64? fails SlfProblem { (try @get(name)).float() }
+
+internal fn Fields.word(self) -> Text? fails SlfProblem { (try @get("W")).text() }
 
 fn split(text: Str, line: Int) -> List<Field> fails SlfProblem {
   var fields = List<Field>(), rest = text.bytes.trim_start_chars(blanks)
@@ -115,6 +118,16 @@ internal fn Field.text(self) -> Text fails SlfProblem {
 
 internal fn Field.int(self) -> Int fails SlfProblem {
   @text().to_int() else fail @problem(:bad_number(@name))
+}
+
+internal fn Field.count(self) -> Int fails SlfProblem {
+  count = @int()
+  if count < 0 { fail @problem(:bad_number(@name)) }
+  count
+}
+
+internal fn Field.milliseconds(self) -> Int fails SlfProblem {
+  to_milliseconds(@text()) else fail @problem(:bad_number(@name))
 }
 
 // `to_float` refuses a number that isn't finite.

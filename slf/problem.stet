@@ -3,8 +3,11 @@
 // Why SLF text was refused. Lines count from 1, and `line` is none if no one line is to blame.
 pub data SlfProblem { line: Int?, reason: SlfReason }
 
+pub type SlfPart = node | link
+
 // A field is named by its short name, such as "a" for `acoustic`.
 pub type SlfReason =
+  | unfinished_line
   | not_a_field
   | bad_quotes(Text)
   | bad_escape(Text)
@@ -12,6 +15,10 @@ pub type SlfReason =
   | missing_field(Text)
   | bad_number(Text)
   | sublattice
+  | late_header
+  | out_of_range(SlfPart, Int)
+  | repeated(SlfPart, Int)
+  | missing(SlfPart, Int)
 
 pub SlfProblem is Shown {
   fn text(self) -> Text {
@@ -22,6 +29,7 @@ pub SlfProblem is Shown {
 pub SlfReason is Shown {
   fn text(self) -> Text {
     match self {
+      :unfinished_line => "the last line has no line ending, so the text may be cut short"
       :not_a_field => "a field isn't written as name=value"
       :bad_quotes(name) => "the quotes in {name} don't close where its value ends"
       :bad_escape(name) => "{name} has an escape that's unfinished or doesn't give UTF-8"
@@ -29,6 +37,10 @@ pub SlfReason is Shown {
       :missing_field(name) => "{name} is missing"
       :bad_number(name) => "{name} isn't a number of the right kind, or is out of range"
       :sublattice => "sublattices aren't supported"
+      :late_header => "after the header, a line has to begin with I or J"
+      :out_of_range(part, number) => "the header's count leaves no room for {part.name} {number}"
+      :repeated(part, number) => "{part.name} {number} is given twice"
+      :missing(part, number) => "{part.name} {number} is missing, so the text may be cut short"
     }
   }
 }

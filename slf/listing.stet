@@ -1,0 +1,123 @@
+// Sorts SLF text into its header, its nodes and its links, and checks that they're all there.
+
+import ./fields { Fields, blanks }
+import ./problem { SlfPart, SlfProblem }
+
+internal data Node { position: Int, word: Text? }
+
+// Its terms are the fields `a`, `l` and `r`. Its word is its own, and not that of a node.
+internal data Link {
+  from: Int,
+  to: Int,
+  word: Text?,
+  acoustic: F64,
+  language: F64,
+  pronunciation: F64,
+}
+
+internal data Numbered<T: Owned> { number: Int, line: Int, item: T }
+
+// Each node and link is at the index that's its number.
+internal data Listing { header: Fields, nodes: List<Numbered<Node>>, links: List<Numbered<Link>> }
+
+type Kind = skipped | header | node | link
+
+fn kind_of(line: Str) -> Kind {
+  content = line.bytes.trim_start_chars(blanks)
+  if content.is_empty() or content.starts_with("#") { return :skipped }
+  if content.starts_with("I=") { return :node }
+  if content.starts_with("J=") { return :link }
+  :header
+}
+
+fn is_in_body(line: Str) -> Bool { kind_of(line) is :node | :link }
+
+internal fn Listing.read(text: Str) -> Listing fails SlfProblem {
+  lines = text.lines()
+  if not text.is_empty() and not text.bytes.ends_with("\n") {
+    fail SlfProblem { line: text.bytes.count(byte => byte == '\n') + 1, reason: :unfinished_line }
+  }
+
+  header_size = lines.find_where(is_in_body) else lines.size
+  header = read_header(lines[..header_size])
+  node_count = header.required("N").count()
+  link_count = header.required("L").count()
+
+  // The counts may be wrong, so nothing is made room for until its line has been read.
+  var nodes = List<Numbered<Node>>(), links = List<Numbered<Link>>()
+  for index in header_size..lines.size {
+    line = index + 1
+    match kind_of(lines[index]) {
+      :skipped => {}
+      :header => fail SlfProblem { line, reason: :late_header }
+      :node => nodes.push(read_node(lines[index], line))
+      :link => links.push(read_link(lines[index], line))
+    }
+  }
+
+  Listing {
+    header,
+    nodes: in_order(nodes, node_count, :node),
+    links: in_order(links, link_count, :link),
+  }
+}
+
+fn read_header(lines: [Str]) -> Fields fails SlfProblem {
+  var header = Fields.new()
+  for index, text in lines {
+    if kind_of(text) is :header { header.add_line(text, index + 1) }
+  }
+
+  header
+}
+
+fn read_node(text: Str, line: Int) -> Numbered<Node> fails SlfProblem {
+  fields = Fields.of_line(text, line)
+  if fields.get("L") is not none { fail SlfProblem { line, reason: :sublattice } }
+
+  number = fields.required("I").int()
+  node = Node { position: fields.required("t").milliseconds(), word: fields.word() }
+  Numbered { number, line, item: node }
+}
+
+fn read_link(text: Str, line: Int) -> Numbered<Link> fails SlfProblem {
+  fields = Fields.of_line(text, line)
+  number = fields.required("J").int()
+  link = Link {
+    from: fields.required("S").int(),
+    to: fields.required("E").int(),
+    word: fields.word(),
+    acoustic: fields.float("a") else 0.0,
+    language: fields.float("l") else 0.0,
+    pronunciation: fields.float("r") else 0.0,
+  }
+
+  Numbered { number, line, item: link }
+}
+
+// Sorts the entries, and checks that each number below `count` is there exactly once.
+fn in_order<T: Owned>(
+  take entries: List<Numbered<T>>,
+  count: Int,
+  part: SlfPart,
+) -> List<Numbered<T>> fails SlfProblem {
+  if entries.first_where(entry => not 0 <= entry.number < count) is some(entry) {
+    fail SlfProblem { line: entry.line, reason: :out_of_range(part, entry.number) }
+  }
+
+  // The sort is stable, so it's the later of two lines that's blamed.
+  entries.sort_by_int(entry => entry.number)
+  for at, entry in entries {
+    if at > 0 and entry.number == entries[at - 1].number {
+      fail SlfProblem { line: entry.line, reason: :repeated(part, entry.number) }
+    }
+  }
+
+  for number in 0..count {
+    if entries.get(number)?.number != number {
+      fail SlfProblem { line: none, reason: :missing(part, number) }
+    }
+  }
+
+  entries
+}
