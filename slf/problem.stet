@@ -19,6 +19,8 @@ pub type SlfReason =
   | out_of_range(SlfPart, Int)
   | repeated(SlfPart, Int)
   | missing(SlfPart, Int)
+  | bad_base
+  | bad_divisor
 
 pub SlfProblem is Shown {
   fn text(self) -> Text {
@@ -41,6 +43,8 @@ pub SlfReason is Shown {
       :out_of_range(part, number) => "the header's count leaves no room for {part.name} {number}"
       :repeated(part, number) => "{part.name} {number} is given twice"
       :missing(part, number) => "{part.name} {number} is missing, so the text may be cut short"
+      :bad_base => "the base has to be more than 1"
+      :bad_divisor => "the divisor, which by default is lmscale, has to be more than 0"
     }
   }
 }
