@@ -23,11 +23,18 @@ import ./core/saying { Copied, is_said, says_the_same }
 import ./core/span
 import ./core/trellis { Link, Trellis, part_reads_less }
 import ./core/walks { Walk, is_arc_on_path, is_valid }
+import ./slf/options as slf_options
+import ./slf/problem as slf_problem
+import ./slf/reader { Contents }
 
 pub type Arc = input.Arc
 pub type Weight = input.Weight
 pub type Problem = input.Problem
 pub type Span = span.Span
+pub type SlfOptions = slf_options.SlfOptions
+pub type SlfProblem = slf_problem.SlfProblem
+pub type SlfReason = slf_problem.SlfReason
+pub type SlfPart = slf_problem.SlfPart
 
 // A word that the recognizer considered, with the share of all the weight that passes through its
 // arc. `arc` is an index into the arcs that the lattice was made from.
@@ -102,6 +109,16 @@ pub fn Lattice.new(positions: [Int], arcs: [Arc], start: Int, end: Int) -> Latti
   }
 
   Lattice { flow: Flow.new(trellis), trellis }
+}
+
+// Reads text in HTK's Standard Lattice Format. Positions are in milliseconds, and each arc has its
+// link's number.
+pub fn Lattice.from_slf(text: Str, options: SlfOptions = SlfOptions {}) -> Lattice
+    fails SlfProblem {
+  contents = Contents.read(text, options)
+  Lattice.new(contents.positions, contents.arcs, contents.start, contents.end) catch problem {
+    fail contents.locate(problem)
+  }
 }
 
 // Returns a smaller lattice, with just the arcs that lie on a path whose log weight is within

@@ -1,5 +1,7 @@
 // What can be wrong with SLF text.
 
+import ../core/input { Problem }
+
 // Why SLF text was refused. Lines count from 1, and `line` is none if no one line is to blame.
 pub data SlfProblem { line: Int?, reason: SlfReason }
 
@@ -21,6 +23,10 @@ pub type SlfReason =
   | missing(SlfPart, Int)
   | bad_base
   | bad_divisor
+  | several_starts(Int, Int)  // The first two nodes that it could be.
+  | several_ends(Int, Int)
+  | word_on_start
+  | lattice(Problem)  // As `Lattice.new` would say, with the text's numbers for nodes and arcs.
 
 pub SlfProblem is Shown {
   fn text(self) -> Text {
@@ -45,6 +51,12 @@ pub SlfReason is Shown {
       :missing(part, number) => "{part.name} {number} is missing, so the text may be cut short"
       :bad_base => "the base has to be more than 1"
       :bad_divisor => "the divisor, which by default is lmscale, has to be more than 0"
+      :several_starts(first, second) =>
+        "node {first} or {second} could be the start, " + "so the header has to name it"
+      :several_ends(first, second) =>
+        "node {first} or {second} could be the end, " + "so the header has to name it"
+      :word_on_start => "the start node has a word that isn't a silence, which would be lost"
+      :lattice(problem) => "{problem}"
     }
   }
 }

@@ -1,0 +1,120 @@
+// Reads SLF text as a caller would.
+
+import lattices { Lattice, SlfOptions, SlfProblem }
+import ./slf_samples { a_with, expect_answers_of_a, expect_answers_of_b, hits_of, text_a, text_b }
+
+fn new_york(text: Str, options: SlfOptions = SlfOptions {}) -> List<Text> {
+  hits_of(Lattice.from_slf(text, options), ["new", "york"])
+}
+
+test "links take their words from nodes, with either line ending and either separator" {
+  lattice = Lattice.from_slf(text_a.replace("\n", each("\n", "\r\n")).replace(" ", each(" ", "\t")))
+  expect_answers_of_a(lattice)
+  expect lattice.best_transcript().map(word => word.arc) == [4]
+}
+
+test "links may have their own words, and come in any order" {
+  lattice = Lattice.from_slf(text_b)
+  expect_answers_of_b(lattice)
+  expect lattice.words().map(word => word.arc) == [0, 1, 2, 3]
+}
+
+test "the header and the caller decide how scores are combined" {
+  expect new_york(text_a, SlfOptions { divisor: 1.0 }) == ["100-1005 0.0067"]
+  expect new_york(text_a, SlfOptions { lmscale: 20.0 }) == ["100-1005 0.6792"]
+  expect new_york(text_a, SlfOptions { wdpenalty: 0.0 }) == ["100-1005 0.6225"]
+  expect new_york("base=10\n{text_a}") == ["100-1005 0.2403"]
+}
+
+test "the caller chooses the markers, but !NULL is always a silence" {
+  lattice = Lattice.from_slf(text_a, SlfOptions { markers: [] })
+  expect hits_of(lattice, ["new", "york"]) == []
+  expect hits_of(lattice, ["new", "<sil>", "york"]) == ["100-1005 0.3775"]
+  expect new_york(a_with("<sil>", "um"), SlfOptions { markers: ["um"] }) == ["100-1005 0.3775"]
+  expect new_york(a_with("<sil>", "!NULL"), SlfOptions { markers: [] }) == ["100-1005 0.5000"]
+}
+
+test "a marker pays the penalty, and a link with no word or with !NULL doesn't" {
+  marker = each("<s>", "</s>", "<sil>", "<eps>", "!SENT_START", "!SENT_END")
+  expect new_york(a_with("<sil>", marker)) == ["100-1005 0.3775"]
+  expect new_york(a_with("W=<sil>", "")) == ["100-1005 0.5000"]
+  expect new_york(a_with("a=-30", "a=-30 W=!NULL")) == ["100-1005 0.5000"]
+}
+
+test "the header has to name the end, or the start, if two nodes could be it" {
+  larger = a_with("N=7 L=7", "N=8 L=8")
+  two_ends = "{larger}I=7 t=0.30 W=knew\nJ=7 S=1 E=7 a=-1\n"
+  expect Lattice.from_slf(two_ends) fails SlfProblem { line: none, reason: :several_ends(6, 7) }
+
+  lattice = Lattice.from_slf("end=6\n{two_ends}")
+  expect_answers_of_a(lattice)
+  expect lattice.best_transcript().map(word => word.arc) == [4] and not lattice.contains(["knew"])
+
+  two_starts = "{larger}I=7 t=0.30\nJ=7 S=7 E=2\n"
+  expect Lattice.from_slf(two_starts) fails SlfProblem { line: none, reason: :several_starts(0, 7) }
+  expect_answers_of_a(Lattice.from_slf("start=0\n{two_starts}"))
+}
+
+test "the start node may have a silence, but no other word" {
+  expect Lattice.from_slf(a_with("W=!NULL", "W=hello")) fails SlfProblem {
+    line: 4,
+    reason: :word_on_start,
+  }
+
+  expect Lattice.from_slf("start=2\n{text_a}") fails SlfProblem { line: 7, reason: :word_on_start }
+  expect_answers_of_a(Lattice.from_slf("start=1\n{text_a}"))
+  expect Lattice.from_slf("start=1\n{text_a}", SlfOptions { markers: [] }) fails SlfProblem {
+    line: 6,
+    reason: :word_on_start,
+  }
+}
+
+fn refusal(text: Str) -> SlfProblem {
+  _ = Lattice.from_slf(text) catch problem { return problem }
+  panic("it was accepted")
+}
+
+test "bad text is refused at the line that's to blame" {
+  expect refusal(a_with("a=-200", "a=-2oo")) == SlfProblem { line: 12, reason: :bad_number("a") }
+  expect refusal(a_with("J=5", "J=4")) == SlfProblem { line: 16, reason: :repeated(:link, 4) }
+  expect refusal(text_a + text_a) == SlfProblem { line: 18, reason: :late_header }
+  expect refusal(a_with("N=7", "N=1000000000"))
+    == SlfProblem { line: none, reason: :missing(:node, 7) }
+
+  expect refusal("") == SlfProblem { line: none, reason: :missing_field("N") }
+}
+
+test "text that's cut short at any character is refused" {
+  text = each(text_a, text_b).replace("\n", each("\n", "\r\n"))
+  for size in 0..text.size { expect Lattice.from_slf(text.first_bytes(size)) fails }
+}
+
+test "a cycle is refused as one, even if it leaves no node to be the start or the end" {
+  node = each(3, 0, 6)
+  expect refusal(a_with("L=7", "L=8") + "J=7 S={node} E={node}\n")
+    == SlfProblem { line: none, reason: :lattice(:cycle([node])) }
+}
+
+test refusal {
+  a_with("t=0.45", "t=0.30")         => SlfProblem { line: 13, reason: :lattice(:goes_backward(2)) }
+  a_with("a=-50", "a=-1e30")         => SlfProblem { line: 11, reason: :lattice(:huge_weight(0)) }
+  a_with("l=-4.5", "l=-1e308")       => SlfProblem { line: 15, reason: :lattice(:bad_weight(4)) }
+  a_with("W=york", "W=")             => SlfProblem { line: 14, reason: :lattice(:empty_word(3)) }
+  a_with("a=-30", `W=""`)            => SlfProblem { line: 13, reason: :lattice(:empty_word(2)) }
+  a_with("E=5", "E=7")               => SlfProblem { line: 15, reason: :lattice(:no_such_node(7)) }
+  a_with("S=5", "S=-1")              => SlfProblem { line: 17, reason: :lattice(:no_such_node(-1)) }
+  a_with("N=7", "N=7 end=7")         => SlfProblem { line: 3, reason: :lattice(:no_such_node(7)) }
+  a_with("N=7", "N=7 start=3 end=5") => SlfProblem { line: none, reason: :lattice(:no_path) }
+  "N=0 L=0\n"                        => SlfProblem { line: none, reason: :lattice(:no_such_node(0)) }
+  text_b.replace("t=0.2996", "t=-1") => SlfProblem { line: 5, reason: :lattice(:goes_backward(0)) }
+}
+
+test "a huge cost that some path avoids is accepted" {
+  lattice = Lattice.from_slf(a_with("a=-585", "a=-1e30"))
+  expect hits_of(lattice, ["new", "york"]) == ["100-1005 1.0000"]
+  expect hits_of(lattice, ["newark"]) == ["100-1005 0.0000"]
+}
+
+test "one node makes a lattice with no words" {
+  expect Lattice.from_slf("N=1 L=0\nI=0 t=0\n").words() == []
+}
