@@ -116,9 +116,14 @@ pub fn Lattice.new(positions: [Int], arcs: [Arc], start: Int, end: Int) -> Latti
 pub fn Lattice.from_slf(text: Str, options: SlfOptions = SlfOptions {}) -> Lattice
     fails SlfProblem {
   contents = Contents.read(text, options)
-  Lattice.new(contents.positions, contents.arcs, contents.start, contents.end) catch problem {
+  var lattice = Lattice.new(
+    contents.positions, contents.arcs, contents.start, contents.end,
+  ) catch problem {
     fail contents.locate(problem)
   }
+
+  lattice.trellis.share_words(contents.texts, contents.choices)
+  lattice
 }
 
 // Returns a smaller lattice, with just the arcs that lie on a path whose log weight is within

@@ -292,6 +292,34 @@ fn set_words(edit links: [Link], arcs: [Arc]) -> Map<Text, List<u32>> {
   vocabulary
 }
 
+// Gives each link the word `texts[choices[link.arc]]`, or a silence if that choice is none. Each
+// text is looked at only once, however many links share it.
+pub fn Trellis.share_words(edit self, texts: [Text], choices: [Size?]) {
+  proved require every link in @links { link.arc < choices.size }
+  proved require every choice in choices {
+    if choice is some(index) { index < texts.size }
+  }
+
+  claim @positions == old @positions, have_same_ends(@links, old @links)
+  claim every id, link in @links { identical(link.shortfall, (old @links)[id].shortfall) }
+  claim every link in @links { has_choice(link, @vocabulary, texts, choices[link.arc]) }
+
+  var known = List<u32?>.filled(texts.size, none)
+  @vocabulary = Map()
+  for id in 0..@links.size {
+    invariant lists_links_by_word(@vocabulary, @links[..id])
+
+    if choices[@links[id].arc] is some(index) {
+      word = known[index] else u32(@vocabulary.position_or_insert(texts[index], []))
+      known[index] = word
+      @vocabulary.value_at(word).push(u32(id))
+      @links[id].word = word
+    } else {
+      @links[id].word = none
+    }
+  }
+}
+
 fn group_by_start(links: [Link], node_count: Size) -> graph.Network {
   proved require fit_a_network(links, node_count)
 

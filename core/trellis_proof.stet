@@ -32,6 +32,16 @@ spec fn has_text(link: Link, vocabulary: Map<Text, List<u32>>, text: Text?) -> B
   }
 }
 
+spec fn has_choice(
+  link: Link,
+  vocabulary: Map<Text, List<u32>>,
+  texts: [Text],
+  choice: Size?,
+) -> Bool {
+  index = choice else return link.word is none
+  index < texts.size and has_text(link, vocabulary, texts[index])
+}
+
 // The links are in order of where they end, and no node is a dead end in either direction.
 spec fn join_the_nodes(links: [Link], node_count: Int) -> Bool {
   (every link in links { link.to < node_count })

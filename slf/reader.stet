@@ -1,20 +1,31 @@
 // Turns SLF text into what a lattice is made from.
 
 import ../core/input { Arc, Problem }
-import ./listing { Listing }
+import ./listing { Listing, Numbered }
 import ./options { SlfOptions }
 import ./problem { SlfProblem }
 import ./scoring { Scoring }
 
 internal const null_word = "!NULL"
 
+// Its arcs have no words, since a copy of a node's word for each link that takes it could be far
+// larger than the text. Arc n's word is `texts[choices[n]]`, and a silence has no choice.
 pub type Contents {
   pub readonly positions: List<Int>,
   pub readonly arcs: List<Arc>,
   pub readonly start: Int,
   pub readonly end: Int,
+  pub readonly texts: List<Text>,
+  pub readonly choices: List<Size?>,
   lines: List<Int>,  // Where each arc's link is in the text.
 }
+  claim @choices.size == @arcs.size
+  claim every choice in @choices {
+    if choice is some(index) { index < @texts.size and @texts[index] != "" }
+  }
+
+// What a `W` field means. A marker is a silence, but it pays the word penalty.
+type Label = null | marker | word(Size)
 
 pub fn Contents.read(text: Str, options: SlfOptions) -> Contents fails SlfProblem {
   listing = Listing.read(text)
@@ -22,22 +33,36 @@ pub fn Contents.read(text: Str, options: SlfOptions) -> Contents fails SlfProble
   markers = Set.of(options.markers)
   nodes = listing.nodes
 
-  var arcs = List<Arc>()
-  for entry in listing.links {
-    link = entry.item
-    from = node_at(link.from, nodes.size, entry.line)
-    to = node_at(link.to, nodes.size, entry.line)
-    word = link.word else nodes[to].item.word
-    log_weight = scoring.log_weight(link, has_word: word is not none and word != null_word)
-      else fail SlfProblem { line: entry.line, reason: :lattice(:bad_weight(entry.number)) }
+  var texts = List<Text>(), node_labels = List<Label>()
+  for node in nodes {
+    node_labels.push(label_of(node.item.word else null_word, markers, edit texts))
+  }
 
-    spoken = if is_silence(word, markers) { none } else { word }
-    arcs.push(Arc { from, to, word: spoken, weight: :log(log_weight) })
+  var arcs = List<Arc>(), choices = List<Size?>()
+  for entry in listing.links {
+    Numbered { number, line, item: link } = entry
+    from = node_at(link.from, nodes.size, line)
+    to = node_at(link.to, nodes.size, line)
+    label = if link.word is some(own) {
+      label_of(own, markers, edit texts)
+    } else {
+      node_labels[to]
+    }
+
+    if label is :word(index) and texts[index].is_empty() {
+      fail SlfProblem { line, reason: :lattice(:empty_word(number)) }
+    }
+
+    log_weight = scoring.log_weight(link, has_word: label is not :null)
+      else fail SlfProblem { line, reason: :lattice(:bad_weight(number)) }
+
+    arcs.push(Arc { from, to, word: none, weight: :log(log_weight) })
+    choices.push(if label is :word(index) { index } else { none })
   }
 
   start = find_terminal(listing, :start)
   end = find_terminal(listing, :end)
-  if start is some(node) and not is_silence(nodes[node].item.word, markers) {
+  if start is some(node) and node_labels[node] is :word(_) {
     fail SlfProblem { line: nodes[node].line, reason: :word_on_start }
   }
 
@@ -47,13 +72,17 @@ pub fn Contents.read(text: Str, options: SlfOptions) -> Contents fails SlfProble
     arcs,
     start: start else 0,
     end: end else 0,
+    texts,
+    choices,
     lines: listing.links.map(link => link.line),
   }
 }
 
-fn is_silence(word: Text?, markers: Set<Text>) -> Bool {
-  text = word else return true
-  text == null_word or markers.has(text)
+fn label_of(word: Str, markers: Set<Text>, edit texts: List<Text>) -> Label {
+  if word == null_word { return :null }
+  if markers.has(word) { return :marker }
+  texts.push(word)
+  :word(texts.size - 1)
 }
 
 fn node_at(number: Int, node_count: Size, line: Int) -> Size fails SlfProblem {

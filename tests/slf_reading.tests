@@ -118,3 +118,9 @@ test "a huge cost that some path avoids is accepted" {
 test "one node makes a lattice with no words" {
   expect Lattice.from_slf("N=1 L=0\nI=0 t=0\n").words() == []
 }
+
+test "a word is the same word, whichever nodes and links give it" {
+  lattice = Lattice.from_slf(a_with("W=newark", "W=york").replace("l=-2\n", "l=-2 W=yor\\153\n"))
+  expect hits_of(lattice, ["york", "york"]) == ["100-1005 0.3775"]
+  expect lattice.words().map(word => word.text) == ["york", "york", "york"]
+}
