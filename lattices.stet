@@ -26,6 +26,7 @@ import ./core/walks { Walk, is_arc_on_path, is_valid }
 import ./slf/options as slf_options
 import ./slf/problem as slf_problem
 import ./slf/reader { Contents }
+import ./slf/writer
 
 pub type Arc = input.Arc
 pub type Weight = input.Weight
@@ -35,6 +36,7 @@ pub type SlfOptions = slf_options.SlfOptions
 pub type SlfProblem = slf_problem.SlfProblem
 pub type SlfReason = slf_problem.SlfReason
 pub type SlfPart = slf_problem.SlfPart
+pub type ReservedWord = slf_problem.ReservedWord
 
 // A word that the recognizer considered, with the share of all the weight that passes through its
 // arc. `arc` is an index into the arcs that the lattice was made from.
@@ -125,6 +127,10 @@ pub fn Lattice.from_slf(text: Str, options: SlfOptions = SlfOptions {}) -> Latti
   lattice.trellis.share_words(contents.texts, contents.choices)
   lattice
 }
+
+// Writes it in HTK's Standard Lattice Format, taking positions as milliseconds. Nodes and arcs get
+// new numbers, and the scores give each path the share of the weight that it has here.
+pub fn Lattice.to_slf(self) -> Text fails ReservedWord { writer.write(@trellis) }
 
 // Returns a smaller lattice, with just the arcs that lie on a path whose log weight is within
 // `beam` of the best path's. The best transcript always stays. Probabilities become shares of

@@ -6,6 +6,9 @@ import ./times { to_milliseconds }
 internal const blanks = ascii_set(" \t")
 const name_ends = ascii_set("= \t")
 
+// The word of a link that has none.
+internal const null_word = "!NULL"
+
 // Its value is as it was written, apart from any quotes. Only known fields are ever decoded.
 internal data Field { name: Str, written: [u8], line: Int }
 
@@ -153,4 +156,16 @@ fn unescaped(written: [u8]) -> Text? {
 
   bytes.extend(rest)
   bytes.into_text()
+}
+
+// Appends a value so that it reads back the same. A single quote is escaped for HTK's own tools,
+// which would take it to open quotes.
+internal fn add_escaped(edit out: Text, value: Str) {
+  for char in value.chars {
+    match char {
+      '\\' | '"' | '\'' => out.add("\\{char}")
+      '\0'..=' ' | '\x7f' => out.add("\\{Int(char).to_radix(8, width: 3)}")
+      else => out.push_char(char)
+    }
+  }
 }

@@ -1,4 +1,4 @@
-// What can be wrong with SLF text.
+// What can be wrong with SLF text, or stop a lattice from being written as it.
 
 import ../core/input { Problem }
 
@@ -58,5 +58,14 @@ pub SlfReason is Shown {
       :word_on_start => "the start node has a word that isn't a silence, which would be lost"
       :lattice(problem) => "{problem}"
     }
+  }
+}
+
+// The lattice can't be written, since this arc's word is `!NULL`.
+pub data ReservedWord { arc: Int }
+
+pub ReservedWord is Shown {
+  fn text(self) -> Text {
+    "arc {@arc} has the word !NULL, which SLF would read as a silence"
   }
 }

@@ -1,12 +1,11 @@
 // Turns SLF text into what a lattice is made from.
 
 import ../core/input { Arc, Problem }
+import ./fields { null_word }
 import ./listing { Listing, Numbered }
 import ./options { SlfOptions }
 import ./problem { SlfProblem }
 import ./scoring { Scoring }
-
-internal const null_word = "!NULL"
 
 // Its arcs have no words, since a copy of a node's word for each link that takes it could be far
 // larger than the text. Arc n's word is `texts[choices[n]]`, and a silence has no choice.

@@ -1,4 +1,4 @@
-// Reads SLF texts of real sizes and awkward shapes, checks the answers, and prints the times.
+// Reads and writes SLF of real sizes and awkward shapes, checks the answers, and prints the times.
 
 import lattices { Lattice, SlfProblem }
 import random
@@ -27,8 +27,14 @@ fn million_links() {
   rng.shuffle(edit lines)
   text = "lmscale=12\nN={slots + 1} L={4 * slots}\n{lines.join("")}"
   lattice = read("a million links", text)
-  hits = lattice.find(["w0", "w4"])
-  check(hits.size == 20 and hits.all(hit => hit.probability.is_near(0.414626, 1e-6)), "the hits")
+  start = Clock.monotonic()
+  written = lattice.to_slf()
+  Console.print("write them: {(Clock.monotonic() - start).ms()} ms")
+
+  for found in [lattice, read("them back", written)] {
+    hits = found.find(["w0", "w4"])
+    check(hits.size == 20 and hits.all(hit => hit.probability.is_near(0.414626, 1e-6)), "the hits")
+  }
 }
 
 // A copy of the word for each link would take 800 GB.
