@@ -130,7 +130,11 @@ pub fn Lattice.from_slf(text: Str, options: SlfOptions = SlfOptions {}) -> Latti
 
 // Writes it in HTK's Standard Lattice Format, taking positions as milliseconds. Nodes and arcs get
 // new numbers, and the scores give each path the share of the weight that it has here.
-pub fn Lattice.to_slf(self) -> Text fails ReservedWord { writer.write(@trellis) }
+pub fn Lattice.to_slf(self) -> Text fails ReservedWord {
+  claim fails == any link in @trellis.links { @trellis.text_of(link) == "!NULL" }
+
+  writer.write(@trellis)
+}
 
 // Returns a smaller lattice, with just the arcs that lie on a path whose log weight is within
 // `beam` of the best path's. The best transcript always stays. Probabilities become shares of

@@ -308,6 +308,12 @@ pub fn Trellis.share_words(edit self, texts: [Text], choices: [Size?]) {
   @vocabulary = Map()
   for id in 0..@links.size {
     invariant lists_links_by_word(@vocabulary, @links[..id])
+    invariant every link in @links[..id] { has_choice(link, @vocabulary, texts, choices[link.arc]) }
+    invariant every index, entry in known {
+      if entry is some(word) {
+        word < @vocabulary.size and @vocabulary.key_at(word) == texts[index]
+      }
+    }
 
     if choices[@links[id].arc] is some(index) {
       word = known[index] else u32(@vocabulary.position_or_insert(texts[index], []))

@@ -34,11 +34,19 @@ pub fn Contents.read(text: Str, options: SlfOptions) -> Contents fails SlfProble
 
   var texts = List<Text>(), node_labels = List<Label>()
   for node in nodes {
+    invariant every label in node_labels {
+      if label is :word(index) { index < texts.size }
+    }
+
     node_labels.push(label_of(node.item.word else null_word, markers, edit texts))
   }
 
   var arcs = List<Arc>(), choices = List<Size?>()
   for entry in listing.links {
+    invariant every label in node_labels {
+      if label is :word(index) { index < texts.size }
+    }
+
     Numbered { number, line, item: link } = entry
     from = node_at(link.from, nodes.size, line)
     to = node_at(link.to, nodes.size, line)
@@ -78,6 +86,9 @@ pub fn Contents.read(text: Str, options: SlfOptions) -> Contents fails SlfProble
 }
 
 fn label_of(word: Str, markers: Set<Text>, edit texts: List<Text>) -> Label {
+  claim texts.starts_with(old texts)
+  claim if result is :word(index) { index < texts.size }
+
   if word == null_word { return :null }
   if markers.has(word) { return :marker }
   texts.push(word)
