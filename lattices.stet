@@ -23,6 +23,7 @@ import ./core/saying { Copied, is_said, says_the_same }
 import ./core/span
 import ./core/trellis { Link, Trellis, part_reads_less }
 import ./core/walks { Walk, is_arc_on_path, is_valid }
+import ./slf/listing { complete_start_keeps_the_body, has_body, is_complete, keeps_the_body }
 import ./slf/options as slf_options
 import ./slf/problem as slf_problem
 import ./slf/reader { Contents }
@@ -117,6 +118,8 @@ pub fn Lattice.new(positions: [Int], arcs: [Arc], start: Int, end: Int) -> Latti
 // link's number.
 pub fn Lattice.from_slf(text: Str, options: SlfOptions = SlfOptions {}) -> Lattice
     fails SlfProblem {
+  claim if succeeds { is_complete(text) and has_body(text) }
+
   contents = Contents.read(text, options)
   var lattice = Lattice.new(
     contents.positions, contents.arcs, contents.start, contents.end,

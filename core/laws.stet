@@ -114,6 +114,24 @@ pub proof fn words_are_those_on_paths(positions: [Int], arcs: [Arc], start: Int,
   }
 }
 
+// SLF text that's cut short is accepted only if it has lost no part of any node or link line.
+pub proof fn cut_text_keeps_every_node_and_link(
+  text: Str,
+  options: SlfOptions,
+  cut: Str,
+  cut_options: SlfOptions,
+) {
+  require text.bytes.starts_with(cut)
+
+  claim if Lattice.from_slf(text, options) returns _ {
+    if Lattice.from_slf(cut, cut_options) returns _ { keeps_the_body(cut, text) }
+  }
+
+  if Lattice.from_slf(text, options) returns _ {
+    if Lattice.from_slf(cut, cut_options) returns _ { complete_start_keeps_the_body(cut, text) }
+  }
+}
+
 // The rest has the terms of those rules, and the lemmas that prove them.
 
 spec fn is_word_of(word: Word, positions: [Int], arcs: [Arc]) -> Bool {

@@ -1,5 +1,7 @@
 // Sorts SLF text into its header, its nodes and its links, and checks that they're all there.
 
+part listing_proof
+
 import ./fields { Fields, blanks }
 import ./problem { SlfPart, SlfProblem }
 
@@ -20,6 +22,8 @@ internal data Numbered<T: Owned> { number: Int, line: Int, item: T }
 // Each node and link is at the index that's its number.
 internal data Listing { header: Fields, nodes: List<Numbered<Node>>, links: List<Numbered<Link>> }
 
+data Header { fields: Fields, node_count: Int, link_count: Int }
+
 type Kind = skipped | header | node | link
 
 fn kind_of(line: Str) -> Kind {
@@ -30,22 +34,34 @@ fn kind_of(line: Str) -> Kind {
   :header
 }
 
-fn is_in_body(line: Str) -> Bool { kind_of(line) is :node | :link }
+fn is_in_body(line: Str) -> Bool {
+  claim result == any at in 0..line.size - 1 {
+    (every byte in line.bytes[..at] { byte == ' ' or byte == '\t' })
+      and (line.bytes[at] == 'I' or line.bytes[at] == 'J')
+      and line.bytes[at + 1] == '='
+  }
+
+  kind_of(line) is :node | :link
+}
 
 internal fn Listing.read(text: Str) -> Listing fails SlfProblem {
+  claim if succeeds {
+    is_complete(text) and (result.nodes.is_empty() or has_body(text))
+  }
+
   lines = text.lines()
   if not text.is_empty() and not text.bytes.ends_with("\n") {
     fail SlfProblem { line: text.bytes.count(byte => byte == '\n') + 1, reason: :unfinished_line }
   }
 
   header_size = lines.find_where(is_in_body) else lines.size
-  header = read_header(lines[..header_size])
-  node_count = header.required("N").count()
-  link_count = header.required("L").count()
+  Header { fields, node_count, link_count } = read_header(lines[..header_size])
 
   // The counts may be wrong, so nothing is made room for until its line has been read.
   var nodes = List<Numbered<Node>>(), links = List<Numbered<Link>>()
   for index in header_size..lines.size {
+    invariant nodes.size + links.size == lines[..index].count(is_in_body)
+
     line = index + 1
     match kind_of(lines[index]) {
       :skipped => {}
@@ -56,19 +72,23 @@ internal fn Listing.read(text: Str) -> Listing fails SlfProblem {
   }
 
   Listing {
-    header,
+    header: fields,
     nodes: in_order(nodes, node_count, :node),
     links: in_order(links, link_count, :link),
   }
 }
 
-fn read_header(lines: [Str]) -> Fields fails SlfProblem {
-  var header = Fields.new()
+fn read_header(lines: [Str]) -> Header fails SlfProblem {
+  var fields = Fields.new()
   for index, text in lines {
-    if kind_of(text) is :header { header.add_line(text, index + 1) }
+    if kind_of(text) is :header { fields.add_line(text, index + 1) }
   }
 
-  header
+  Header {
+    node_count: fields.required("N").count(),
+    link_count: fields.required("L").count(),
+    fields,
+  }
 }
 
 fn read_node(text: Str, line: Int) -> Numbered<Node> fails SlfProblem {
@@ -101,6 +121,8 @@ fn in_order<T: Owned>(
   count: Int,
   part: SlfPart,
 ) -> List<Numbered<T>> fails SlfProblem {
+  claim if succeeds and count >= 0 { result.size == count and old entries.size == count }
+
   if entries.first_where(entry => not 0 <= entry.number < count) is some(entry) {
     fail SlfProblem { line: entry.line, reason: :out_of_range(part, entry.number) }
   }
@@ -108,12 +130,16 @@ fn in_order<T: Owned>(
   // The sort is stable, so it's the later of two lines that's blamed.
   entries.sort_by_int(entry => entry.number)
   for at, entry in entries {
+    invariant every done in 0..at { entries[done].number >= done }
+
     if at > 0 and entry.number == entries[at - 1].number {
       fail SlfProblem { line: entry.line, reason: :repeated(part, entry.number) }
     }
   }
 
   for number in 0..count {
+    invariant number <= entries.size
+
     if entries.get(number)?.number != number {
       fail SlfProblem { line: none, reason: :missing(part, number) }
     }

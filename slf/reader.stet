@@ -2,7 +2,7 @@
 
 import ../core/input { Arc, Problem }
 import ./fields { null_word }
-import ./listing { Listing, Numbered }
+import ./listing { Listing, Numbered, has_body, is_complete }
 import ./options { SlfOptions }
 import ./problem { SlfProblem }
 import ./scoring { Scoring }
@@ -27,6 +27,10 @@ pub type Contents {
 type Label = null | marker | word(Size)
 
 pub fn Contents.read(text: Str, options: SlfOptions) -> Contents fails SlfProblem {
+  claim if succeeds {
+    is_complete(text) and (result.positions.is_empty() or has_body(text))
+  }
+
   listing = Listing.read(text)
   scoring = Scoring.new(listing.header, options)
   markers = Set.of(options.markers)
