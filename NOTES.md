@@ -18,8 +18,9 @@
 8. A lattice past either of README.md's limits on log weights is never accepted, and one within both
    is never refused for that reason.
 9. A lattice that's accepted can be pruned with any valid beam.
-10. A lattice that's written as SLF, and read back with an empty list of markers, has the same words,
-    spans, best transcript and hits, apart from arcs' numbers and the rounding of probabilities.
+10. A lattice that's written as SLF, and read back with an empty list of markers, has the same
+    words, spans, best transcript and hits, apart from arcs' numbers and the rounding of
+    probabilities.
 11. SLF text that's cut short before the end of its last node or link line is never accepted.
 12. Reading SLF takes time and memory in proportion to the text's length, whatever counts its header
     gives, and however many links take their word from one node.
@@ -52,13 +53,14 @@
   close. A backslash at the end of a line, an escape above `\377` and bytes that aren't UTF-8 are
   refused.
 - Counts, and the numbers of nodes and links, are whole numbers with no point or exponent.
-- A time is rounded from its digits, and not through a float. Half a millisecond goes away from zero,
-  and a time whose milliseconds don't fit in an Int is refused.
+- A time is rounded from its digits, and not through a float. Half a millisecond goes away from
+  zero, and a time whose milliseconds don't fit in an Int is refused.
 - `W=` and `W=""` are an empty word, which is refused, and not a silence.
 - A number in the header has to be valid even if the caller overrides it, and the caller's numbers
   have to be finite too.
 - A score that overflows is refused as a `:bad_weight`, and never taken for a weight of zero.
-- If every node is entered, or every node is left, the text is refused for the cycle that it has.
+- If no node could be the start, or none the end, the problem is the cycle that causes that.
 - A problem that names an arc gives its link's line. A cycle, a missing node or link, and a choice
   of starts or ends give none.
-- Writing leaves out the arcs that were ignored or pruned, so `!NULL` on one of those doesn't stop it.
+- Writing leaves out the arcs that were ignored or pruned, so `!NULL` on one of those doesn't stop
+  it.

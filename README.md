@@ -32,6 +32,8 @@ demo/main.stet is a longer example. Build it with `stet build demo/main.stet -o 
 | Call | What it gives |
 |-|-|
 | `Lattice.new(positions, arcs, start, end)` | One document's lattice, or a `Problem` that says what's wrong |
+| `Lattice.from_slf(text, options)` | The same from a recognizer's SLF file, or an `SlfProblem`. The options can be left out |
+| `lattice.to_slf()` | SLF text, or a `ReservedWord` if the lattice has the word `!NULL` |
 | `lattice.words()` | Each word, with its span and the share of the weight that passes through it |
 | `lattice.best_transcript()` | The words on the heaviest path |
 | `lattice.find(words)`, `lattice.contains(words)` | A phrase's ranked hits in one lattice, or whether it has any |
@@ -39,7 +41,59 @@ demo/main.stet is a longer example. Build it with `stet build demo/main.stet -o 
 | `index.add(name, lattice)`, `index.get(name)` | Adds a document under a new name, or looks one up |
 | `index.search(text)`, `index.search_words(words)` | Ranked `locations`, and `counts`, which has each document's expected number of occurrences |
 
-## Preparing a lattice
+## From files to a search
+If your recognizer writes HTK's Standard Lattice Format (SLF), this indexes a folder of its files,
+saves a pruned copy of each, and searches them:
+
+```stet
+import io
+import search/lattices { Index, Lattice }
+
+fn main() {
+  var index = Index.new()
+  io.make_folders("pruned")
+  for name in io.list_names("calls") {
+    lattice = Lattice.from_slf(io.read_text("calls/{name}")) catch lattices.SlfProblem(problem) {
+      Log.line("skipped {name}: {problem}")  // Such as "line 16: link 4 is given twice".
+      continue
+    }
+
+    io.save("pruned/{name}", lattice.pruned(beam: 8.0).to_slf())
+    index.add(name, lattice)
+  }
+
+  for at in index.search("new york").locations {
+    Console.print("{at.document}: {at.span.start}-{at.span.end} ms, {at.probability.to_fixed(2)}")
+  }
+}
+```
+
+**Reading.** Positions are the nearest whole milliseconds, and each arc has its link's number, `J`.
+A link with no `W` takes the word of the node that it leads to. Unless the header names the `start`
+and the `end`, only one node may have no link into it, and only one no link out of it. Every line
+has to end with LF or CRLF, and unknown fields are ignored.
+
+A link's score is `acscale` × `a` + `lmscale` × `l` + `prscale` × `r`, plus `wdpenalty` if it has
+any word but `!NULL`, even a marker. A missing scale is 1, and a missing term 0. That's a logarithm
+to the header's `base`, by default e, and it's then divided by the divisor. To change any of these,
+pass options, as in `Lattice.from_slf(text, SlfOptions { lmscale: 20.0 })`:
+
+| Option | By default |
+|-|-|
+| `acscale`, `lmscale`, `prscale`, `wdpenalty` | The header's |
+| `divisor` | The `lmscale` in use, so that acoustic scores don't make every probability 0 or 1 |
+| `markers`, the words that are silences, as `!NULL` always is | `<s>`, `</s>`, `<sil>`, `<eps>`, `!SENT_START` and `!SENT_END` |
+
+**Refusals.** An `SlfProblem` has a `reason`, which slf/problem.stet lists, and a `line` if one is
+to blame. A problem that `Lattice.new` would give is `:lattice(problem)`, with the text's numbers
+for nodes and arcs. Sublattices are refused, and so is a start node whose word isn't a silence.
+
+**Writing** takes positions as milliseconds, and gives nodes and arcs new numbers. Each link has one
+score, in `l`, and not the recognizer's own. To get the same answers back, read it with
+`SlfOptions { markers: [] }`, since otherwise a word such as `<s>` becomes a silence. Leave out any
+divisor or penalty, which the scores already include.
+
+## Preparing a lattice by hand
 - **Weights** multiply along a path, and needn't add up to 1. Write `:linear(p)`, or `:log(x)` for a
   natural logarithm. Combine and scale acoustic and language scores first, since raw acoustic
   scores make nearly every probability 0 or 1.
@@ -72,6 +126,9 @@ once*. An expected count includes every occurrence. So if 50% of the weight hear
 - **Even a very unlikely reading can mark a place,** and likelier ones may then join it. So a hit's
   span isn't always that of the likeliest reading in it.
 - **After pruning, probabilities are shares of what's left,** so they can rise.
+- **In SLF, a node's time is taken as the end of its word.** If your recognizer gives the time when
+  a node's word starts, each word gets the span of the one before it. Times are always in seconds,
+  so a header's `tscale` is ignored.
 - **No silence is too long to step over,** so a phrase's words may be far apart.
 - **Log weights are added up as floats,** so huge ones would drown the choices around them. A
   lattice is refused with `:huge_weight(arc)` if it's past either of these limits:
@@ -94,6 +151,7 @@ once*. An expected count includes every occurrence. So if 50% of the weight hear
 The index is in memory, and isn't saved. Three million arcs in 10,000 documents take about a second
 to index and 500 MB. Searching them takes about a millisecond for a typical phrase, and 150 ms for
 the commonest word. At worst, time and memory grow as the arcs times the phrase's length.
+Reading SLF takes time and memory in proportion to the text: under a second for a million links.
 
 ## What's proved
 These are about calls that return, and they assume the claims of Stet's own libraries. A *path* is
@@ -138,6 +196,13 @@ that span several calls.
   the place that ends first.
 - Adding a document changes no other, and fails only if its name is in use.
 
+**SLF**
+- If a text is accepted, and so is a copy that's cut short, then the copy ends at the end of a line
+  and has every node and link line. What a text is read as, and which others are refused, is only
+  tested.
+- Writing is refused just when the lattice has the word `!NULL`. That what's written reads back the
+  same is only tested.
+
 **Panics.** No index, sum or conversion in the package's own code can fail, and every loop ends.
 That leaves a negative or NaN beam, the checks below, and the libraries that it calls.
 
@@ -147,6 +212,7 @@ These aren't proved. Only a bug could make one false, and the call would then pa
 - When a lattice is made or pruned, each arc's share of the weight that reaches its end lies between
   0 and 1. The prover can't follow `exp` and `ln`.
 - What's left after pruning is a valid lattice.
+- The name of an SLF field, once it's cut out of its line, is still UTF-8.
 
 ## What's only tested
 Thousands of small random lattices, with linear, log and mixed weights, are compared with a list of
@@ -158,10 +224,16 @@ all their paths. That covers:
 - Which of several tied paths is the best transcript.
 - That hits stay the same if the nodes are renumbered, the arcs are shuffled, ignored arcs are
   added, or a beam removes nothing.
+- The words, spans and probabilities that SLF text gives, with random scales, orders, names, quotes
+  and escapes.
 - That a lattice with huge weights, if it's accepted, can be pruned, and that its words'
   probabilities are within 0.0001 of what exact sums give.
+
+Thousands more, pruned or not and with ties or huge weights, are written as SLF and read back, and
+have exactly the same words, best transcript and hits.
 
 Other tests cover that a `Problem` names a real fault, that an overflow is reported before a limit,
 extreme weights, rounding along long paths, digits whose boundaries shift, and splitting a phrase
 into words. test/large.stet checks lattices of up to a million arcs, and test/long_phrases.stet
-checks that time grows in proportion to a phrase's length.
+checks that time grows in proportion to a phrase's length. test/large_slf.stet reads and writes a
+million links, and reads texts that are built to be slow, within a time limit.
