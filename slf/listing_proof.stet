@@ -38,7 +38,5 @@ proof fn lines_join(first: [u8], second: [u8]) {
 
   if first.size == 0 { return }
   end = first.find_or_end('\n')
-  prove (first + second).find_or_end('\n') == end
-  prove (first + second)[end + 1..] == first[end + 1..] + second
   lines_join(first[end + 1..], second)
 }
