@@ -124,3 +124,17 @@ test "a word is the same word, whichever nodes and links give it" {
   expect hits_of(lattice, ["york", "york"]) == ["100-1005 0.3775"]
   expect lattice.words().map(word => word.text) == ["york", "york", "york"]
 }
+
+fn message(text: Str) -> Text { "{refusal(text)}" }
+
+test message {
+  "N=1 L\n"                             => "line 1: a field isn't written as name=value"
+  "N=\"1\n"                             => "line 1: the quotes in N don't close where its value ends"
+  "N=\\777\n"                           => "line 1: N has an escape that's unfinished or doesn't give UTF-8"
+  "N=0 L=0 base=1\n"                    => "line 1: the base has to be more than 1"
+  "N=0 L=0 lmscale=0\n"                 => "line 1: the divisor, which by default is lmscale, has to be more than 0"
+  "N=2 L=0\nI=0 t=0\nI=1 t=0\n"         => "node 0 or 1 could be the start, so the header has to name it"
+  "N=2 L=0 start=0\nI=0 t=0\nI=1 t=0\n" => "node 0 or 1 could be the end, so the header has to name it"
+  "N=1 L=0\nI=0 t=0 W=a\n"              => "line 2: the start node has a word that isn't a silence, which would be lost"
+  a_with("t=0.45", "t=0.30")            => "line 13: arc 2 ends at an earlier position than it starts"
+}
