@@ -1,15 +1,16 @@
 # Notes
 
 ## Open questions
-1. Is an SLF field that's unknown refused when it's repeated, as in `p=0.9 p=0.8`? The ticket says
-   both that unknown fields are ignored and that a repeated field is refused. It's ignored for now,
-   since it can't change an answer.
+1. If one spelling is part of another, as "mail" is of "e mail", is a path that says the longer one
+   two occurrences? It is for now, since each is a reading of the search, and occurrences that share
+   words each count. That raises the expected count, but a probability still has the path once.
 
 ## What must always hold
 1. A phrase is found only when its words lie along one real path, with nothing but silence between
-   them.
+   them. Words from different spellings are never mixed to make a phrase.
 2. With no pruning, every phrase in the best transcript has a hit that covers the same place.
-3. A hit's probability counts each path once, however often that path says the phrase there.
+3. A hit's probability counts each path once, however often that path says the phrase there, and in
+   however many spellings.
 4. A document's expected count includes every occurrence on every path, once.
 5. No two hits in a document cover the same place, and the likeliest hit comes first.
 6. A lattice that contains a cycle is refused.
@@ -24,6 +25,13 @@
 11. SLF text that's cut short before the end of its last node or link line is never accepted.
 12. Reading SLF takes time and memory in proportion to the text's length, whatever counts its header
     gives, and however many links take their word from one node.
+13. A list of one spelling answers exactly as that phrase does alone.
+14. A document has a hit for a list of spellings just when one of them, searched alone, has a hit in
+    it.
+15. The order of the spellings changes no answer, apart from the rounding of probabilities and
+    counts.
+16. At worst, a search's time and memory grow as the arcs times the number of words in all its
+    spellings.
 
 ## Other rules
 - A cycle is refused even if no path could use it.
@@ -33,7 +41,9 @@
 - Any of those problems, or a cycle, is reported in place of `:huge_weight`.
 - An arc of zero weight, and one that's on no path from start to end, is checked and then ignored.
 - A path too unlikely for a float still gives its hits, with a probability of 0.
-- An empty phrase finds nothing.
+- An empty phrase finds nothing, and nor does an empty list of spellings. A spelling that finds
+  nothing doesn't affect the others.
+- A spelling that's listed twice counts once.
 - Occurrences that share words each count, so "very very very" has "very very" twice.
 - A span of no length is the same place as one that ends there or runs across it, but only touches
   one that starts there.
@@ -48,6 +58,7 @@
 - A field is known only on its own kind of line, so `t` on a link's line is ignored. `SUBLAT` is
   refused on any line.
 - An unknown field has to be `name=value`, with its quotes closed, but its value is never decoded.
+  It's ignored even if it's repeated.
 - A field is repeated if it's given under both its names, or on two lines of the header.
 - Only a double quote at the start of a value opens quotes, and the value has to end where they
   close. A backslash at the end of a line, an escape above `\377` and bytes that aren't UTF-8 are
