@@ -361,7 +361,7 @@ fn Lattice.hits_at(self, places: [Place], search: Search) -> List<Hit> {
   claim result.size == places.size, every i, hit in result { hit.span == places[i].span }
   claim every hit in result { 0.0 <= hit.probability <= 1.0 and hit.expected_count >= 0.0 }
 
-  counter = Counter.new(@trellis, @flow, search.words, search.reached)
+  counter = Counter.new(@trellis, @flow, [search.words], search.reached)
   places.map(place => Hit {
     span: place.span,
     probability: counter.probability(place.nodes),

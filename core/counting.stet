@@ -1,4 +1,4 @@
-// Adds up the weight of the paths that say a phrase.
+// Adds up the weight of the paths that say a phrase, in any of its spellings.
 //
 // Adding up the readings at a place gives the expected number of occurrences there. That isn't a
 // probability, since a path may say the phrase there twice. For that, the paths are followed across
@@ -30,17 +30,22 @@ pub type Counter {
 pub spec fn Counter.has_reached(self, node: u32) -> Bool { @portions.has(node) }
 
 spec fn have_states(portions: [Portion], matcher: Matcher) -> Bool {
-  every portion in portions { portion.state <= matcher.complete() }
+  every portion in portions { portion.state < matcher.state_count() }
 }
 
-// `reached` has to list, in order, each node that a reading of any start of the phrase reaches.
-pub fn Counter.new(trellis: Trellis, flow: Flow, phrase: [u32], reached: [u32]) -> Counter {
-  proved require flow.fits(trellis), phrase.size > 0
+// `reached` has to list, in order, each node that a reading of any start of a spelling reaches.
+pub fn Counter.new(
+  trellis: Trellis,
+  flow: Flow,
+  spellings: [List<u32>],
+  reached: [u32],
+) -> Counter {
+  proved require flow.fits(trellis), every words in spellings { words.size > 0 }
   proved require every node in reached { node < trellis.positions.size }
 
   claim every node in reached { result.has_reached(node) }
 
-  var counter = Counter { trellis, flow, matcher: Matcher.new(phrase), portions: Map() }
+  var counter = Counter { trellis, flow, matcher: Matcher.new(spellings), portions: Map() }
   none_counted = Map<u32, List<Portion>>()
   for node in reached {
     arrivals = counter.arrivals(node, none_counted)
@@ -50,18 +55,23 @@ pub fn Counter.new(trellis: Trellis, flow: Flow, phrase: [u32], reached: [u32]) 
   counter
 }
 
-// The mean number of times that a path finishes the phrase at one of these nodes.
+// The mean number of times that a path finishes a spelling at one of these nodes.
 pub fn Counter.expected_count(self, ends: [u32]) -> F64 {
   proved require every node in ends { @has_reached(node) }
 
   claim result >= 0.0
 
   var sum = 0.0
-  for node in ends { sum += @weight_finishing(node, @portions[node]) }
+  for node in ends {
+    for portion in @portions[node] {
+      sum += F64(@matcher.finished(portion.state)) * both(portion.fraction, @flow.through[node])
+    }
+  }
+
   sum
 }
 
-// The probability that a path finishes the phrase at any of these nodes, which are in order.
+// The probability that a path finishes a spelling at any of these nodes, which are in order.
 pub fn Counter.probability(self, ends: [u32]) -> Probability {
   require not ends.is_empty()
   proved require every node in ends { @has_reached(node) }
@@ -71,7 +81,7 @@ pub fn Counter.probability(self, ends: [u32]) -> Probability {
     var arrivals = @arrivals(node, uncounted)
     if node == ends[next_end] {
       sum = either(sum, @weight_finishing(node, arrivals))
-      arrivals.retain(portion => portion.state != @matcher.complete())
+      arrivals.retain(portion => @matcher.finished(portion.state) == 0)
       next_end += 1
     }
 
@@ -82,10 +92,14 @@ pub fn Counter.probability(self, ends: [u32]) -> Probability {
 }
 
 fn Counter.weight_finishing(self, node: u32, portions: [Portion]) -> Probability {
-  proved require node < @trellis.positions.size
+  proved require node < @trellis.positions.size, have_states(portions, @matcher)
 
-  finishing = portions.first_where(portion => portion.state == @matcher.complete()) else return 0.0
-  both(finishing.fraction, @flow.through[node])
+  var finishing: Probability = 0.0
+  for portion in portions {
+    if @matcher.finished(portion.state) > 0 { finishing = either(finishing, portion.fraction) }
+  }
+
+  both(finishing, @flow.through[node])
 }
 
 // Divides the paths that reach a node among the states. From a node in `uncounted`, it only follows

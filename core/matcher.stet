@@ -1,62 +1,139 @@
-// Watches a path for a phrase, a link at a time (the Knuth-Morris-Pratt automaton).
+// Watches a path for some spellings, a link at a time (the Aho-Corasick automaton).
 //
-// Its state is the most words from the start of the phrase that the path has just said. A path is
+// Its state is the most words from the start of a spelling that the path has just said. A path is
 // only ever in one state, which is what lets its weight be counted once.
 
 // The state that a word leads to.
 data Move { word: u32, to: Size }
 
-pub type Matcher {
-  // For each state but the last, the words that lead anywhere but back to 0. A lattice's paths can
-  // be in every state at once, so each has to move without going through the shorter ones. In all,
-  // there are fewer than two moves for each word of the phrase.
-  moves: List<List<Move>>,
+data State {
+  // How many of the spellings a path has just finished. One may be the end of another.
+  finished: Size = 0,
 
-  // The longest shorter start of the phrase that has just been said too, once all of it has.
-  restart: Size,
+  // The state to carry on from, which finishes nothing. A silence leads there too.
+  resume: Size = 0,
+
+  // The words that lead anywhere but where they do from state 0, in order. A lattice's paths can be
+  // in every state at once, so each has to move without going through the shorter ones.
+  moves: List<Move> = [],
 }
-  claim @restart < @moves.size, go_one_further_at_most(@moves)
 
-pub fn Matcher.new(phrase: [u32]) -> Matcher {
-  require not phrase.is_empty()
+// A path starts in state 0.
+pub type Matcher { states: List<State> }
+  claim are_closed(@states)
 
-  var moves: List<List<Move>> = [[Move { word: phrase[0], to: 1 }]], restart: Size = 0
-  for state in 1..phrase.size {
-    invariant moves.size == state and restart < state and go_one_further_at_most(moves)
+pub fn Matcher.new(spellings: [List<u32>]) -> Matcher {
+  require every words in spellings { not words.is_empty() }
 
-    // The phrase's next word carries on, and any other does what it would after a restart.
-    word = phrase[state]
-    var own = moves[restart].filter(move => move.word != word)
-    own.push(Move { word, to: state + 1 })
-    moves.push(own)
-    restart = after_word(moves[restart], word)
+  tree = tree_of(spellings)
+  var states = tree.states
+
+  // For each state, the one that a path would be in if it hadn't said the first of those words.
+  var shorter = List<Size>.filled(states.size, 0)
+  for id in tree.shortest_first {
+    if id == 0 { continue }
+
+    for move in states[id].moves {
+      shorter[move.to] = after_word(states, shorter[id], move.word)
+    }
+
+    fall_back(edit states, id, shorter[id])
   }
 
-  Matcher { moves, restart }
+  Matcher { states }
 }
 
-// The state of a path whose last link finished the phrase.
-pub fn Matcher.complete(self) -> Size { @moves.size }
+// A state for each start of a spelling, which has only the moves that carry on with one.
+data Tree { states: List<State>, shortest_first: List<Size> }
+
+fn tree_of(spellings: [List<u32>]) -> Tree {
+  var states: List<State> = [State {}], lengths: List<Size> = [0]
+
+  // Sorting brings together the spellings that start alike. It also means that the order in which
+  // they're given can't change the states' numbers, or so how any sum is rounded.
+  for words in spellings.sorted() {
+    var id: Size = 0
+    for said, word in words {
+      if states[id].moves.last() is some(move) and move.word == word {
+        id = move.to
+        continue
+      }
+
+      next = states.size
+      states[id].moves.push(Move { word, to: next })
+      states.push(State {})
+      lengths.push(said + 1)
+      id = next
+    }
+
+    states[id].finished = 1
+  }
+
+  var shortest_first = List<Size>.filled_by(states.size, id => id)
+  shortest_first.sort_by_int(id => lengths[id])
+  Tree { states, shortest_first }
+}
+
+// Makes a state finish all that a shorter one does, and move as it does on any other word.
+fn fall_back(edit states: List<State>, id: Size, shorter: Size) {
+  states[id].finished += states[shorter].finished
+  restart = states[shorter].resume
+  if states[id].moves.is_empty() {
+    states[id].resume = restart
+    return
+  }
+
+  // The sort is stable, so a state's own move is the one that's kept.
+  var moves = replace(edit states[id].moves, [])
+  if restart != 0 {
+    moves.extend(states[restart].moves)
+    moves.sort_by_int(move => move.word)
+    moves.dedup_by(move => move.word)
+  }
+
+  // A path may finish one spelling partway through another. It carries on from an extra state, so
+  // that it doesn't finish the first again at each silence.
+  resume = if states[id].finished == 0 { id } else { states.size }
+  if resume != id { states.push(State { resume }) }
+  states[id].resume = resume
+  states[resume].moves = moves
+}
+
+pub fn Matcher.state_count(self) -> Size { @states.size }
+
+// How many of the spellings were finished by the link that led to this state.
+pub fn Matcher.finished(self, state: Size) -> Size {
+  proved require state < @state_count()
+
+  @states[state].finished
+}
 
 // Returns the state after one more link, whose word is none if it's a silence.
 pub fn Matcher.step(self, state: Size, word: u32?) -> Size {
-  proved require state <= @complete()
+  proved require state < @state_count()
 
-  claim result <= @complete()
+  claim result < @state_count()
 
-  matched = if state == @complete() { @restart } else { state }
-  said = word else return matched
-  after_word(@moves[matched], said)
+  said = word else return @states[state].resume
+  after_word(@states, state, said)
 }
 
-fn after_word(moves: [Move], said: u32) -> Size {
-  claim result == 0 or any move in moves { move.to == result }
+fn after_word(states: [State], state: Size, said: u32) -> Size {
+  proved require are_closed(states), state < states.size
 
-  moves.first_where(move => move.word == said)?.to else 0
+  claim result < states.size
+
+  target(states[states[state].resume].moves, said) else target(states[0].moves, said) else 0
 }
 
-spec fn go_one_further_at_most(moves: [List<Move>]) -> Bool {
-  every state, listed in moves {
-    every move in listed { move.to <= state + 1 }
+fn target(moves: [Move], said: u32) -> Size? {
+  move = try moves.get(moves.partition_point(move => move.word < said))
+  if move.word == said { move.to } else { none }
+}
+
+// Whether there's a state to start in, and each leads only to states that exist.
+spec fn are_closed(states: [State]) -> Bool {
+  states.size > 0 and every state in states {
+    state.resume < states.size and every move in state.moves { move.to < states.size }
   }
 }

@@ -28,7 +28,7 @@ test "whichever endings make up a place, each path with one is counted once" {
         expected_count += route.probability * F64(count)
       }
 
-      counter = Counter.new(trellis, flow, search.words, search.reached)
+      counter = Counter.new(trellis, flow, [search.words], search.reached)
       expect is_close(counter.probability(ends), probability)
       expect is_close(counter.expected_count(ends), expected_count)
     }
