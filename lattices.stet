@@ -18,7 +18,7 @@ import ./core/meaning {
   best_is_read, is_best_silence, is_same_place, needs_every_word, reads, reads_at, reads_best,
 }
 import ./core/places { Ending, Place, combine, covers_from_behind }
-import ./core/readings { Search, follow }
+import ./core/readings { Search, follow_any }
 import ./core/saying { Copied, is_said, says_the_same }
 import ./core/span
 import ./core/trellis { Link, Trellis, part_reads_less }
@@ -225,7 +225,12 @@ pub fn Lattice.best_transcript(self) -> List<Word> {
 pub fn Lattice.contains(self, phrase: [Text]) -> Bool {
   claim result == @says(phrase)
 
-  follow(@trellis, phrase) is not none
+  @contains_any([copy phrase])
+}
+
+// Whether it contains any of these spellings, each of which is a phrase.
+pub fn Lattice.contains_any(self, spellings: [List<Text>]) -> Bool {
+  follow_any(@trellis, spellings) is not none
 }
 
 // Returns the places where a phrase may have been said, likeliest first, and then earliest first.
@@ -257,27 +262,15 @@ pub fn Lattice.find(self, phrase: [Text]) -> List<Hit> {
     }
   }
 
-  search = follow(@trellis, phrase) else {
-    proof best_is_read(@trellis, phrase, phrase.size)
-    return []
-  }
+  @find_any([copy phrase])
+}
 
+// Like `find`, but a reading of any of the spellings is a reading of the search. So a place has one
+// hit, with the weight of them all.
+pub fn Lattice.find_any(self, spellings: [List<Text>]) -> List<Hit> {
+  search = follow_any(@trellis, spellings) else return []
   places = @places_of(search.readings)
-  prove every span: Span {
-    if @says_best_at(phrase, span) {
-      any place in places { is_same_place(place.span, span) }
-    }
-  }
-
   hits = @hits_at(places, search)
-  prove every reading in search.readings {
-    any hit in hits { @says_around(phrase, hit.span, reading.to) }
-  }
-
-  prove every i in 0..hits.size {
-    every j in 0..i { not is_same_place(hits[i].span, hits[j].span) }
-  }
-
   likeliest_first(hits)
 }
 
@@ -352,8 +345,8 @@ fn Lattice.places_of(self, readings: [Reading]) -> List<Place> {
 }
 
 fn Lattice.hits_at(self, places: [Place], search: Search) -> List<Hit> {
-  proved require search.words.size > 0,
-    every node in search.reached { node < @trellis.positions.size }
+  proved require every words in search.spellings { words.size > 0 }
+  proved require every node in search.reached { node < @trellis.positions.size }
   proved require every place in places {
     not place.nodes.is_empty() and every node in place.nodes { search.reached.has(node) }
   }
@@ -361,7 +354,7 @@ fn Lattice.hits_at(self, places: [Place], search: Search) -> List<Hit> {
   claim result.size == places.size, every i, hit in result { hit.span == places[i].span }
   claim every hit in result { 0.0 <= hit.probability <= 1.0 and hit.expected_count >= 0.0 }
 
-  counter = Counter.new(@trellis, @flow, [search.words], search.reached)
+  counter = Counter.new(@trellis, @flow, search.spellings, search.reached)
   places.map(place => Hit {
     span: place.span,
     probability: counter.probability(place.nodes),

@@ -1,4 +1,4 @@
-// Follows a phrase through a trellis.
+// Follows a phrase, or several spellings of one, through a trellis.
 //
 // A reading is a chain of links that has the phrase's words in order, with any number of silences
 // between them. There can be exponentially many, so just the best one to each node is kept.
@@ -13,17 +13,33 @@ import ./meaning {
 import ./trellis { Link, Trellis }
 
 pub data Search {
-  words: List<u32>,  // The phrase, as positions in the vocabulary.
+  spellings: List<List<u32>>,  // Those that have a reading, as positions in the vocabulary.
 
-  // The best reading of the whole phrase to each node where one ends, in the nodes' order.
+  // The best reading of a whole spelling to each node where one ends, in the nodes' order.
   readings: List<Reading>,
 
-  // Every node that a reading of any start of the phrase reaches, in order.
+  // Every node that a reading of any start of those spellings reaches, in order.
   reached: List<u32>,
 }
 
+// Returns none if no spelling has a reading. Each is followed alone, so their words never mix.
+pub fn follow_any(trellis: Trellis, spellings: [List<Text>]) -> Search? {
+  if spellings.size == 1 { return follow(trellis, spellings[0]) }  // There's nothing to merge.
+
+  var found = List<List<u32>>(), best = Frontier.new(), reached = Set<u32>()
+  for phrase in spellings {
+    search = follow(trellis, phrase) else continue
+    for reading in search.readings { best.offer(reading) }
+    reached.extend(search.reached)
+    found.extend(search.spellings)
+  }
+
+  if found.is_empty() { return none }
+  Search { spellings: found, readings: best.readings(), reached: reached.keys().sorted() }
+}
+
 // Returns none if the phrase has no reading.
-pub fn follow(trellis: Trellis, phrase: [Text]) -> Search? {
+fn follow(trellis: Trellis, phrase: [Text]) -> Search? {
   // Each reading that's found is real, and none of the nodes where a real one ends is missed.
   claim if result is some(search) {
     search.readings.size > 0 and every reading in search.readings {
@@ -40,7 +56,8 @@ pub fn follow(trellis: Trellis, phrase: [Text]) -> Search? {
   }
 
   claim if result is some(search) {
-    search.words.size == phrase.size
+    search.spellings.size == 1
+      and search.spellings[0].size == phrase.size
       and (every node in search.reached { node < trellis.positions.size })
       and every reading in search.readings {
         reading.from < reading.to and search.reached.has(reading.to)
@@ -79,7 +96,7 @@ pub fn follow(trellis: Trellis, phrase: [Text]) -> Search? {
     reached.add(reading.to)
   }
 
-  Search { words, readings, reached: reached.keys().sorted() }
+  Search { spellings: [words], readings, reached: reached.keys().sorted() }
 }
 
 // Starts a reading at each link that has the word.

@@ -2,7 +2,7 @@ import random
 import ../core/counting { Counter }
 import ../core/flow { Flow }
 import ../core/order { reading_order }
-import ../core/readings { follow }
+import ../core/readings { follow_any }
 import ../core/trellis { Trellis }
 import ./model { Sample, Scale, is_close, phrases }
 
@@ -16,7 +16,7 @@ test "whichever endings make up a place, each path with one is counted once" {
     trellis = Trellis.new(sample.positions, sample.arcs, sample.start, sample.end)
     flow = Flow.new(trellis)
     for phrase in phrases {
-      search = follow(trellis, phrase) else continue
+      search = follow_any(trellis, [phrase]) else continue
       ends = search.readings.map(reading => reading.to).filter(_ => rng.chance(0.7))
       if ends.is_empty() { continue }
 
@@ -28,7 +28,7 @@ test "whichever endings make up a place, each path with one is counted once" {
         expected_count += route.probability * F64(count)
       }
 
-      counter = Counter.new(trellis, flow, [search.words], search.reached)
+      counter = Counter.new(trellis, flow, search.spellings, search.reached)
       expect is_close(counter.probability(ends), probability)
       expect is_close(counter.expected_count(ends), expected_count)
     }

@@ -53,6 +53,30 @@ pub fn Sample.of_paths(paths: [(F64, Str)]) -> Sample {
   sample
 }
 
+// Hears "email" or "e mail" with these weights, or else "female".
+pub fn email_lattice(joined: F64, split: F64) -> Lattice {
+  paths = [
+    (joined, "0 send 300 email 800 - 900"),
+    (split, "0 send 300 e 420 - 450 mail 820 - 900"),
+    (0.4, "0 send 300 female 800 - 900"),
+  ]
+
+  Sample.of_paths(paths).lattice()
+}
+
+pub fn okay_lattice() -> Lattice {
+  arcs = [
+    word(0, 1, "okay", 0.5),
+    word(0, 1, "ok", 0.2),
+    word(0, 1, "oak", 0.3),
+    word(1, 2, "then"),
+    word(2, 3, "ok", 0.9),
+    word(2, 3, "oh", 0.1),
+  ]
+
+  lattice_of([0, 400, 700, 1000], arcs)
+}
+
 // A small lattice with few words and few weights, so that repeats and ties are common. It may have
 // silences, words of no length, parallel arcs, dead ends and arcs of no weight, in any order.
 pub fn Sample.random(seed: Int, scale: Scale) -> Sample {
