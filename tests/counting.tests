@@ -4,7 +4,7 @@ import ../core/flow { Flow }
 import ../core/order { reading_order }
 import ../core/readings { follow_any }
 import ../core/trellis { Trellis }
-import ./model { Sample, Scale, is_close, phrases }
+import ./model { Sample, Scale, is_close, phrases, random_spellings }
 
 test "whichever endings make up a place, each path with one is counted once" {
   scale = each(Scale.all)
@@ -15,14 +15,16 @@ test "whichever endings make up a place, each path with one is counted once" {
     order = reading_order(sample.positions, sample.arcs, sample.start, sample.end)
     trellis = Trellis.new(sample.positions, sample.arcs, sample.start, sample.end)
     flow = Flow.new(trellis)
-    for phrase in phrases {
-      search = follow_any(trellis, [phrase]) else continue
+    lists =
+      phrases.map(phrase => [phrase].list()) + List.filled_by(4, _ => random_spellings(edit rng))
+    for spellings in lists {
+      search = follow_any(trellis, spellings) else continue
       ends = search.readings.map(reading => reading.to).filter(_ => rng.chance(0.7))
       if ends.is_empty() { continue }
 
       var probability = 0.0, expected_count = 0.0
       for route in routes {
-        count = sample.runs(route, phrase)
+        count = sample.runs_of_any(route, spellings)
           .count(run => ends.any(end => order[end] == run[run.size - 1].to))
         if count > 0 { probability += route.probability }
         expected_count += route.probability * F64(count)

@@ -203,6 +203,20 @@ pub fn Sample.runs(self, route: Route, phrase: [Text]) -> List<List<Arc>> {
   runs
 }
 
+// The same for any of the spellings. One that's listed twice has no more runs for that.
+pub fn Sample.runs_of_any(self, route: Route, spellings: [List<Text>]) -> List<List<Arc>> {
+  spoken = @spoken(route).map(index => @arcs[index])
+  var runs = List<List<Arc>>()
+  for last in 0..spoken.size {
+    for first in 0..=last {
+      run = spoken[first..=last]
+      if spellings.has(run.filter_map(arc => arc.word)) { runs.push(run) }
+    }
+  }
+
+  runs
+}
+
 pub fn Sample.occurrences(self, route: Route, phrase: [Text]) -> List<Span> {
   @runs(route, phrase).map(run => {
     Span { start: @positions[run[0].from], end: @positions[run[run.size - 1].to] }
@@ -239,6 +253,15 @@ pub const phrases: List<List<Text>> = [
   ["a", "b", "a", "b"],
   ["a", "a", "b", "a", "a"],
 ]
+
+// Up to five spellings, which are often empty, repeated or part of one another.
+pub fn random_spellings(edit rng: random.Rng) -> List<List<Text>> {
+  List.filled_by(rng.below(6), _ => {
+    List<Text>.filled_by([0, 1, 1, 2, 2, 2, 3, 3, 4][rng.below(9)], _ => {
+      if rng.chance(0.05) { "c" } else if rng.chance(0.6) { "a" } else { "b" }
+    })
+  })
+}
 
 pub fn best_probability(routes: [Route]) -> F64 {
   routes.max_by(route => route.probability)?.probability else panic("a sample has a path")

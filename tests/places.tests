@@ -1,13 +1,16 @@
 // Works out a phrase's hits from the list of all the paths, and compares them with `find`'s.
 
 import lattices { Hit, Span }
-import ./model { Route, Sample, are_one_place, in_common, is_close, lattice_of, phrases, word }
+import random
+import ./model {
+  Route, Sample, are_one_place, in_common, is_close, lattice_of, phrases, random_spellings, word,
+}
 
 // One time that a path says the phrase, with the node where it finishes.
 data Occurrence { node: Int, span: Span, log_weight: F64 }
 
-fn occurrences_on(sample: Sample, route: Route, phrase: [Text]) -> List<Occurrence> {
-  sample.runs(route, phrase).map(run => {
+fn occurrences_on(sample: Sample, route: Route, spellings: [List<Text>]) -> List<Occurrence> {
+  sample.runs_of_any(route, spellings).map(run => {
     node = run[run.size - 1].to
     span = Span { start: sample.positions[run[0].from], end: sample.positions[node] }
     Occurrence { node, span, log_weight: route.log_weight }
@@ -41,21 +44,33 @@ fn home_of(span: Span, places: [Span]) -> Span {
 }
 
 // The hits in order of position.
-fn plain_hits(sample: Sample, phrase: [Text]) -> List<Hit> {
+fn plain_hits(sample: Sample, spellings: [List<Text>]) -> List<Hit> {
   routes = sample.routes()
-  endings = best_endings(routes.flat_map(route => occurrences_on(sample, route, phrase)))
+  endings = best_endings(routes.flat_map(route => occurrences_on(sample, route, spellings)))
   places = places_of(endings)
   places.map(span => {
     nodes = endings.filter(ending => home_of(ending.span, places) == span).map(end => end.node)
     var hit = Hit { span, probability: 0.0, expected_count: 0.0 }
     for route in routes {
-      count = occurrences_on(sample, route, phrase).count(one => nodes.has(one.node))
+      count = occurrences_on(sample, route, spellings).count(one => nodes.has(one.node))
       if count > 0 { hit.probability += route.probability }
       hit.expected_count += route.probability * F64(count)
     }
 
     hit
   })
+}
+
+fn check_against_paths(hits: [Hit], sample: Sample, spellings: [List<Text>]) {
+  expect hits.map(hit => (-hit.probability, hit.span.end)).is_sorted()
+
+  expected = plain_hits(sample, spellings)
+  by_position = hits.sorted_by(hit => hit.span.end)
+  expect by_position.map(hit => hit.span) == expected.map(hit => hit.span)
+  for i, hit in by_position {
+    expect is_close(hit.probability, expected[i].probability)
+    expect is_close(hit.expected_count, expected[i].expected_count)
+  }
 }
 
 // Only `:log` weights tie exactly. With the others, rounding would decide which reading is best.
@@ -66,21 +81,30 @@ test "each hit has the span, probability and count that the list of paths gives"
     lattice = sample.lattice()
     for phrase in phrases {
       hits = lattice.find(phrase)
-      expect hits.map(hit => (-hit.probability, hit.span.end)).is_sorted()
-
-      expected = plain_hits(sample, phrase)
-      by_position = hits.sorted_by(hit => hit.span.end)
-      expect by_position.map(hit => hit.span) == expected.map(hit => hit.span)
-      for i, hit in by_position {
-        expect is_close(hit.probability, expected[i].probability)
-        expect is_close(hit.expected_count, expected[i].expected_count)
-      }
-
+      check_against_paths(hits, sample, [phrase])
       if hits.size > 1 { crowded += 1 }
     }
   }
 
   expect crowded > 1000  // Or else the samples have become too simple to test this.
+}
+
+test "each hit for several spellings is what the list of paths gives too" {
+  var rng = random.new(1), merged = 0
+  for seed in 0..2000 {
+    sample = Sample.random(seed, :log)
+    lattice = sample.lattice()
+    for _ in 0..6 {
+      spellings = random_spellings(edit rng)
+      hits = lattice.find_any(spellings)
+      check_against_paths(hits, sample, spellings)
+      if not hits.is_empty() and spellings.all(phrase => lattice.find(phrase) != hits) {
+        merged += 1
+      }
+    }
+  }
+
+  expect merged > 1000  // Or else one spelling nearly always gives the whole answer.
 }
 
 test "an unlikely reading doesn't mark the place, even if the best path passes its end" {

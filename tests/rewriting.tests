@@ -1,8 +1,8 @@
 // Writes the same paths down in other ways, and expects the same hits.
 
-import lattices { Arc, Lattice }
+import lattices { Arc, Hit, Lattice }
 import random
-import ./model { Sample, Scale, is_close, phrases, silence, word }
+import ./model { Sample, Scale, is_close, phrases, random_spellings, silence, word }
 
 type Rewrite = renumber_nodes | shuffle_arcs | add_ignored_arcs | prune_nothing
 
@@ -52,6 +52,16 @@ fn full_of_ties(sample: Sample) -> Sample {
   }
 }
 
+fn check_same(take hits: List<Hit>, take expected: List<Hit>) {
+  hits.sort_by(hit => hit.span.end)
+  expected.sort_by(hit => hit.span.end)
+  expect hits.map(hit => hit.span) == expected.map(hit => hit.span)
+  for i, hit in hits {
+    expect is_close(hit.probability, expected[i].probability)
+    expect is_close(hit.expected_count, expected[i].expected_count)
+  }
+}
+
 test "hits depend only on the paths, and not on how they're written down" {
   rewrite = each(Rewrite.all)
   var rng = random.new(1)
@@ -59,14 +69,10 @@ test "hits depend only on the paths, and not on how they're written down" {
     drawn = Sample.random(seed, Scale.all[rng.below(Scale.all.size)])
     sample = if seed % 2 == 0 { drawn } else { full_of_ties(drawn) }
     (lattice, other) = (sample.lattice(), rewritten(sample, rewrite, edit rng))
-    for phrase in phrases {
-      expected = lattice.find(phrase).sorted_by(hit => hit.span.end)
-      hits = other.find(phrase).sorted_by(hit => hit.span.end)
-      expect hits.map(hit => hit.span) == expected.map(hit => hit.span)
-      for i, hit in hits {
-        expect is_close(hit.probability, expected[i].probability)
-        expect is_close(hit.expected_count, expected[i].expected_count)
-      }
+    for phrase in phrases { check_same(other.find(phrase), lattice.find(phrase)) }
+    for _ in 0..3 {
+      spellings = random_spellings(edit rng)
+      check_same(other.find_any(spellings), lattice.find_any(spellings))
     }
   }
 }

@@ -1,7 +1,8 @@
 // Searches one lattice for several spellings at once.
 
 import lattices { Hit, Lattice }
-import ./model { Sample, email_lattice, lattice_of, okay_lattice, word }
+import random
+import ./model { Sample, Scale, email_lattice, lattice_of, okay_lattice, random_spellings, word }
 
 const emails: List<List<Text>> = [["email"], ["e", "mail"]]
 
@@ -74,4 +75,22 @@ test "a path that says two spellings in one place is counted once, and has two o
   lattice = lattice_of([0, 100, 400], arcs)
   expect described(lattice.find_any([["o"], ["o", "kay"]])) == ["0-100 0.3000 0.6000"]
   expect described(lattice.find_any([["kay"], ["o", "kay"]])) == ["100-400 0.3000 0.6000"]
+}
+
+test "no answer depends on the spellings' order, on repeats, or on those that find nothing" {
+  scale = each(Scale.all)
+  var rng = random.new(1)
+  for seed in 0..2000 {
+    lattice = Sample.random(seed, scale).lattice()
+    spellings = random_spellings(edit rng)
+    hits = lattice.find_any(spellings)
+
+    var heard = spellings.filter(phrase => not lattice.find(phrase).is_empty())
+    expect hits.is_empty() == heard.is_empty()
+    expect lattice.contains_any(spellings) == not heard.is_empty()
+    if heard is [only] { expect hits == lattice.find(only) }
+
+    rng.shuffle(edit heard)
+    expect lattice.find_any(heard) == hits and lattice.find_any(heard + spellings) == hits
+  }
 }
