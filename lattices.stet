@@ -374,6 +374,14 @@ pub spec fn Lattice.says_at(self, phrase: [Text], span: Span) -> Bool {
   reads_at(@trellis, phrase, span)
 }
 
+pub spec fn Lattice.says_any(self, spellings: [List<Text>]) -> Bool {
+  any phrase in spellings { @says(phrase) }
+}
+
+pub spec fn Lattice.says_any_at(self, spellings: [List<Text>], span: Span) -> Bool {
+  any phrase in spellings { @says_at(phrase, span) }
+}
+
 // Whether some reading that ends at a node covers the same place as the span.
 spec fn Lattice.says_around(self, phrase: [Text], span: Span, to: u32) -> Bool {
   any from: u32 {
@@ -466,9 +474,14 @@ pub fn Index.get(self, name: Str) -> read Lattice? { @documents.get(name) }
 
 // Searches for words that are separated by white space. They have to be spelled just as they are in
 // the lattices, including their case.
-pub fn Index.search(self, phrase: Str) -> Results {
-  @search_words(unicode.words(phrase).map(word => "{word}"))
+pub fn Index.search(self, phrase: Str) -> Results { @search_words(words_of(phrase)) }
+
+// Like `search`, but for any of several spellings, as `Lattice.find_any` is.
+pub fn Index.search_any(self, spellings: [Text]) -> Results {
+  @search_any_words(spellings.map(phrase => words_of(phrase)))
 }
+
+fn words_of(phrase: Str) -> List<Text> { unicode.words(phrase).map(word => "{word}") }
 
 // Like `search`, but takes a list, so that a word can contain a space.
 pub fn Index.search_words(self, phrase: [Text]) -> Results {
@@ -483,10 +496,41 @@ pub fn Index.search_words(self, phrase: [Text]) -> Results {
   }
 
   // The locations are just the hits that `find` gives, and a count is the sum of a document's.
-  claim every at in result.locations { @has_hit(phrase, at) }
-  claim every count in result.counts { @has_count(phrase, count) }
+  claim every at in result.locations { @has_hit([phrase], at) }
+  claim every count in result.counts { @has_count([phrase], count) }
   claim every position in 0..@documents.size {
-    @is_reported(phrase, position, result.locations, result.counts)
+    @is_reported([phrase], position, result.locations, result.counts)
+  }
+
+  // Both are ranked, with no repeats.
+  claim every i in 0..result.locations.size {
+    every j in 0..i { @lists_before(result.locations[j], result.locations[i]) }
+  }
+
+  claim every i in 0..result.counts.size {
+    every j in 0..i { @counts_before(result.counts[j], result.counts[i]) }
+  }
+
+  @search_any_words([copy phrase])
+}
+
+// Like `search_any`, but takes each spelling as a list of words.
+pub fn Index.search_any_words(self, spellings: [List<Text>]) -> Results {
+  claim every at in result.locations {
+    @get(at.document) is some(lattice) and lattice.says_any_at(spellings, at.span)
+  }
+
+  claim every position in 0..@documents.size {
+    if @documents.value_at(position).says_any(spellings) {
+      any at in result.locations { at.document == @documents.key_at(position) }
+    }
+  }
+
+  // The locations are just the hits that `find_any` gives, and a count is the sum of a document's.
+  claim every at in result.locations { @has_hit(spellings, at) }
+  claim every count in result.counts { @has_count(spellings, count) }
+  claim every position in 0..@documents.size {
+    @is_reported(spellings, position, result.locations, result.counts)
   }
 
   // Both are ranked, with no repeats.
@@ -499,16 +543,16 @@ pub fn Index.search_words(self, phrase: [Text]) -> Results {
   }
 
   var locations = List<Location>(), counts = List<DocumentCount>()
-  candidates = @candidates(phrase)
+  candidates = @candidates(spellings)
   for done, position in candidates {
     invariant every at in locations {
-      @get(at.document) is some(lattice) and lattice.says_at(phrase, at.span)
+      @get(at.document) is some(lattice) and lattice.says_any_at(spellings, at.span)
     }
 
-    invariant every at in locations { @has_hit(phrase, at) }
-    invariant every count in counts { @has_count(phrase, count) }
+    invariant every at in locations { @has_hit(spellings, at) }
+    invariant every count in counts { @has_count(spellings, count) }
     invariant every earlier in candidates[..done] {
-      @is_reported(phrase, earlier, locations, counts)
+      @is_reported(spellings, earlier, locations, counts)
     }
 
     invariant @has_ties_in_order(locations) and @are_oldest_first(counts)
@@ -516,7 +560,7 @@ pub fn Index.search_words(self, phrase: [Text]) -> Results {
     invariant every count in counts { done > 0 and @age(count.document) <= candidates[done - 1] }
 
     document = @documents.key_at(position)
-    hits = @documents.value_at(position).find(phrase)
+    hits = @documents.value_at(position).find_any(spellings)
     if hits.is_empty() { continue }
 
     prove @age(document) == position
@@ -529,13 +573,16 @@ pub fn Index.search_words(self, phrase: [Text]) -> Results {
     counts.push(DocumentCount { document, expected_count: expected_count_of(hits) })
   }
 
-  prove every position in 0..@documents.size { @is_reported(phrase, position, locations, counts) }
+  prove every position in 0..@documents.size {
+    @is_reported(spellings, position, locations, counts)
+  }
+
   spec unranked = Results { locations, counts }
   results = @ranked(locations, counts)
   prove every position in 0..@documents.size {
-    @is_reported(phrase, position, results.locations, results.counts)
+    @is_reported(spellings, position, results.locations, results.counts)
   } by {
-    stays_reported(self, phrase, position, unranked, results)
+    stays_reported(self, spellings, position, unranked, results)
   }
 
   results
@@ -583,8 +630,22 @@ fn expected_count_of(hits: [Hit]) -> F64 {
   sum
 }
 
+// Returns the documents that may have one of the spellings, in the order that they were added.
+fn Index.candidates(self, spellings: [List<Text>]) -> List<Size> {
+  claim rise_to(result, @documents.size)
+  claim every position in 0..@documents.size {
+    if @documents.value_at(position).says_any(spellings) { result.has(position) }
+  }
+
+  var positions = List<Size>()
+  for phrase in spellings { positions.extend(@with_rarest_word(phrase)) }
+  positions.sort()
+  positions.dedup()
+  positions
+}
+
 // Returns the documents that have the phrase's rarest word.
-fn Index.candidates(self, phrase: [Text]) -> [Size] {
+fn Index.with_rarest_word(self, phrase: [Text]) -> [Size] {
   claim rise_to(result, @documents.size)
   claim every position in 0..@documents.size {
     if @documents.value_at(position).says(phrase) { result.has(position) }

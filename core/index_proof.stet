@@ -2,21 +2,21 @@
 
 part of lattices
 
-// Whether `find` gives this location's span and probability in its document.
-spec fn Index.has_hit(self, phrase: [Text], at: Location) -> Bool {
+// Whether `find_any` gives this location's span and probability in its document.
+spec fn Index.has_hit(self, spellings: [List<Text>], at: Location) -> Bool {
   @get(at.document) is some(lattice)
-    and lattice.find(phrase) returns _
-    and any hit in lattice.find(phrase) {
+    and lattice.find_any(spellings) returns _
+    and any hit in lattice.find_any(spellings) {
       hit.span == at.span and hit.probability == at.probability
     }
 }
 
 // Whether its document has hits, and this is the total of their expected counts.
-spec fn Index.has_count(self, phrase: [Text], count: DocumentCount) -> Bool {
+spec fn Index.has_count(self, spellings: [List<Text>], count: DocumentCount) -> Bool {
   @get(count.document) is some(lattice)
-    and lattice.find(phrase) returns _
-    and lattice.find(phrase).size > 0
-    and count.expected_count == total_count(lattice.find(phrase))
+    and lattice.find_any(spellings) returns _
+    and lattice.find_any(spellings).size > 0
+    and count.expected_count == total_count(lattice.find_any(spellings))
 }
 
 spec fn total_count(hits: [Hit]) -> F64 {
@@ -27,17 +27,17 @@ spec fn total_count(hits: [Hit]) -> F64 {
 // Whether each of a document's hits is a location, and it has a count if it has any.
 spec fn Index.is_reported(
   self,
-  phrase: [Text],
+  spellings: [List<Text>],
   position: Int,
   locations: [Location],
   counts: [DocumentCount],
 ) -> Bool {
   0 <= position < @documents.size
-    and if @documents.value_at(position).says(phrase) {
-      @documents.value_at(position).find(phrase) returns _
+    and if @documents.value_at(position).says_any(spellings) {
+      @documents.value_at(position).find_any(spellings) returns _
         and (any at in locations { at.document == @documents.key_at(position) })
         and (any count in counts { count.document == @documents.key_at(position) })
-        and every hit in @documents.value_at(position).find(phrase) {
+        and every hit in @documents.value_at(position).find_any(spellings) {
           any at in locations {
             at.document == @documents.key_at(position)
               and at.span == hit.span
@@ -98,12 +98,12 @@ spec fn rise_to(positions: [Size], limit: Int) -> Bool {
 
 proof fn stays_reported(
   index: Index,
-  phrase: [Text],
+  spellings: [List<Text>],
   position: Int,
   before: Results,
   after: Results,
 ) {
-  require index.is_reported(phrase, position, before.locations, before.counts)
+  require index.is_reported(spellings, position, before.locations, before.counts)
   require every at in before.locations {
     any moved in after.locations { identical(moved, at) }
   }
@@ -112,5 +112,5 @@ proof fn stays_reported(
     any moved in after.counts { identical(moved, count) }
   }
 
-  claim index.is_reported(phrase, position, after.locations, after.counts)
+  claim index.is_reported(spellings, position, after.locations, after.counts)
 }

@@ -1,5 +1,8 @@
 import lattices { Arc, Index, Lattice, Location, NameInUse, Results, Span }
-import ./model { Sample, Scale, is_close, lattice_of, phrases, word }
+import random
+import ./model {
+  Sample, Scale, email_lattice, is_close, lattice_of, okay_lattice, phrases, random_spellings, word,
+}
 
 // Says "green tea" with the first probability, and then again with the second.
 fn tea_lattice(first: F64, second: F64) -> Lattice {
@@ -69,6 +72,50 @@ test "locations can overlap a little, and a document's count has each occurrence
     == ["0-300 0.55", "290-600 0.45"]
 }
 
+fn email_index() -> Index {
+  var index = Index.new()
+  index.add("a", lattice_of([0, 500], [word(0, 1, "email", 0.3), word(0, 1, "female", 0.7)]))
+  index.add("b", email_lattice(0.35, 0.25))
+  arcs = [word(0, 1, "e", 0.8), word(0, 1, "a", 0.2), word(1, 2, "mail")]
+  index.add("c", lattice_of([0, 100, 500], arcs))
+  index.add("d", lattice_of([0, 400, 500], [word(0, 1, "mail"), word(1, 2, "e")]))
+  index
+}
+
+test "documents are ranked together, whichever spellings they have" {
+  index = email_index()
+  results = index.search_any(["email", "e mail"])
+  expect results.locations.map(
+    at => "{at.document} {at.span.start}-{at.span.end} {at.probability.to_fixed(4)}"
+  ) == ["c 0-500 0.8000", "b 300-800 0.6000", "a 0-500 0.3000"]
+  expect results.counts.map(count => "{count.document} {count.expected_count.to_fixed(4)}")
+    == ["c 0.8000", "b 0.6000", "a 0.3000"]
+  expect index.search_any([" e\u{a0}\tmail\n", "email", "e mail"]) == results
+  expect index.search_any_words([["e", "mail"], ["email"]]) == results
+}
+
+test "a document has one count, with every spelling in every place" {
+  var index = Index.new()
+  index.add("call", okay_lattice())
+  expect index.search_any(["ok", "okay"]).counts.map(count => count.expected_count.to_fixed(4))
+    == ["1.6000"]
+}
+
+test "spellings that no document has don't affect the others" {
+  index = email_index()
+  expect index.search_any(["", " ", "e-mail", "email"]) == index.search("email")
+  expect index.search_any_words([[], ["e mail"], ["email"]]) == index.search("email")
+  expect index.search_any([]) == Results { locations: [], counts: [] }
+}
+
+test "a tie goes to the document that was added first, whichever spelling is listed first" {
+  var index = Index.new()
+  for name in ["gray", "grey"] { index.add(name, lattice_of([0, 1], [word(0, 1, name)])) }
+  results = index.search_any(["grey", "gray"])
+  expect results.locations.map(at => at.document) == ["gray", "grey"]
+  expect results.counts.map(count => count.document) == ["gray", "grey"]
+}
+
 fn number_of(document: Str) -> Int { document.to_int() else panic("its name is a number") }
 
 test "an index has each document's hits, and the count that its paths give" {
@@ -101,6 +148,32 @@ test "an index has each document's hits, and the count that its paths give" {
       counts = results.counts.filter(count => count.document == document)
       expect counts.size == Int(expected > 0.0)
       expect counts.all(count => is_close(count.expected_count, expected))
+    }
+  }
+}
+
+test "a document's count is the sum of those that its different spellings have alone" {
+  var index = Index.new(), rng = random.new(1)
+  for seed in 0..100 { index.add("{seed}", Sample.random(seed, :mixed).lattice()) }
+
+  for _ in 0..100 {
+    spellings = random_spellings(edit rng)
+    var expected = Map<Text, F64>()
+    for phrase in Set.of(spellings) {
+      for count in index.search_words(phrase).counts {
+        expected.get_or_insert(count.document, 0.0) += count.expected_count
+      }
+    }
+
+    results = index.search_any(spellings.map(phrase => phrase.join(" ")))
+    expect results == index.search_any_words(spellings.reversed())
+    expect results.counts.map(count => count.document).sorted() == expected.keys().sorted()
+    for count in results.counts {
+      expect is_close(count.expected_count, expected[count.document])
+      locations = results.locations.filter(at => at.document == count.document)
+      hits = index.get(count.document)?.find_any(spellings) else panic("it was added")
+      expect locations.map(at => (at.span, at.probability))
+        == hits.map(hit => (hit.span, hit.probability))
     }
   }
 }
