@@ -23,7 +23,7 @@ pub type Matcher { states: List<State> }
   claim are_closed(@states)
 
 pub fn Matcher.new(spellings: [List<u32>]) -> Matcher {
-  require every words in spellings { not words.is_empty() }
+  proved require every words in spellings { words.size > 0 }
 
   tree = tree_of(spellings)
   var states = tree.states
