@@ -15,7 +15,8 @@ import ./core/heaviest { best_path_is_heaviest, is_heaviest, steps_of }
 import ./core/input { has_moderate_weights }
 import ./core/limits { find_huge_weight, is_to_blame, is_within_limits }
 import ./core/meaning {
-  best_is_read, is_best_silence, is_same_place, needs_every_word, reads, reads_at, reads_best,
+  best_is_read, is_best_silence, is_same_place, needs_every_word, reads, reads_any, reads_at,
+  reads_best,
 }
 import ./core/places { Ending, Place, combine, covers_from_behind }
 import ./core/readings { Search, follow_any }
@@ -230,11 +231,14 @@ pub fn Lattice.contains(self, phrase: [Text]) -> Bool {
 
 // Whether it contains any of these spellings, each of which is a phrase.
 pub fn Lattice.contains_any(self, spellings: [List<Text>]) -> Bool {
+  claim result == @says_any(spellings)
+
   follow_any(@trellis, spellings) is not none
 }
 
 // Returns the places where a phrase may have been said, likeliest first, and then earliest first.
 pub fn Lattice.find(self, phrase: [Text]) -> List<Hit> {
+  claim identical(result, @find_any([copy phrase]))
   claim result.is_empty() == not @says(phrase)
   claim every hit in result { @says_at(phrase, hit.span) }
   claim every i in 0..result.size {
@@ -268,9 +272,63 @@ pub fn Lattice.find(self, phrase: [Text]) -> List<Hit> {
 // Like `find`, but a reading of any of the spellings is a reading of the search. So a place has one
 // hit, with the weight of them all.
 pub fn Lattice.find_any(self, spellings: [List<Text>]) -> List<Hit> {
-  search = follow_any(@trellis, spellings) else return []
+  claim result.is_empty() == not @says_any(spellings)
+  claim every hit in result { @says_any_at(spellings, hit.span) }
+  claim every i in 0..result.size {
+    every j in 0..i { not is_same_place(result[i].span, result[j].span) }
+  }
+
+  claim every hit in result { 0.0 <= hit.probability <= 1.0 and hit.expected_count >= 0.0 }
+  claim every i in 0..result.size {
+    every j in 0..i { ranks_above(result[j], result[i]) }
+  }
+
+  // No mention is lost: wherever a spelling can end, a reading that ends there has a hit.
+  claim every from: u32 {
+    every to: u32 {
+      if reads_any(@trellis, spellings, from, to) {
+        any hit in result { @says_any_around(spellings, hit.span, to) }
+      }
+    }
+  }
+
+  // Nor is any that a best path has, even where a shorter reading ties with it.
+  claim every phrase in spellings {
+    every span: Span {
+      if @says_best_at(phrase, span) {
+        any hit in result { is_same_place(hit.span, span) }
+      }
+    }
+  }
+
+  search = follow_any(@trellis, spellings) else {
+    prove every phrase in spellings {
+      every span: Span { not @says_best_at(phrase, span) }
+    } by {
+      best_is_read(@trellis, phrase, phrase.size)
+    }
+
+    return []
+  }
+
   places = @places_of(search.readings)
+  prove every phrase in spellings {
+    every span: Span {
+      if @says_best_at(phrase, span) {
+        any place in places { is_same_place(place.span, span) }
+      }
+    }
+  }
+
   hits = @hits_at(places, search)
+  prove every reading in search.readings {
+    any hit in hits { @says_any_around(spellings, hit.span, reading.to) }
+  }
+
+  prove every i in 0..hits.size {
+    every j in 0..i { not is_same_place(hits[i].span, hits[j].span) }
+  }
+
   likeliest_first(hits)
 }
 
@@ -393,6 +451,10 @@ spec fn Lattice.says_around(self, phrase: [Text], span: Span, to: u32) -> Bool {
   }
 }
 
+spec fn Lattice.says_any_around(self, spellings: [List<Text>], span: Span, to: u32) -> Bool {
+  any phrase in spellings { @says_around(phrase, span, to) }
+}
+
 fn Lattice.word_on(self, id: Size) -> Word? {
   proved require id < @trellis.links.size
 
@@ -485,6 +547,7 @@ fn words_of(phrase: Str) -> List<Text> { unicode.words(phrase).map(word => "{wor
 
 // Like `search`, but takes a list, so that a word can contain a space.
 pub fn Index.search_words(self, phrase: [Text]) -> Results {
+  claim identical(result, @search_any_words([copy phrase]))
   claim every at in result.locations {
     @get(at.document) is some(lattice) and lattice.says_at(phrase, at.span)
   }
@@ -638,7 +701,17 @@ fn Index.candidates(self, spellings: [List<Text>]) -> List<Size> {
   }
 
   var positions = List<Size>()
-  for phrase in spellings { positions.extend(@with_rarest_word(phrase)) }
+  for done, phrase in spellings {
+    invariant every position in positions { position < @documents.size }
+    invariant every earlier in spellings[..done] {
+      every position in 0..@documents.size {
+        if @documents.value_at(position).says(earlier) { positions.has(position) }
+      }
+    }
+
+    positions.extend(@with_rarest_word(phrase))
+  }
+
   positions.sort()
   positions.dedup()
   positions

@@ -63,12 +63,22 @@ pub fn Counter.expected_count(self, ends: [u32]) -> F64 {
 
   var sum = 0.0
   for node in ends {
+    invariant sum >= 0.0
+
     for portion in @portions[node] {
-      sum += F64(@matcher.finished(portion.state)) * both(portion.fraction, @flow.through[node])
+      invariant sum >= 0.0
+
+      sum += times(@matcher.finished(portion.state), both(portion.fraction, @flow.through[node]))
     }
   }
 
   sum
+}
+
+fn times(count: Size, weight: Probability) -> F64 {
+  claim result >= 0.0
+
+  F64(count) * weight
 }
 
 // The probability that a path finishes a spelling at any of these nodes, which are in order.

@@ -60,6 +60,37 @@ pub fn Frontier.offer(edit self, reading: Reading) {
   _ = @by_node.put(reading.to, reading)
 }
 
+pub fn Frontier.offer_all(edit self, readings: [Reading]) {
+  proved require every reading in readings { reading.shortfall >= 0.0 }
+
+  claim @keeps_best_of(old self)
+  claim every reading in readings { @keeps(reading) }
+  claim @gains_only(readings, old self)
+
+  for done, reading in readings {
+    invariant @keeps_best_of(old self)
+    invariant every earlier in readings[..done] { @keeps(earlier) }
+    invariant @gains_only(readings, old self)
+
+    @offer(reading)
+  }
+}
+
+// Whether it has a reading to the same node, and if this one has no shortfall, one that's as good.
+pub spec fn Frontier.keeps(self, reading: Reading) -> Bool {
+  @has(reading.to) and every from: u32 {
+    if reading.is_best_from(from) { @has_best(reading.to, from) }
+  }
+}
+
+// Whether each node has the reading that it had before, or one of these.
+pub spec fn Frontier.gains_only(self, readings: [Reading], before: Frontier) -> Bool {
+  every node: u32 {
+    @start_of(node) == before.start_of(node)
+      or any reading in readings { reading.to == node and @start_of(node) == reading.from }
+  }
+}
+
 // Removes the reading to the earliest node.
 pub fn Frontier.take_first(edit self) -> Reading? {
   claim if result is some(taken) { (old self).start_of(taken.to) == taken.from }

@@ -25,12 +25,19 @@ pub type Matcher { states: List<State> }
 pub fn Matcher.new(spellings: [List<u32>]) -> Matcher {
   proved require every words in spellings { words.size > 0 }
 
-  tree = tree_of(spellings)
-  var states = tree.states
+  Tree { states: unlinked, shortest_first } = tree_of(spellings)
+  var states = unlinked
 
   // For each state, the one that a path would be in if it hadn't said the first of those words.
   var shorter = List<Size>.filled(states.size, 0)
-  for id in tree.shortest_first {
+  for done, id in shortest_first {
+    invariant are_closed(states) and shorter.size == shortest_first.size <= states.size
+    invariant every state in shorter { state < states.size }
+    invariant every state in states { state.finished <= done + 1 }
+    invariant every later in shortest_first[done..] {
+      states[later].finished <= 1 and every move in states[later].moves { move.to < shorter.size }
+    }
+
     if id == 0 { continue }
 
     for move in states[id].moves {
@@ -47,6 +54,12 @@ pub fn Matcher.new(spellings: [List<u32>]) -> Matcher {
 data Tree { states: List<State>, shortest_first: List<Size> }
 
 fn tree_of(spellings: [List<u32>]) -> Tree {
+  claim are_closed(result.states), every state in result.states { state.finished <= 1 }
+  claim result.shortest_first.size == result.states.size
+  claim every i, id in result.shortest_first {
+    id < result.states.size and every j in 0..i { result.shortest_first[j] != id }
+  }
+
   var states: List<State> = [State {}], lengths: List<Size> = [0]
 
   // Sorting brings together the spellings that start alike. It also means that the order in which
@@ -76,6 +89,20 @@ fn tree_of(spellings: [List<u32>]) -> Tree {
 
 // Makes a state finish all that a shorter one does, and move as it does on any other word.
 fn fall_back(edit states: List<State>, id: Size, shorter: Size) {
+  proved require are_closed(states), id < states.size, shorter < states.size
+  proved require states[id].finished + states[shorter].finished <= 1 << 56
+
+  claim are_closed(states), states.size >= (old states).size
+  claim every other, state in states {
+    if other == id {
+      state.finished == (old states)[id].finished + (old states)[shorter].finished
+    } else if other < (old states).size {
+      identical(state, (old states)[other])
+    } else {
+      state.finished == 0
+    }
+  }
+
   states[id].finished += states[shorter].finished
   restart = states[shorter].resume
   if states[id].moves.is_empty() {

@@ -20,6 +20,11 @@ pub spec fn reads(trellis: Trellis, phrase: [Text], count: Int, from: u32, to: u
   }
 }
 
+// Whether they have all the words of one of the spellings.
+pub spec fn reads_any(trellis: Trellis, spellings: [List<Text>], from: u32, to: u32) -> Bool {
+  any phrase in spellings { reads(trellis, phrase, phrase.size, from, to) }
+}
+
 // Whether a reading of the whole phrase has exactly this span.
 pub spec fn reads_at(trellis: Trellis, phrase: [Text], span: Span) -> Bool {
   any from: u32 {

@@ -7,8 +7,8 @@ part readings_proof
 
 import ./frontier { Frontier, Reading, are_in_node_order }
 import ./meaning {
-  has_word, is_best_silence, is_silent, needs_every_word, reads, reads_best, says_next,
-  says_next_best,
+  best_is_read, has_word, is_best_silence, is_silent, needs_every_word, reads, reads_any,
+  reads_best, says_next, says_next_best,
 }
 import ./trellis { Link, Trellis }
 
@@ -24,18 +24,71 @@ pub data Search {
 
 // Returns none if no spelling has a reading. Each is followed alone, so their words never mix.
 pub fn follow_any(trellis: Trellis, spellings: [List<Text>]) -> Search? {
+  // Each reading that's found is real, and none of the nodes where a real one ends is missed.
+  claim if result is some(search) {
+    search.readings.size > 0 and every reading in search.readings {
+      reads_any(trellis, spellings, reading.from, reading.to)
+    }
+  }
+
+  claim every phrase in spellings {
+    every from: u32 {
+      every to: u32 {
+        if reads(trellis, phrase, phrase.size, from, to) {
+          result is some(search) and any reading in search.readings { reading.to == to }
+        }
+      }
+    }
+  }
+
+  claim if result is some(search) {
+    (every words in search.spellings { words.size > 0 })
+      and (every node in search.reached { node < trellis.positions.size })
+      and every reading in search.readings {
+        reading.from < reading.to and search.reached.has(reading.to)
+      }
+  }
+
+  // Where a reading with no shortfall ends, the one that's kept is as good, and no longer.
+  claim if result is some(search) {
+    are_in_node_order(search.readings) and every phrase in spellings {
+      every from: u32 {
+        every to: u32 {
+          if reads_best(trellis, phrase, phrase.size, from, to) {
+            any reading in search.readings { reading.to == to and reading.is_best_from(from) }
+          }
+        }
+      }
+    }
+  }
+
   if spellings.size == 1 { return follow(trellis, spellings[0]) }  // There's nothing to merge.
 
   var found = List<List<u32>>(), best = Frontier.new(), reached = Set<u32>()
-  for phrase in spellings {
+  for done, phrase in spellings {
+    invariant every to: u32 {
+      if best.start_of(to) is some(from) {
+        from < to and reads_any(trellis, spellings, from, to) and reached.has(to)
+      }
+    }
+
+    invariant every earlier in spellings[..done] { keeps_readings_of(best, trellis, earlier) }
+    invariant found.is_empty() == every to: u32 { not best.has(to) }
+    invariant every words in found { words.size > 0 }
+    invariant every node in reached { node < trellis.positions.size }
+
+    proof best_is_read(trellis, phrase, phrase.size)
     search = follow(trellis, phrase) else continue
-    for reading in search.readings { best.offer(reading) }
+    prove every words in search.spellings { words.size > 0 }
+    best.offer_all(search.readings)
     reached.extend(search.reached)
     found.extend(search.spellings)
   }
 
   if found.is_empty() { return none }
-  Search { spellings: found, readings: best.readings(), reached: reached.keys().sorted() }
+  in_order = reached.keys().sorted()
+  prove every node in reached { in_order.has(node) }
+  Search { spellings: found, readings: best.readings(), reached: in_order }
 }
 
 // Returns none if the phrase has no reading.
@@ -57,7 +110,7 @@ fn follow(trellis: Trellis, phrase: [Text]) -> Search? {
 
   claim if result is some(search) {
     search.spellings.size == 1
-      and search.spellings[0].size == phrase.size
+      and search.spellings[0].size == phrase.size > 0
       and (every node in search.reached { node < trellis.positions.size })
       and every reading in search.readings {
         reading.from < reading.to and search.reached.has(reading.to)

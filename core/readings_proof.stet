@@ -14,6 +14,15 @@ spec fn has_the_readings(frontier: Frontier, trellis: Trellis, phrase: [Text], c
     }
 }
 
+// Wherever the phrase can end, the frontier has a reading, though it may be of another spelling.
+spec fn keeps_readings_of(frontier: Frontier, trellis: Trellis, phrase: [Text]) -> Bool {
+  has_the_best(frontier, trellis, phrase, phrase.size) and every from: u32 {
+    every to: u32 {
+      if reads(trellis, phrase, phrase.size, from, to) { frontier.has(to) }
+    }
+  }
+}
+
 // Each reading leads forward, to one of the trellis's nodes.
 spec fn stays_within(frontier: Frontier, trellis: Trellis) -> Bool {
   every to: u32 {
