@@ -37,9 +37,40 @@ demo/main.stet is a longer example. Build it with `stet build demo/main.stet -o 
 | `lattice.words()` | Each word, with its span and the share of the weight that passes through it |
 | `lattice.best_transcript()` | The words on the heaviest path |
 | `lattice.find(words)`, `lattice.contains(words)` | A phrase's ranked hits in one lattice, or whether it has any |
+| `lattice.find_any(spellings)`, `lattice.contains_any(spellings)` | The same for several spellings, each a list of words |
 | `lattice.pruned(beam)` | A smaller lattice, with the arcs of the paths whose log weight is within `beam` of the best |
 | `index.add(name, lattice)`, `index.get(name)` | Adds a document under a new name, or looks one up |
 | `index.search(text)`, `index.search_words(words)` | Ranked `locations`, and `counts`, which has each document's expected number of occurrences |
+| `index.search_any(texts)`, `index.search_any_words(spellings)` | The same for several spellings, each a text or a list of words |
+
+## Several spellings
+A recognizer that writes one thing in several ways splits a mention's weight between them. Search
+for them together, and each place has one hit, with the weight of them all:
+
+```stet
+import search/lattices { Arc, Index, Lattice }
+
+fn main() {
+  arcs = [
+    Arc { from: 0, to: 2, word: "email", weight: :linear(0.35) },
+    Arc { from: 0, to: 1, word: "e", weight: :linear(0.25) },
+    Arc { from: 1, to: 2, word: "mail", weight: :linear(1.0) },
+    Arc { from: 0, to: 2, word: "female", weight: :linear(0.4) },
+  ]
+
+  var index = Index.new()
+  index.add("call 18", Lattice.new([300, 420, 800], arcs, start: 0, end: 2))
+
+  // This prints "call 18: 300-800 ms, 0.60".
+  for at in index.search_any(["email", "e mail"]).locations {
+    Console.print("{at.document}: {at.span.start}-{at.span.end} ms, {at.probability.to_fixed(2)}")
+  }
+}
+```
+
+A reading of any spelling is a reading of the search, and words from different spellings are never
+mixed. Their order doesn't matter, one that's listed twice counts once, and one that's empty or
+isn't in a lattice finds nothing there. A hit doesn't say which spelling was heard.
 
 ## From files to a search
 If your recognizer writes HTK's Standard Lattice Format (SLF), this indexes a folder of its files,
@@ -125,6 +156,8 @@ once*. An expected count includes every occurrence. So if 50% of the weight hear
   more. So moving its end by 1 ms can send it to a different hit.
 - **Even a very unlikely reading can mark a place,** and likelier ones may then join it. So a hit's
   span isn't always that of the likeliest reading in it.
+- **A spelling that's part of another is an occurrence of its own.** With "mail" and "e mail", a
+  path that says "e mail" adds to the expected count twice, though to a hit's probability only once.
 - **After pruning, probabilities are shares of what's left,** so they can rise.
 - **In SLF, a node's time is taken as the end of its word.** If your recognizer gives the time when
   a node's word starts, each word gets the span of the one before it. Times are always in seconds,
@@ -150,8 +183,9 @@ once*. An expected count includes every occurrence. So if 50% of the weight hear
 
 The index is in memory, and isn't saved. Three million arcs in 10,000 documents take about a second
 to index and 500 MB. Searching them takes about a millisecond for a typical phrase, and 150 ms for
-the commonest word. At worst, time and memory grow as the arcs times the phrase's length.
-Reading SLF takes time and memory in proportion to the text: under a second for a million links.
+the commonest word. At worst, time and memory grow as the arcs times the phrase's length, or the
+number of words in all the spellings. Reading SLF takes time and memory in proportion to the text:
+under a second for a million links.
 
 ## What's proved
 These are about calls that return, and they assume the claims of Stet's own libraries. A *path* is
@@ -184,14 +218,23 @@ that span several calls.
 - Every probability lies between 0 and 1, and no expected count is negative or NaN. That rests on a
   check below, and on capping sums at 1. Their values are only tested.
 
+**Several spellings**
+- What's above holds for `find_any` and `contains_any` too. Each hit is the exact span where one
+  path has the whole of one spelling, and wherever the best transcript has any of them, a hit covers
+  the same place. At a node where several can end, the reading that has a hit may be of any of them.
+- A lattice has a hit just when one of the spellings, searched alone, has a hit in it.
+- `find` and `search_words` give exactly what a list of that one spelling does.
+- That the order of the spellings doesn't change the hits, and that a repeat counts once, is only
+  tested.
+
 **Pruning**
 - A pruned lattice says a phrase only where the original does, and still has each word of the best
   transcript. Which other arcs it keeps is only tested.
 
 **An index**
 - `search_words` has one location for each hit that `find` gives in each document, with the same
-  span and probability, and no others.
-- It has one count for each document with hits, which is the sum of their expected counts.
+  span and probability, and no others. So does `search_any_words`, for those of `find_any`.
+- Each has one count for each document with hits, which is the sum of their expected counts.
 - Both lists are ranked, highest first. Ties go to the document that was added first, and then to
   the place that ends first.
 - Adding a document changes no other, and fails only if its name is in use.
@@ -220,6 +263,7 @@ all their paths. That covers:
 - The values of probabilities and expected counts, and that each path is counted once.
 - Which reading marks each place, and which place the others join. That uses log weights whose ties
   are exact, and compares each hit's span, probability and count.
+- Both of those for lists of spellings, which are often repeated or part of one another.
 - Which arcs a beam keeps and their proportions, and that the best transcript is the same afterward.
 - Which of several tied paths is the best transcript.
 - That hits stay the same if the nodes are renumbered, the arcs are shuffled, ignored arcs are
@@ -237,3 +281,4 @@ extreme weights, rounding along long paths, digits whose boundaries shift, and s
 into words. test/large.stet checks lattices of up to a million arcs, and test/long_phrases.stet
 checks that time grows in proportion to a phrase's length. test/large_slf.stet reads and writes a
 million links, and reads texts that are built to be slow, within a time limit.
+test/many_spellings.stet searches for up to 100,000 spellings at once, also within a time limit.

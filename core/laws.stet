@@ -18,6 +18,38 @@ pub proof fn hits_lie_on_real_paths(
   }
 }
 
+// Spellings are never mixed: each hit is where one real path has all the words of one of them.
+pub proof fn spellings_lie_on_real_paths(
+  positions: [Int],
+  arcs: [Arc],
+  start: Int,
+  end: Int,
+  spellings: [List<Text>],
+) {
+  claim if Lattice.new(positions, arcs, start, end) returns lattice {
+    if lattice.find_any(spellings) returns hits {
+      every hit in hits {
+        any phrase in spellings { is_said(positions, arcs, start, end, phrase, hit.span) }
+      }
+    }
+  }
+}
+
+// A lattice has a hit just when one of the spellings, searched alone, has a hit in it.
+pub proof fn spellings_are_found_as_they_are_alone(lattice: Lattice, spellings: [List<Text>]) {
+  claim if lattice.find_any(spellings) returns hits {
+    every phrase in spellings {
+      if lattice.find(phrase) returns alone { alone.is_empty() or not hits.is_empty() }
+    }
+  }
+
+  claim if lattice.find_any(spellings) returns hits {
+    hits.is_empty() or any phrase in spellings {
+      if lattice.find(phrase) returns alone { not alone.is_empty() }
+    }
+  }
+}
+
 // The best transcript is the words of a path from start to end, and no path is heavier.
 pub proof fn best_transcript_is_heaviest(positions: [Int], arcs: [Arc], start: Int, end: Int) {
   claim if Lattice.new(positions, arcs, start, end) returns lattice {
@@ -55,6 +87,36 @@ pub proof fn best_transcript_is_heaviest(positions: [Int], arcs: [Arc], start: I
 pub proof fn best_transcript_is_found(lattice: Lattice, phrase: [Text], first: Int, span: Span) {
   claim if lattice.best_transcript() returns words {
     if lattice.find(phrase) returns hits {
+      if has_phrase(words, first, phrase, span) {
+        any hit in hits { is_same_place(hit.span, span) }
+      }
+    }
+  }
+
+  if lattice.best_transcript() returns words {
+    prove every path: List<u32> {
+      if lattice.is_best_transcript(words, path) and has_phrase(words, first, phrase, span) {
+        lattice.says_best_at(phrase, span)
+      }
+    } by {
+      last_node = u32(lattice.trellis.positions.size - 1)
+      best_way_reads(lattice.trellis, words, path, last_node, first, phrase, phrase.size)
+    }
+  }
+}
+
+// So does `find_any`, for each of its spellings, whatever the others are.
+pub proof fn best_transcript_is_found_among(
+  lattice: Lattice,
+  spellings: [List<Text>],
+  phrase: List<Text>,
+  first: Int,
+  span: Span,
+) {
+  require spellings.has(phrase)
+
+  claim if lattice.best_transcript() returns words {
+    if lattice.find_any(spellings) returns hits {
       if has_phrase(words, first, phrase, span) {
         any hit in hits { is_same_place(hit.span, span) }
       }
