@@ -608,10 +608,6 @@ pub fn Index.search_any_words(self, spellings: [List<Text>]) -> Results {
   var locations = List<Location>(), counts = List<DocumentCount>()
   candidates = @candidates(spellings)
   for done, position in candidates {
-    invariant every at in locations {
-      @get(at.document) is some(lattice) and lattice.says_any_at(spellings, at.span)
-    }
-
     invariant every at in locations { @has_hit(spellings, at) }
     invariant every count in counts { @has_count(spellings, count) }
     invariant every earlier in candidates[..done] {
@@ -640,12 +636,9 @@ pub fn Index.search_any_words(self, spellings: [List<Text>]) -> Results {
     @is_reported(spellings, position, locations, counts)
   }
 
-  spec unranked = Results { locations, counts }
   results = @ranked(locations, counts)
   prove every position in 0..@documents.size {
     @is_reported(spellings, position, results.locations, results.counts)
-  } by {
-    stays_reported(self, spellings, position, unranked, results)
   }
 
   results

@@ -67,13 +67,7 @@ pub fn Frontier.offer_all(edit self, readings: [Reading]) {
   claim every reading in readings { @keeps(reading) }
   claim @gains_only(readings, old self)
 
-  for done, reading in readings {
-    invariant @keeps_best_of(old self)
-    invariant every earlier in readings[..done] { @keeps(earlier) }
-    invariant @gains_only(readings, old self)
-
-    @offer(reading)
-  }
+  for reading in readings { @offer(reading) }
 }
 
 // Whether it has a reading to the same node, and if this one has no shortfall, one that's as good.

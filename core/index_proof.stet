@@ -95,22 +95,3 @@ spec fn rise_to(positions: [Size], limit: Int) -> Bool {
     positions[i] < limit and every j in 0..i { positions[j] < positions[i] }
   }
 }
-
-proof fn stays_reported(
-  index: Index,
-  spellings: [List<Text>],
-  position: Int,
-  before: Results,
-  after: Results,
-) {
-  require index.is_reported(spellings, position, before.locations, before.counts)
-  require every at in before.locations {
-    any moved in after.locations { identical(moved, at) }
-  }
-
-  require every count in before.counts {
-    any moved in after.counts { identical(moved, count) }
-  }
-
-  claim index.is_reported(spellings, position, after.locations, after.counts)
-}

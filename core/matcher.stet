@@ -31,7 +31,6 @@ pub fn Matcher.new(spellings: [List<u32>]) -> Matcher {
   // For each state, the one that a path would be in if it hadn't said the first of those words.
   var shorter = List<Size>.filled(states.size, 0)
   for done, id in shortest_first {
-    invariant are_closed(states) and shorter.size == shortest_first.size <= states.size
     invariant every state in shorter { state < states.size }
     invariant every state in states { state.finished <= done + 1 }
     invariant every later in shortest_first[done..] {

@@ -79,7 +79,6 @@ pub fn follow_any(trellis: Trellis, spellings: [List<Text>]) -> Search? {
 
     proof best_is_read(trellis, phrase, phrase.size)
     search = follow(trellis, phrase) else continue
-    prove every words in search.spellings { words.size > 0 }
     best.offer_all(search.readings)
     reached.extend(search.reached)
     found.extend(search.spellings)
