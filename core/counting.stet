@@ -68,7 +68,10 @@ pub fn Counter.expected_count(self, ends: [u32]) -> F64 {
     for portion in @portions[node] {
       invariant sum >= 0.0
 
-      sum += times(@matcher.finished(portion.state), both(portion.fraction, @flow.through[node]))
+      finished = @matcher.finished(portion.state)
+      if finished > 0 {
+        sum += times(finished, both(portion.fraction, @flow.through[node]))
+      }
     }
   }
 

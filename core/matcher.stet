@@ -149,7 +149,9 @@ fn after_word(states: [State], state: Size, said: u32) -> Size {
 
   claim result < states.size
 
-  target(states[states[state].resume].moves, said) else target(states[0].moves, said) else 0
+  resume = states[state].resume
+  if resume != 0 and target(states[resume].moves, said) is some(next) { return next }
+  target(states[0].moves, said) else 0
 }
 
 fn target(moves: [Move], said: u32) -> Size? {
