@@ -192,16 +192,19 @@ These are about calls that return, and they assume the claims of Stet's own libr
 a chain of your arcs from start to end, none of whose weights is zero. core/laws.stet has the rules
 that span several calls.
 
+The values of probabilities and counts are only tested, and so is the rule that a hit counts each
+path once. In the rules about log weights, sums are rounded, as floats are, and turning a linear
+weight into a log weight is only tested.
+
 **Making a lattice**
 - A lattice that contains a cycle is refused. So is one with no path, a node that doesn't exist, an
   arc that goes backward, an empty word, a weight that's negative, infinite or NaN, or more than
   2^30 nodes or arcs.
-- A lattice past either limit on log weights is refused. One that's refused with `:huge_weight` is
-  past a limit and has none of the faults above, and the arc is the lowest on a path that's too low,
-  or the highest on one that's too high. The sums are rounded, as floats are, and taking the
-  logarithm of a linear weight is only tested.
-- Any other is accepted, provided that its log weights lie within ±1e30. That the logarithm of a
-  linear weight always does is only tested.
+- A lattice past either limit on log weights is refused.
+- If the problem is `:huge_weight`, the lattice is past a limit and has no other fault listed here.
+  The arc that's named is the lowest on a path that's too low, or the highest on one that's too
+  high.
+- Any other lattice is accepted, provided that its log weights lie within ±1e30.
 - `words` returns just the words that are on some path, with their arcs' texts and positions, in
   order of where they end.
 
@@ -210,39 +213,41 @@ that span several calls.
   between them. If any path has them, `find` returns a hit and `contains` is true. If none does,
   they report nothing.
 - No two hits cover the same place. The likeliest comes first, and in a tie the one that ends first.
-- For each node where the phrase can end, a hit covers the same place as one of the readings that
-  end there.
-- The best transcript is the words of a path, and no path's log weights add up to more. Those sums
-  are rounded, as floats are, and taking the logarithm of a linear weight is only tested.
+- The best transcript is the words of a path, and no path's log weights add up to more.
 - Wherever the best transcript has a phrase, a hit covers the same place.
+- Of the readings that end at any one node, at least one has a hit that covers the same place. The
+  others may not, so a mention that the best transcript missed can be left without a hit of its own.
 - Every probability lies between 0 and 1, and no expected count is negative or NaN. That rests on a
-  check below, and on capping sums at 1. Their values are only tested.
+  check below, and on capping sums at 1.
 
 **Several spellings**
 - What's above holds for `find_any` and `contains_any` too. Each hit is the exact span where one
   path has the whole of one spelling, and wherever the best transcript has any of them, a hit covers
-  the same place. At a node where several can end, the reading that has a hit may be of any of them.
-- A lattice has a hit just when one of the spellings, searched alone, has a hit in it.
+  the same place.
+- A lattice has a hit just when one of the spellings, searched alone, has a hit in it. It may not be
+  in the same place: adding a spelling can take away a hit that another has alone.
 - `find` and `search_words` give exactly what a list of that one spelling does.
 - That the order of the spellings doesn't change the hits, and that a repeat counts once, is only
   tested.
 
 **Pruning**
 - A pruned lattice says a phrase only where the original does, and still has each word of the best
-  transcript. Which other arcs it keeps is only tested.
+  transcript. That those words are still the best, and which other arcs it keeps, are only tested.
 
 **An index**
 - `search_words` has one location for each hit that `find` gives in each document, with the same
   span and probability, and no others. So does `search_any_words`, for those of `find_any`.
-- Each has one count for each document with hits, which is the sum of their expected counts.
-- Both lists are ranked, highest first. Ties go to the document that was added first, and then to
-  the place that ends first.
+- A document with hits has one count, which is the sum of their expected counts. No other has one.
+- Locations and counts are ranked, highest first. Ties go to the document that's earlier in the
+  index, and then to the place that ends first. That a new document goes last is only tested.
 - Adding a document changes no other, and fails only if its name is in use.
+- `search` and `search_any` split their text into words first, and that step is only tested.
 
 **SLF**
-- If a text is accepted, and so is a copy that's cut short, then the copy ends at the end of a line
-  and has every node and link line. What a text is read as, and which others are refused, is only
-  tested.
+- If a text is accepted, a copy that's cut short is refused, unless it ends at the end of a line and
+  still has every node and link line.
+- Which other texts are refused, and which arcs a text is read as, are only tested. So the rules
+  above start from the arcs that were read, and not from the file.
 - Writing is refused just when the lattice has the word `!NULL`. That what's written reads back the
   same is only tested.
 
