@@ -44,3 +44,57 @@ are linear unless they're called log weights.
 
 The other limits in README.md that I tried behave as it says: an unlikely reading that marks a
 place, a reading's end moved by 1 ms, hits that tie at 0, and probabilities that rise after pruning.
+
+## 2027-01-09, at 22945ac
+**One bug found.** No search gave a wrong answer.
+
+### Bug: a program that searches can't be released
+- **Input.** Run `stet new app tool`, empty its src/ and test/, and save README.md's first example
+  as src/main.stet. There, run `stet add PATH/TO/THIS/FOLDER search/lattices` and `stet release`.
+- **Right answer.** It's released as out/main. SPEC.md asks for a package that other programs
+  import, and this is README.md's own way to use it. `stet build` works, but isn't for shipping.
+- **What it did.** After about a minute it built nothing, and said `release: FAILED: 2 claims aren't
+  proved (deps/search.lattices/core/counting.stet:122, deps/search.lattices/core/places.stet:69)`.
+  The caller has no claim or `must` line of its own.
+- **How far it goes.** All three of README.md's examples fail, and the third names
+  core/trellis.stet:338 too. A caller of just `Lattice.new` and `find` fails, but with `words` or
+  `contains` in place of `find` it's released. It still fails with `--fresh`, from the archive that
+  `stet publish` writes, after `stet prove deps` passes, and with this project's proofs/found/
+  copied into the caller. In this project, `stet release` passes, and so does releasing the demo,
+  so only a separate project shows it. This was with Stet 55.
+
+### What else I tried
+Everything was run through a caller outside the package.
+- 10,500 SLF lattices of 20 to 120 nodes, too large to list their paths, against my own model. They
+  had random scales, bases, penalties, markers and options, and many had ties. Each was pruned, or
+  written and read back, up to three times. Every word, best transcript and hit (214,000) agreed,
+  and searches of one index from several tasks gave the same results.
+- A phrase planted 240 times in an hour of speech. Each had its exact span, and its probability to
+  ten places.
+- 900,000 arcs at one position, fans, nested spans, a million words between two nodes, a cycle of
+  300,000 nodes, and numbers of ten million digits. Each took under two seconds.
+- About 30 more odd SLF texts, the smallest linear weights, and search texts with Unicode spaces.
+
+### For the owner to decide
+These follow the rules as they're written. The worst is first, and weights are linear.
+
+1. **An arc of almost no weight can halve a hit.** Three paths have "w" at 0–300 (0.45), "w" at
+   100–400 (0.44) and another word (0.11), which gives one hit of 0.89. Add a path of weight 1e-9
+   with "w" at 170–450, and there are two hits, 0–300 with 0.45 and 170–450 with 0.44. Both now rank
+   below another document's 0.5. README.md says that an unlikely reading can mark a place, but not
+   that it can split a good hit, and unpruned lattices have many such arcs.
+2. **One long reading can hide several mentions.** "new" is at 0–300 and "york" at 60000–60300 on
+   every path. Between them is silence, except that "york" at 300–600, "new" at 20000–20300 and
+   "york" at 20300–20600 each have 0.4 against a silence's 0.6. "new york" has one hit, 0–60300
+   with 1, and none at 0–600 (0.4) or 20000–20600 (0.16). Unlike the last review's first gap, this
+   needs no readings to end at one node, only that no silence is too long.
+3. **In SLF, a value that ends in a backslash swallows the next field, with no warning.** With the
+   header `lmname=C:\lm\ lmscale=10`, links of `a=-1` and `a=-2` get 0.73 and 0.27, and not 0.525
+   and 0.475. `W=\ a=-5` is the word " a=-5", with no score. Scores on nodes' lines are silently
+   ignored too, so `a=-1` and `a=-9` there give 0.5 each.
+4. **Pruning can remove the likeliest word.** With "x" on one arc of 0.1, and "w" on 90 arcs of 0.01
+   beside it, a beam of 2 leaves "w" no hit, though it had 0.9. README.md only warns that
+   probabilities can rise.
+5. **Long lists of spellings take much memory,** though within the promised bound. The last
+   review's 16,000 spellings on one path of 40,000 words take 790 MB. One spelling listed 10,000
+   times takes 1.5 GB and 12 s, on 10,000 documents of one arc each.
