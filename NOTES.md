@@ -32,6 +32,7 @@
     counts.
 16. At worst, a search's time and memory grow as the arcs times the number of words in all its
     spellings.
+17. A separate program can be released, whichever of the package's calls it makes.
 
 ## Other rules
 - A cycle is refused even if no path could use it.
