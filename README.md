@@ -27,6 +27,9 @@ fn main() {
   }
 }
 ```
+Ship your program with `stet release`. Both `stet add` and the first release prove parts of this
+package again, which can take a minute or two.
+
 demo/main.stet is a longer example. Build it with `stet build demo/main.stet -o tmp/demo`.
 
 | Call | What it gives |
@@ -98,6 +101,8 @@ fn main() {
   }
 }
 ```
+
+Before you build it, run `stet needs src/main.stet --fix`, which allows it those two folders.
 
 **Reading.** Positions are the nearest whole milliseconds, and each arc has its link's number, `J`.
 A link with no `W` takes the word of the node that it leads to. Unless the header names the `start`
@@ -287,3 +292,7 @@ into words. test/large.stet checks lattices of up to a million arcs, and test/lo
 checks that time grows in proportion to a phrase's length. test/large_slf.stet reads and writes a
 million links, and reads texts that are built to be slow, within a time limit.
 test/many_spellings.stet searches for up to 100,000 spellings at once, also within a time limit.
+
+slow/readme_examples.sh releases each example above as a project of its own, and slow/any_calls.sh
+does that for the table's calls, one at a time and all together. Other mixes of calls aren't tried.
+They take minutes, so run them by hand, from this folder.

@@ -119,8 +119,6 @@ pub fn Lattice.new(positions: [Int], arcs: [Arc], start: Int, end: Int) -> Latti
 // link's number.
 pub fn Lattice.from_slf(text: Str, options: SlfOptions = SlfOptions {}) -> Lattice
     fails SlfProblem {
-  claim if succeeds { is_complete(text) and has_body(text) }
-
   contents = Contents.read(text, options)
   var lattice = Lattice.new(
     contents.positions, contents.arcs, contents.start, contents.end,

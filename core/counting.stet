@@ -91,10 +91,13 @@ pub fn Counter.probability(self, ends: [u32]) -> Probability {
 
   var uncounted = Map<u32, List<Portion>>(), sum: Probability = 0.0, next_end = 0
   for node in ends[0]..=ends[ends.size - 1] {
+    // A caller's release doesn't work this out for itself.
+    invariant every _, listed in uncounted { have_states(listed, @matcher) }
+
     var arrivals = @arrivals(node, uncounted)
     if node == ends[next_end] {
       sum = either(sum, @weight_finishing(node, arrivals))
-      arrivals.retain(portion => @matcher.finished(portion.state) == 0)
+      @drop_finishing(edit arrivals)
       next_end += 1
     }
 
@@ -113,6 +116,15 @@ fn Counter.weight_finishing(self, node: u32, portions: [Portion]) -> Probability
   }
 
   both(finishing, @flow.through[node])
+}
+
+// A caller's release can only follow this `retain` in a function of its own.
+fn Counter.drop_finishing(self, edit portions: List<Portion>) {
+  proved require have_states(portions, @matcher)
+
+  claim have_states(portions, @matcher)
+
+  portions.retain(portion => @matcher.finished(portion.state) == 0)
 }
 
 // Divides the paths that reach a node among the states. From a node in `uncounted`, it only follows

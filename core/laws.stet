@@ -176,6 +176,11 @@ pub proof fn words_are_those_on_paths(positions: [Int], arcs: [Arc], start: Int,
   }
 }
 
+// This isn't a claim on `from_slf`, since there it stops the release of any program that calls it.
+pub proof fn accepted_text_is_complete(text: Str, options: SlfOptions) {
+  claim if Lattice.from_slf(text, options) returns _ { is_complete(text) and has_body(text) }
+}
+
 // SLF text that's cut short is accepted only if it has lost no part of any node or link line.
 pub proof fn cut_text_keeps_every_node_and_link(
   text: Str,

@@ -104,8 +104,24 @@ fn mark_places(endings: [Ending]) -> List<Span> {
     if is_free(ending.span, by_end) { _ = by_end.put(ending.span.end, ending.span) }
   }
 
-  proof by_end.is_ascending_when_valid()
+  // A caller's release doesn't find the proof without this.
+  proof ends_are_in_order(by_end)
   by_end.values()
+}
+
+proof fn ends_are_in_order(by_end: SortedMap<Int, Span>) {
+  require are_apart(by_end)
+
+  spec entries = by_end.entries()
+
+  claim every i in 0..entries.size {
+    every j in 0..i {
+      entries[j].value.end < entries[i].value.end
+        and not is_same_place(entries[i].value, entries[j].value)
+    }
+  }
+
+  by_end.is_ascending_when_valid()
 }
 
 // In a tie, the one that ends first has to come first. An ending may have a shorter span than the
