@@ -1,7 +1,10 @@
 // Reads SLF text as a caller would.
 
 import lattices { Lattice, SlfOptions, SlfProblem }
-import ./slf_samples { a_with, expect_answers_of_a, expect_answers_of_b, hits_of, text_a, text_b }
+import ./slf_samples {
+  a_with, c_with, expect_answers_of_a, expect_answers_of_b, expect_answers_of_c, hits_of, text_a,
+  text_b, text_c,
+}
 
 fn new_york(text: Str, options: SlfOptions = SlfOptions {}) -> List<Text> {
   hits_of(Lattice.from_slf(text, options), ["new", "york"])
@@ -82,6 +85,44 @@ test "bad text is refused at the line that's to blame" {
     == SlfProblem { line: none, reason: :missing(:node, 7) }
 
   expect refusal("") == SlfProblem { line: none, reason: :missing_field("N") }
+}
+
+test "a tscale has to be the number 1" {
+  expect_answers_of_c(Lattice.from_slf(text_c))
+  for one in ["1", "1.0", "+1.", "10e-1", `"1"`, `\061`, "1 tscale=1"] {
+    expect_answers_of_c(Lattice.from_slf(c_with("lmscale=10", "lmscale=10 tscale={one}")))
+  }
+
+  other = each("0.01", "10", "0", "-1", "1.00000000000000000001", "nan", "", "one", "1 tscale=2")
+  expect refusal(c_with("lmscale=10", "lmscale=10 tscale={other}")).line == 1
+  expect refusal(c_with("L=3", "L=3 tscale={other}")).line == 2
+  expect_answers_of_c(Lattice.from_slf(c_with("t=0.3", "t=0.3 tscale={other}")))
+}
+
+test "a node can't have a score" {
+  name = each("a", "acoustic", "l", "language", "r")
+  expect refusal(c_with("t=0.3", "t=0.3 {name}={each("-9", "0", "x")}")).line == 4
+  expect_answers_of_c(Lattice.from_slf(c_with("t=0.3", "t=0.3 v=-9 p=0.1 n=-9")))
+}
+
+test "p, n and ngram can't be the only scores, and the first line with one is blamed" {
+  expect refusal(c_with("a=-1", "p=0.1").replace("a=-3", "p=0.9")).line == 6
+
+  text = c_with(" a=-1", "").replace("a=-3", each("p=0.9", "n=-3", "ngram=-3"))
+  expect refusal(text).line == 8
+  expect refusal(text.replace("L=3", "L=4") + "J=3 S=0 E=2 p=0.1\n").line == 8
+  expect refusal(text.replace("L=3\n", "L=4\nJ=3 S=0 E=2 p=0.1\n")).line == 3
+}
+
+test "p, n and ngram are ignored if any link has a, l or r, even of 0" {
+  expect_answers_of_c(Lattice.from_slf(c_with("W=york", "W=york p=0.9 n=-5")))
+
+  name = each("a", "acoustic", "l", "language", "r")
+  expect new_york(c_with("a=-1", "p=x p=0.1").replace("a=-3", "{name}=0")) == ["0-900 0.5000"]
+}
+
+test "a text may have no scores at all" {
+  expect new_york(c_with(" a=-1", "").replace(" a=-3", "")) == ["0-900 0.5000"]
 }
 
 test "text that's cut short at any character is refused" {

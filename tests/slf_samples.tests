@@ -1,4 +1,4 @@
-// Two SLF texts that several tests use, and ways to say what a lattice holds.
+// SLF texts that several tests use, and ways to say what a lattice holds.
 
 import lattices { Lattice, Word }
 
@@ -43,6 +43,23 @@ pub fn a_with(before: Str, after: Str) -> Text {
   text_a.replace(before, after)
 }
 
+pub const text_c = """
+  lmscale=10
+  N=3 L=3
+  I=0 t=0
+  I=1 t=0.3
+  I=2 t=0.9
+  J=0 S=0 E=1 W=new a=-1
+  J=1 S=1 E=2 W=york
+  J=2 S=0 E=2 W=newark a=-3
+
+  """
+
+pub fn c_with(before: Str, after: Str) -> Text {
+  expect text_c.count(before) == 1
+  text_c.replace(before, after)
+}
+
 pub fn described(words: [Word]) -> List<Text> {
   words.map(word => "{word.text} {word.span.start}-{word.span.end} {word.probability.to_fixed(4)}")
 }
@@ -60,4 +77,8 @@ pub fn expect_answers_of_b(lattice: Lattice) {
   expect described(lattice.words())
     == ["'em 0-300 0.5000", "new york 0-300 0.5000", "bar 300-600 0.2689", "café 300-600 0.7311"]
   expect lattice.best_transcript().map(word => word.text) == ["'em", "café"]
+}
+
+pub fn expect_answers_of_c(lattice: Lattice) {
+  expect hits_of(lattice, ["new", "york"]) == ["0-900 0.5498"]
 }
