@@ -58,6 +58,10 @@
 - A byte order mark is skipped, and so are spaces and tabs at the start of a line, even before `#`.
 - A field is known only on its own kind of line, so `t` on a link's line is ignored. `SUBLAT` is
   refused on any line.
+- A `tscale` is compared with 1 by its digits, so `10e-1` is accepted and `1.00000000000000000001`
+  isn't. It may be repeated, if each is 1.
+- A node's score is refused whatever its value, and a link's `a`, `l` or `r` counts as a score even
+  if it's 0. `p`, `n` and `ngram` are never decoded, and on a node they're ignored.
 - An unknown field has to be `name=value`, with its quotes closed, but its value is never decoded.
   It's ignored even if it's repeated.
 - A field is repeated if it's given under both its names, or on two lines of the header.

@@ -122,7 +122,16 @@ pass options, as in `Lattice.from_slf(text, SlfOptions { lmscale: 20.0 })`:
 
 **Refusals.** An `SlfProblem` has a `reason`, which slf/problem.stet lists, and a `line` if one is
 to blame. A problem that `Lattice.new` would give is `:lattice(problem)`, with the text's numbers
-for nodes and arcs. Sublattices are refused, and so is a start node whose word isn't a silence.
+for nodes and arcs. Sublattices are refused, and so is a start node whose word isn't a silence. So
+are these, which would otherwise give wrong numbers:
+
+| Reason | The text has | The line that's blamed |
+|-|-|-|
+| `:bad_time_scale` | A header's `tscale` that isn't the number 1 | Its own |
+| `:score_on_node(name)` | A node with `a` (`acoustic`), `l` (`language`) or `r` | The node's |
+| `:unread_scores` | A link with `p`, `n` or `ngram`, and no link with `a`, `l` or `r` | The first with one of those |
+
+A text with no scores at all is accepted.
 
 **Writing** takes positions as milliseconds, and gives nodes and arcs new numbers. Each link has one
 score, in `l`, and not the recognizer's own. To get the same answers back, read it with
@@ -165,8 +174,9 @@ once*. An expected count includes every occurrence. So if 50% of the weight hear
   path that says "e mail" adds to the expected count twice, though to a hit's probability only once.
 - **After pruning, probabilities are shares of what's left,** so they can rise.
 - **In SLF, a node's time is taken as the end of its word.** If your recognizer gives the time when
-  a node's word starts, each word gets the span of the one before it. Times are always in seconds,
-  so a header's `tscale` is ignored.
+  a node's word starts, each word gets the span of the one before it.
+- **In SLF, `p`, `n` and `ngram` are ignored if any link has `a`, `l` or `r`.** So if your
+  recognizer puts its language scores in `n`, only its other scores count, with no warning.
 - **No silence is too long to step over,** so a phrase's words may be far apart.
 - **Log weights are added up as floats,** so huge ones would drown the choices around them. A
   lattice is refused with `:huge_weight(arc)` if it's past either of these limits:
@@ -285,6 +295,9 @@ all their paths. That covers:
 
 Thousands more, pruned or not and with ties or huge weights, are written as SLF and read back, and
 have exactly the same words, best transcript and hits.
+
+A small SLF text is written with several units of time, and with its scores in each field that could
+hold them. It's either refused or read as it was meant, apart from the limit on `p`, `n` and `ngram`.
 
 Other tests cover that a `Problem` names a real fault, that an overflow is reported before a limit,
 extreme weights, rounding along long paths, digits whose boundaries shift, and splitting a phrase

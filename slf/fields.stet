@@ -13,7 +13,7 @@ internal const null_word = "!NULL"
 internal data Field { name: Str, written: [u8], line: Int }
 
 // The fields of one node or link, or of the whole header. `line` is blamed for one that's missing.
-internal type Fields { all: List<Field>, line: Int? }
+internal type Fields { internal readonly all: List<Field>, line: Int? }
 
 internal fn Fields.new() -> Fields { Fields { all: [], line: none } }
 

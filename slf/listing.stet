@@ -2,8 +2,9 @@
 
 part listing_proof
 
-import ./fields { Fields, blanks }
+import ./fields { Field, Fields, blanks }
 import ./problem { SlfPart, SlfProblem }
+import ./times { keeps_seconds }
 
 internal data Node { position: Int, word: Text? }
 
@@ -15,7 +16,11 @@ internal data Link {
   acoustic: F64,
   language: F64,
   pronunciation: F64,
+  scores: Scores,
 }
+
+// Whether a link has any of those terms, or else only scores that aren't read, or none at all.
+internal type Scores = used | unread | absent
 
 internal data Numbered<T: Owned> { number: Int, line: Int, item: T }
 
@@ -56,6 +61,7 @@ internal fn Listing.read(text: Str) -> Listing fails SlfProblem {
 
   header_size = lines.find_where(is_in_body) else lines.size
   Header { fields, node_count, link_count } = read_header(lines[..header_size])
+  check_time_scale(fields)
 
   // The counts may be wrong, so nothing is made room for until its line has been read.
   var nodes = List<Numbered<Node>>(), links = List<Numbered<Link>>()
@@ -71,6 +77,7 @@ internal fn Listing.read(text: Str) -> Listing fails SlfProblem {
     }
   }
 
+  check_scores(links)
   Listing {
     header: fields,
     nodes: in_order(nodes, node_count, :node),
@@ -91,9 +98,18 @@ fn read_header(lines: [Str]) -> Header fails SlfProblem {
   }
 }
 
+fn check_time_scale(header: Fields) fails SlfProblem {
+  for field in header.all {
+    if field.name == "tscale" and not keeps_seconds(field.text()) {
+      fail field.problem(:bad_time_scale)
+    }
+  }
+}
+
 fn read_node(text: Str, line: Int) -> Numbered<Node> fails SlfProblem {
   fields = Fields.of_line(text, line)
   if fields.get("L") is not none { fail SlfProblem { line, reason: :sublattice } }
+  if fields.all.first_where(is_term) is some(term) { fail term.problem(:score_on_node(term.name)) }
 
   number = fields.required("I").int()
   node = Node { position: fields.required("t").milliseconds(), word: fields.word() }
@@ -110,9 +126,26 @@ fn read_link(text: Str, line: Int) -> Numbered<Link> fails SlfProblem {
     acoustic: fields.float("a") else 0.0,
     language: fields.float("l") else 0.0,
     pronunciation: fields.float("r") else 0.0,
+    scores: scores_of(fields),
   }
 
   Numbered { number, line, item: link }
+}
+
+fn is_term(field: Field) -> Bool { field.name is "a" | "l" | "r" }
+
+fn scores_of(fields: Fields) -> Scores {
+  if fields.all.any(is_term) { return :used }
+  if fields.all.any(field => field.name is "p" | "n" | "ngram") { :unread } else { :absent }
+}
+
+// If a text's only scores aren't read, its paths would all seem equally likely. The links have to
+// be in the order of their lines.
+fn check_scores(links: [Numbered<Link>]) fails SlfProblem {
+  if links.any(link => link.item.scores is :used) { return }
+  if links.first_where(link => link.item.scores is :unread) is some(link) {
+    fail SlfProblem { line: link.line, reason: :unread_scores }
+  }
 }
 
 // Sorts the entries, and checks that each number below `count` is there exactly once.

@@ -20,7 +20,16 @@ test "nodes and links come in any order, and keep their lines" {
     Numbered { number: 1, line: 3, item: Node { position: 500, word: "yes" } },
   ]
 
-  link = Link { from: 0, to: 1, word: none, acoustic: -1.0, language: 0.0, pronunciation: -3.0 }
+  link = Link {
+    from: 0,
+    to: 1,
+    word: none,
+    acoustic: -1.0,
+    language: 0.0,
+    pronunciation: -3.0,
+    scores: :used,
+  }
+
   expect listing.links == [Numbered { number: 0, line: 4, item: link }]
 }
 
@@ -28,7 +37,7 @@ test refusal {
   "N=2", "\u{feff}N=2"                   => "accepted"
   "I=0", " \t\r\n\n# \"note\n  #\n\tI=0" => "accepted"
   "r=-3", "t=x N=x L=x I=x"              => "accepted"
-  "W=yes", "S=x a=x J=x"                 => "accepted"
+  "W=yes", "S=x p=x J=x"                 => "accepted"
   "t=0\n", "t=0"                         => "line 5: the last line has no line ending, so the text may be cut short"
   "t=0\n", "t=0\r"                       => "line 5: the last line has no line ending, so the text may be cut short"
   "t=0\n", "t=0\n#"                      => "line 6: the last line has no line ending, so the text may be cut short"

@@ -17,6 +17,9 @@ pub type SlfReason =
   | missing_field(Text)
   | bad_number(Text)
   | sublattice
+  | bad_time_scale
+  | score_on_node(Text)
+  | unread_scores  // Links have `p`, `n` or `ngram`, and none has `a`, `l` or `r`.
   | late_header
   | out_of_range(SlfPart, Int)
   | repeated(SlfPart, Int)
@@ -45,6 +48,9 @@ pub SlfReason is Shown {
       :missing_field(name) => "{name} is missing"
       :bad_number(name) => "{name} isn't a number of the right kind, or is out of range"
       :sublattice => "sublattices aren't supported"
+      :bad_time_scale => "tscale has to be 1, since times are read as seconds"
+      :score_on_node(name) => "a node has the score {name}, which would be lost"
+      :unread_scores => "p, n and ngram aren't read, and no link has a score in a, l or r"
       :late_header => "after the header, a line has to begin with I or J"
       :out_of_range(part, number) => "the header's count leaves no room for {part.name} {number}"
       :repeated(part, number) => "{part.name} {number} is given twice"

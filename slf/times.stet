@@ -20,4 +20,11 @@ internal fn to_milliseconds(seconds: Str) -> Int? {
   Int.of(if written.is_negative { -rounded } else { rounded })
 }
 
+// Whether a header's `tscale` leaves its times in seconds, by being exactly 1.
+internal fn keeps_seconds(tscale: Str) -> Bool {
+  written = decimal.split(tscale) else return false
+  (digits, scale) = written.significant()
+  not written.is_negative and digits == "1" and scale == 0
+}
+
 internal fn to_seconds(milliseconds: Int) -> Text { decimal.text(milliseconds, 3) }

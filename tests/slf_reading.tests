@@ -94,14 +94,18 @@ test "a tscale has to be the number 1" {
   }
 
   other = each("0.01", "10", "0", "-1", "1.00000000000000000001", "nan", "", "one", "1 tscale=2")
-  expect refusal(c_with("lmscale=10", "lmscale=10 tscale={other}")).line == 1
+  expect refusal(c_with("lmscale=10", "lmscale=10 tscale={other}"))
+    == SlfProblem { line: 1, reason: :bad_time_scale }
+
   expect refusal(c_with("L=3", "L=3 tscale={other}")).line == 2
   expect_answers_of_c(Lattice.from_slf(c_with("t=0.3", "t=0.3 tscale={other}")))
 }
 
 test "a node can't have a score" {
   name = each("a", "acoustic", "l", "language", "r")
-  expect refusal(c_with("t=0.3", "t=0.3 {name}={each("-9", "0", "x")}")).line == 4
+  expect refusal(c_with("t=0.3", "t=0.3 {name}={each("-9", "0", "x")}"))
+    == SlfProblem { line: 4, reason: :score_on_node(name.first_bytes(1)) }
+
   expect_answers_of_c(Lattice.from_slf(c_with("t=0.3", "t=0.3 v=-9 p=0.1 n=-9")))
 }
 
@@ -109,7 +113,7 @@ test "p, n and ngram can't be the only scores, and the first line with one is bl
   expect refusal(c_with("a=-1", "p=0.1").replace("a=-3", "p=0.9")).line == 6
 
   text = c_with(" a=-1", "").replace("a=-3", each("p=0.9", "n=-3", "ngram=-3"))
-  expect refusal(text).line == 8
+  expect refusal(text) == SlfProblem { line: 8, reason: :unread_scores }
   expect refusal(text.replace("L=3", "L=4") + "J=3 S=0 E=2 p=0.1\n").line == 8
   expect refusal(text.replace("L=3\n", "L=4\nJ=3 S=0 E=2 p=0.1\n")).line == 3
 }
@@ -177,5 +181,8 @@ test message {
   "N=2 L=0\nI=0 t=0\nI=1 t=0\n"         => "node 0 or 1 could be the start, so the header has to name it"
   "N=2 L=0 start=0\nI=0 t=0\nI=1 t=0\n" => "node 0 or 1 could be the end, so the header has to name it"
   "N=1 L=0\nI=0 t=0 W=a\n"              => "line 2: the start node has a word that isn't a silence, which would be lost"
+  "N=0 L=0 tscale=0.01\n"               => "line 1: tscale has to be 1, since times are read as seconds"
+  "N=1 L=0\nI=0 t=0 acoustic=-1\n"      => "line 2: a node has the score a, which would be lost"
+  "N=1 L=1\nI=0 t=0\nJ=0 S=0 E=0 p=1\n" => "line 3: p, n and ngram aren't read, and no link has a score in a, l or r"
   a_with("t=0.45", "t=0.30")            => "line 13: arc 2 ends at an earlier position than it starts"
 }
