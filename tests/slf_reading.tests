@@ -129,6 +129,30 @@ test "a text may have no scores at all" {
   expect new_york(c_with(" a=-1", "").replace(" a=-3", "")) == ["0-900 0.5000"]
 }
 
+test "a value that ends in a backslash doesn't swallow the next field" {
+  blank = each(" ", "\t")
+  expect refusal(c_with("lmscale", `lmname=C:\lm\` + "{blank}lmscale")).line == 1
+  expect_answers_of_c(Lattice.from_slf(c_with("lmscale", `lmname=C:\\lm\\` + "{blank}lmscale")))
+  expect refusal(c_with("W=newark", each(`W=\`, `W=a\ b=c`))).line == 8
+}
+
+test "a backslash or a space in a word is still read where it can only mean one thing" {
+  (field, word) = each(
+    (`W=\\`, `\`),
+    (`W=new\ ark`, "new ark"),
+    (`W=a=b\ c`, "a=b c"),
+    (`W="a\ b=c"`, "a b=c"),
+    (`W=a\040b=c`, "a b=c"),
+    (`W=a\ b\075c`, "a b=c"),
+  )
+
+  lattice = Lattice.from_slf(c_with("W=newark", field))
+  for found in [lattice, Lattice.from_slf(lattice.to_slf())] {
+    expect hits_of(found, [word]) == ["0-900 0.4502"]
+    expect found.words().map(said => said.text) == ["new", "york", word]
+  }
+}
+
 test "text that's cut short at any character is refused" {
   text = each(text_a, text_b).replace("\n", each("\n", "\r\n"))
   for size in 0..text.size { expect Lattice.from_slf(text.first_bytes(size)) fails }
