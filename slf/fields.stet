@@ -86,6 +86,15 @@ fn short_name(name: Str) -> Str {
 fn cut_value(text: [u8], name: Str) -> ([u8], [u8]) fails SlfReason {
   claim if succeeds { result.1.size <= text.size }
 
+  // Without quotes, a value never takes in something that could be the next field.
+  claim if succeeds and text.first() != '"' {
+    every j, byte in result.0 {
+      if byte == '=' {
+        every i in 0..j { result.0[i] != ' ' and result.0[i] != '\t' }
+      }
+    }
+  }
+
   inside = text.strip_prefix("\"") else {
     size = find_unescaped(text, blanks) else fail :bad_escape(name)
     return (text[..size], text[size..])

@@ -53,6 +53,26 @@ test "an unknown field is ignored, even if it's repeated or isn't UTF-8" {
   expect value_of(`p=nan p=caf\351 W=a`, "W") == "a"
 }
 
+// Each field's name and value, or none if the line is refused.
+fn reading_of(line: Str) -> List<(Text, Text)>? {
+  fields = Fields.of_line(line, 7) catch _ { return none }
+  fields.all.map(field => ("{field.name}", field.text()))
+}
+
+test "a line is read only if it has the same fields whether or not its backslashes are escapes" {
+  parts = ["b", "=", `\=`, `\\`, " ", `\ `, "\\\t"]
+  in_octal = ["b", "=", `\=`, `\\`, " ", `\040`, `\011`]
+  name = each("W", "unknown")
+  for number in 0..parts.size.pow(5) {
+    chosen = List.filled_by(5, place => number / parts.size.pow(place) % parts.size)
+    line = "{name}={chosen.map(at => parts[at]).join("")}"
+    if_escapes = reading_of("{name}={chosen.map(at => in_octal[at]).join("")}")
+    count_if_not = line.words().filter(piece => piece.has('=')).size
+    expect (line, reading_of(line))
+      == (line, if if_escapes?.size == count_if_not { if_escapes } else { none })
+  }
+}
+
 test "a number may be quoted or escaped, and has to be finite" {
   fields = Fields.of_line(`a="-1.5e2" l=\0552 S=3`, 7)
   expect fields.float("a") == -150.0 and fields.float("l") == -2.0 and fields.float("r") is none
