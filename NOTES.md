@@ -68,6 +68,8 @@
 - Only a double quote at the start of a value opens quotes, and the value has to end where they
   close. A backslash at the end of a line, an escape above `\377` and bytes that aren't UTF-8 are
   refused.
+- After an escaped space or tab in a value without quotes, `\=` is refused as `=` is, but `\075` is
+  accepted.
 - Counts, and the numbers of nodes and links, are whole numbers with no point or exponent.
 - A time is rounded from its digits, and not through a float. Half a millisecond goes away from
   zero, and a time whose milliseconds don't fit in an Int is refused.

@@ -130,8 +130,11 @@ are these, which would otherwise give wrong numbers:
 | `:bad_time_scale` | A header's `tscale` that isn't the number 1 | Its own |
 | `:score_on_node(name)` | A node with `a` (`acoustic`), `l` (`language`) or `r` | The node's |
 | `:unread_scores` | A link with `p`, `n` or `ngram`, and no link with `a`, `l` or `r` | The first with one of those |
+| `:ambiguous_escape(name)` | A value without quotes that has an escaped space or tab, and a `=` anywhere after that | Its own |
 
-A text with no scores at all is accepted.
+A text with no scores at all is accepted. The last rule goes for unknown fields too, since in
+`lmname=C:\lm\ lmscale=10` the backslash would swallow the scale. Write a real backslash as `\\`.
+For a value such as "a b=c", use quotes, or write the space in octal, as `\040`.
 
 **Writing** takes positions as milliseconds, and gives nodes and arcs new numbers. Each link has one
 score, in `l`, and not the recognizer's own. To get the same answers back, read it with

@@ -97,7 +97,11 @@ fn cut_value(text: [u8], name: Str) -> ([u8], [u8]) fails SlfReason {
 
   inside = text.strip_prefix("\"") else {
     size = find_unescaped(text, blanks) else fail :bad_escape(name)
-    return (text[..size], text[size..])
+    value = text[..size]
+
+    // Any blank here is escaped, but its backslash may have been meant as the end of the value.
+    if value[value.find_in_or_end(blanks)..].has('=') { fail :ambiguous_escape(name) }
+    return (value, text[size..])
   }
 
   size = find_unescaped(inside, "\"") else fail :bad_escape(name)

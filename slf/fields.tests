@@ -46,6 +46,8 @@ test refusal {
   `W=a\`           => :bad_escape("W")
   `W=\400`         => :bad_escape("W")
   `W=caf\351`      => :bad_escape("W")
+  `W=a\ b\ c=d`    => :ambiguous_escape("W")
+  `x=\ W=a`        => :ambiguous_escape("x")
   "W=a SUBLAT=b"   => :sublattice
 }
 
@@ -60,8 +62,8 @@ fn reading_of(line: Str) -> List<(Text, Text)>? {
 }
 
 test "a line is read only if it has the same fields whether or not its backslashes are escapes" {
-  parts = ["b", "=", `\=`, `\\`, " ", `\ `, "\\\t"]
-  in_octal = ["b", "=", `\=`, `\\`, " ", `\040`, `\011`]
+  parts = ["b", "=", `\=`, `\\`, " y=", `\ `, "\\\t"]
+  in_octal = ["b", "=", `\=`, `\\`, " y=", `\040`, `\011`]
   name = each("W", "unknown")
   for number in 0..parts.size.pow(5) {
     chosen = List.filled_by(5, place => number / parts.size.pow(place) % parts.size)

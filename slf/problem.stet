@@ -13,6 +13,7 @@ pub type SlfReason =
   | not_a_field
   | bad_quotes(Text)
   | bad_escape(Text)
+  | ambiguous_escape(Text)  // A value without quotes has an escaped space or tab, and then a `=`.
   | repeated_field(Text)
   | missing_field(Text)
   | bad_number(Text)
@@ -44,6 +45,8 @@ pub SlfReason is Shown {
       :not_a_field => "a field isn't written as name=value"
       :bad_quotes(name) => "the quotes in {name} don't close where its value ends"
       :bad_escape(name) => "{name} has an escape that's unfinished or doesn't give UTF-8"
+      :ambiguous_escape(name) =>
+        "{name} has an escaped space or tab and then =, so it may have swallowed the next field"
       :repeated_field(name) => "{name} is given twice"
       :missing_field(name) => "{name} is missing"
       :bad_number(name) => "{name} isn't a number of the right kind, or is out of range"

@@ -133,7 +133,8 @@ test "a value that ends in a backslash doesn't swallow the next field" {
   blank = each(" ", "\t")
   expect refusal(c_with("lmscale", `lmname=C:\lm\` + "{blank}lmscale")).line == 1
   expect_answers_of_c(Lattice.from_slf(c_with("lmscale", `lmname=C:\\lm\\` + "{blank}lmscale")))
-  expect refusal(c_with("W=newark", each(`W=\`, `W=a\ b=c`))).line == 8
+  expect refusal(c_with("W=newark", each(`W=\`, `W=a\ b=c`)))
+    == SlfProblem { line: 8, reason: :ambiguous_escape("W") }
 }
 
 test "a backslash or a space in a word is still read where it can only mean one thing" {
@@ -200,6 +201,7 @@ test message {
   "N=1 L\n"                             => "line 1: a field isn't written as name=value"
   "N=\"1\n"                             => "line 1: the quotes in N don't close where its value ends"
   "N=\\777\n"                           => "line 1: N has an escape that's unfinished or doesn't give UTF-8"
+  "x=\\ N=0\n"                          => "line 1: x has an escaped space or tab and then =, so it may have swallowed the next field"
   "N=0 L=0 base=1\n"                    => "line 1: the base has to be more than 1"
   "N=0 L=0 lmscale=0\n"                 => "line 1: the divisor, which by default is lmscale, has to be more than 0"
   "N=2 L=0\nI=0 t=0\nI=1 t=0\n"         => "node 0 or 1 could be the start, so the header has to name it"
