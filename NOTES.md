@@ -30,8 +30,9 @@
     it.
 15. The order of the spellings changes no answer, apart from the rounding of probabilities and
     counts.
-16. At worst, a search's time and memory grow as the arcs times the number of words in all its
-    spellings.
+16. At worst, searching a document takes time and memory that grow as its arcs times the number of
+    words in all the spellings. Beyond its list and its results, a search of an index needs only the
+    memory to search one document, and a little for each of the others.
 17. A separate program can be released, whichever of the package's calls it makes.
 
 ## Other rules

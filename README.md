@@ -201,9 +201,14 @@ once*. An expected count includes every occurrence. So if 50% of the weight hear
 
 The index is in memory, and isn't saved. Three million arcs in 10,000 documents take about a second
 to index and 500 MB. Searching them takes about a millisecond for a typical phrase, and 150 ms for
-the commonest word. At worst, time and memory grow as the arcs times the phrase's length, or the
-number of words in all the spellings. Reading SLF takes time and memory in proportion to the text:
-under a second for a million links.
+the commonest word. At worst, searching a document takes time and memory that grow as its arcs times
+the phrase's length, or the number of words in all the spellings.
+
+Each document that's searched costs time for the whole list, so 10,000 spellings in 10,000 documents
+can take ten seconds, even if the documents are tiny. But beyond its list and its results, a search
+only needs the memory to search one document, and a little for each of the others.
+
+Reading SLF takes time and memory in proportion to the text: under a second for a million links.
 
 ## What's proved
 These are about calls that return, and they assume the claims of Stet's own libraries. A *path* is
@@ -307,7 +312,8 @@ extreme weights, rounding along long paths, digits whose boundaries shift, and s
 into words. test/large.stet checks lattices of up to a million arcs, and test/long_phrases.stet
 checks that time grows in proportion to a phrase's length. test/large_slf.stet reads and writes a
 million links, and reads texts that are built to be slow, within a time limit.
-test/many_spellings.stet searches for up to 100,000 spellings at once, also within a time limit.
+test/many_spellings.stet searches for up to 100,000 spellings at once, also within a time limit, and
+test/search_memory.stet searches an index for long lists within a limit on memory.
 
 slow/readme_examples.sh releases each example above as a project of its own, and slow/any_calls.sh
 does that for the table's calls, one at a time and all together. Other mixes of calls aren't tried.

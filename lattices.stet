@@ -691,7 +691,9 @@ fn Index.candidates(self, spellings: [List<Text>]) -> List<Size> {
     if @documents.value_at(position).says_any(spellings) { result.has(position) }
   }
 
-  var positions = List<Size>()
+  // Many spellings may lead to one document, so a list could grow as the spellings times the
+  // documents.
+  var positions = Set<Size>()
   for done, phrase in spellings {
     invariant every position in positions { position < @documents.size }
     invariant every earlier in spellings[..done] {
@@ -703,9 +705,7 @@ fn Index.candidates(self, spellings: [List<Text>]) -> List<Size> {
     positions.extend(@with_rarest_word(phrase))
   }
 
-  positions.sort()
-  positions.dedup()
-  positions
+  positions.keys().sorted()
 }
 
 // Returns the documents that have the phrase's rarest word.
