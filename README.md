@@ -190,7 +190,9 @@ once*. An expected count includes every occurrence. So if 50% of the weight hear
 
   Exactly -1e11 or 1e11 is accepted. A linear weight counts as its logarithm, and an arc of zero
   weight or on no path plays no part. A huge cost that some path avoids is accepted, and its word is
-  found with a probability of 0. But write an impossible arc as `:linear(0.0)`.
+  found with a probability of 0. The exception is log weights whose sum or difference overflows a
+  float, such as two of -1e308 in a row, which are refused with `:bad_weight(arc)` even if some path
+  avoids them. So write an impossible arc as `:linear(0.0)`.
 - **Near those limits, trust about four decimal places of a probability.** Each arc's log weight
   can then be off by 0.000015, and that adds up along a stretch where two paths differ. Four places
   holds for a stretch of ten arcs. At worst, 100 arcs leave three places, and 1,000 leave two. Sums

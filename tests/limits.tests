@@ -47,6 +47,19 @@ test "a huge cost that some path avoids is accepted, and its word is still found
   expect hits_of(lattice.pruned(0.0), ["x", "c"]) == ["0-200 1.0000"]
 }
 
+test "huge costs that some path avoids are refused only if their sum overflows" {
+  lowest = -F64.max_value()
+  expect beside_a_good_path(lowest, lowest) fails :bad_weight(2)
+
+  (a, b) = each((lowest, -1.0), (-3.4e38, -3.4e38))
+  expect beside_a_good_path(a, b).words().map(found => "{found.text} {found.probability}").sorted()
+    == ["a 0", "b 0", "x 1"]
+}
+
+fn beside_a_good_path(a: F64, b: F64) -> Lattice {
+  lattice_of([0, 100, 200], [scored(0, 2, "x", -1.0), scored(0, 1, "a", a), scored(1, 2, "b", b)])
+}
+
 test "a path may add up to exactly a limit, and no further" {
   sign = each(-1.0, 1.0)
   first = scored(0, 1, "a", sign * 4e10)
