@@ -1,9 +1,7 @@
 # Notes
 
 ## Open questions
-1. If one spelling is part of another, as "mail" is of "e mail", is a path that says the longer one
-   two occurrences? It is for now, since each is a reading of the search, and occurrences that share
-   words each count. That raises the expected count, but a probability still has the path once.
+None.
 
 ## What must always hold
 1. A phrase is found only when its words lie along one real path, with nothing but silence between

@@ -175,6 +175,7 @@ once*. An expected count includes every occurrence. So if 50% of the weight hear
   span isn't always that of the likeliest reading in it.
 - **A spelling that's part of another is an occurrence of its own.** With "mail" and "e mail", a
   path that says "e mail" adds to the expected count twice, though to a hit's probability only once.
+  Leaving out the longer spelling finds the same documents, and counts the mention once.
 - **After pruning, probabilities are shares of what's left,** so they can rise.
 - **In SLF, a node's time is taken as the end of its word.** If your recognizer gives the time when
   a node's word starts, each word gets the span of the one before it.

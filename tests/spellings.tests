@@ -77,6 +77,13 @@ test "a path that says two spellings in one place is counted once, and has two o
   expect described(lattice.find_any([["kay"], ["o", "kay"]])) == ["100-400 0.3000 0.6000"]
 }
 
+test "leaving out a spelling that has another in it counts the mention once" {
+  lattice = lattice_with([(1.0, "0 new 200 york 500 city 900")])
+  expect described(lattice.find_any([["new", "york"], ["new", "york", "city"]]))
+    == ["0-500 1.0000 2.0000"]
+  expect described(lattice.find_any([["new", "york"]])) == ["0-500 1.0000 1.0000"]
+}
+
 test "no answer depends on the spellings' order, on repeats, or on those that find nothing" {
   scale = each(Scale.all)
   var rng = random.new(1)
