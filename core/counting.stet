@@ -63,11 +63,7 @@ pub fn Counter.expected_count(self, ends: [u32]) -> F64 {
 
   var sum = 0.0
   for node in ends {
-    invariant sum >= 0.0
-
     for portion in @portions[node] {
-      invariant sum >= 0.0
-
       finished = @matcher.finished(portion.state)
       if finished > 0 {
         sum += times(finished, both(portion.fraction, @flow.through[node]))

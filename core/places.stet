@@ -121,6 +121,7 @@ proof fn ends_are_in_order(by_end: SortedMap<Int, Span>) {
     }
   }
 
+  // Each span's key is its end.
   by_end.is_ascending_when_valid()
 }
 

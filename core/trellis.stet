@@ -64,6 +64,7 @@ pub fn Trellis.new(positions: [Int], arcs: [Arc], start: Int, end: Int) -> Trell
   set_shortfalls(edit links, arcs, order.size)
   vocabulary = set_words(edit links, arcs)
 
+  // Setting the shortfalls and the words left each link's ends alone.
   prove join_the_nodes(links, order.size)
   prove are_path_arcs(links, order, arcs, start, end)
   trellis = Trellis {
