@@ -308,7 +308,7 @@ Thousands more, pruned or not and with ties or huge weights, are written as SLF 
 have exactly the same words, best transcript and hits.
 
 A small SLF text is written with several units of time, and with its scores in each field that could
-hold them. It's either refused or read as it was meant, apart from the limit on `p`, `n` and `ngram`.
+hold them. It's refused or read as it was meant, apart from the limit on `p`, `n` and `ngram`.
 
 Other tests cover that a `Problem` names a real fault, that an overflow is reported before a limit,
 extreme weights, rounding along long paths, digits whose boundaries shift, and splitting a phrase
