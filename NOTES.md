@@ -8,65 +8,54 @@ None.
    them. Words from different spellings are never mixed to make a phrase.
 2. With no pruning, every phrase in the best transcript has a hit that covers the same place.
 3. A hit's probability counts each path once, however often that path says the phrase there, and in
-   however many spellings.
-4. A document's expected count includes every occurrence on every path, once.
-5. No two hits in a document cover the same place, and the likeliest hit comes first.
-6. A lattice that contains a cycle is refused.
-7. Hits depend only on the paths, and not on how the nodes are numbered or the arcs are listed,
-   apart from the rounding of their probabilities.
+   however many spellings. A document's expected count has every occurrence on every path, once.
+4. No two hits in a document cover the same place, and the likeliest hit comes first.
+5. A list of one spelling answers exactly as that phrase does alone. A document has a hit for a
+   longer list just when one of its spellings, searched alone, has a hit there.
+6. Hits don't depend on how the nodes are numbered, or on the order of the arcs or the spellings,
+   apart from the rounding of probabilities and counts.
+7. A lattice that contains a cycle is refused, even if no path could use the cycle.
 8. A lattice past either of README.md's limits on log weights is never accepted, and one within both
    is never refused for that reason.
-9. A lattice that's accepted can be pruned with any valid beam.
+9. A lattice that's accepted can be pruned with any valid beam, which never changes its best
+   transcript.
 10. A lattice that's written as SLF, and read back with an empty list of markers, has the same
     words, spans, best transcript and hits, apart from arcs' numbers and the rounding of
     probabilities.
 11. SLF text that's cut short before the end of its last node or link line is never accepted.
 12. Reading SLF takes time and memory in proportion to the text's length, whatever counts its header
     gives, and however many links take their word from one node.
-13. A list of one spelling answers exactly as that phrase does alone.
-14. A document has a hit for a list of spellings just when one of them, searched alone, has a hit in
-    it.
-15. The order of the spellings changes no answer, apart from the rounding of probabilities and
-    counts.
-16. At worst, searching a document takes time and memory that grow as its arcs times the number of
+13. At worst, searching a document takes time and memory that grow as its arcs times the number of
     words in all the spellings. Beyond its list and its results, a search of an index needs only the
     memory to search one document, and a little for each of the others.
-17. A separate program can be released, whichever of the package's calls it makes.
+14. A separate program can be released, whichever of the package's calls it makes, unless it has the
+    line `must terminate`.
 
 ## Other rules
-- A cycle is refused even if no path could use it.
-- A lattice is also refused if it has no path of any weight, an arc to a node that doesn't exist, an
-  arc that goes backward, an empty word, a weight that's negative, infinite or NaN, log weights
-  whose sum or difference overflows, or more than 2^30 nodes or arcs.
-- Any of those problems, or a cycle, is reported in place of `:huge_weight`.
-- An arc of zero weight, and one that's on no path from start to end, is checked and then ignored.
-- A path too unlikely for a float still gives its hits, with a probability of 0.
-- An empty phrase finds nothing, and nor does an empty list of spellings. A spelling that finds
-  nothing doesn't affect the others.
-- A spelling that's listed twice counts once.
+- An arc of zero weight, or on no path from start to end, is checked before it's ignored.
+- An empty phrase finds nothing, and nor does an empty list of spellings.
 - Occurrences that share words each count, so "very very very" has "very very" twice.
-- A span of no length is the same place as one that ends there or runs across it, but only touches
-  one that starts there.
-- A reading that overlaps equally the two hits that it's choosing between joins the earlier.
+- A span of no length overlaps one that ends there or runs across it, and is the same place. It only
+  touches one that starts there.
 - Of equally good readings, the one that ends first marks its place first, and of those that end
-  together, the shortest.
+  together, the shortest. A reading that overlaps equally the two hits that it's choosing between
+  joins the earlier.
 - Where paths tie for best, the arc that was listed first wins, working back from the end.
-- Pruning never changes the best transcript. A negative or NaN beam is the caller's bug, and panics.
 
 ## Other rules for SLF
 - A byte order mark is skipped, and so are spaces and tabs at the start of a line, even before `#`.
-- A field is known only on its own kind of line, so `t` on a link's line is ignored. `SUBLAT` is
-  refused on any line.
+- A field is known only on its own kind of line, so `t` on a link's line is ignored, as are `p`, `n`
+  and `ngram` on a node's. But `SUBLAT` is refused on any line.
+- A known field can't be repeated, as it is if it's given under both its names, or on two lines of
+  the header. The exception is `tscale`, if each is 1.
+- An unknown field, or `p`, `n` or `ngram`, may be repeated. It has to be `name=value`, with its
+  quotes closed, but its value is never decoded.
 - A `tscale` is compared with 1 by its digits, so `10e-1` is accepted and `1.00000000000000000001`
-  isn't. It may be repeated, if each is 1.
-- A node's score is refused whatever its value, and a link's `a`, `l` or `r` counts as a score even
-  if it's 0. `p`, `n` and `ngram` are never decoded, and on a node they're ignored.
-- An unknown field has to be `name=value`, with its quotes closed, but its value is never decoded.
-  It's ignored even if it's repeated.
-- A field is repeated if it's given under both its names, or on two lines of the header.
+  isn't.
+- An `a`, `l` or `r` counts as a score even if it's 0, on a node or on a link.
 - Only a double quote at the start of a value opens quotes, and the value has to end where they
-  close. A backslash at the end of a line, an escape above `\377` and bytes that aren't UTF-8 are
-  refused.
+  close. A backslash at the end of a line, an escape above `\377` and escapes that don't give UTF-8
+  are refused.
 - After an escaped space or tab in a value without quotes, `\=` is refused as `=` is, but `\075` is
   accepted.
 - Counts, and the numbers of nodes and links, are whole numbers with no point or exponent.
