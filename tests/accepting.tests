@@ -2,7 +2,8 @@
 
 import lattices { Arc, Lattice, Problem, Weight }
 import random
-import ./model { Sample, are_one_place, lattice_of, phrases, word }
+import ./fixtures { lattice_from, lattice_of, phrases, random_sample, word }
+import ./model { Sample, are_one_place }
 
 const bad_weights: List<Weight> = [
   :linear(-0.5),
@@ -90,10 +91,10 @@ fn has_long_walk(sample: Sample) -> Bool {
 test "a lattice is refused just when it has a fault, and the problem names a real one" {
   var accepted = 0, refused = 0
   for seed in 0..5000 {
-    var sample = Sample.random(seed, :mixed), rng = random.new(-seed)
+    var sample = random_sample(seed, :mixed), rng = random.new(-seed)
     for _ in 0..=rng.below(2) { disturb(edit sample, edit rng) }
 
-    _ = sample.lattice() catch problem {
+    _ = lattice_from(sample) catch problem {
       expect has(sample, problem)
       refused += 1
       continue
@@ -116,12 +117,12 @@ test "however extreme the weights, probabilities are probabilities, and the best
   weights = extreme_weights + [:log(1e308), :log(-1e308), :log(F64.min_value())]
   var accepted = 0
   for seed in 0..2000 {
-    var sample = Sample.random(seed, :linear), rng = random.new(-seed)
+    var sample = random_sample(seed, :linear), rng = random.new(-seed)
     for edit arc in sample.arcs {
       if rng.chance(0.4) { arc.weight = weights[rng.below(weights.size)] }
     }
 
-    whole = sample.lattice() catch problem {
+    whole = lattice_from(sample) catch problem {
       if problem is :huge_weight(_) {
         expect has(sample, problem)
       } else {

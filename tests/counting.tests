@@ -4,13 +4,14 @@ import ../core/flow { Flow }
 import ../core/order { reading_order }
 import ../core/readings { follow_any }
 import ../core/trellis { Trellis }
-import ./model { Sample, Scale, is_close, phrases, random_spellings }
+import ./fixtures { Scale, phrases, random_sample, random_spellings }
+import ./model { is_close }
 
 test "whichever endings make up a place, each path with one is counted once" {
   scale = each(Scale.all)
   var rng = random.new(1)
   for seed in 0..1000 {
-    sample = Sample.random(seed, scale)
+    sample = random_sample(seed, scale)
     routes = sample.routes()
     order = reading_order(sample.positions, sample.arcs, sample.start, sample.end)
     trellis = Trellis.new(sample.positions, sample.arcs, sample.start, sample.end)

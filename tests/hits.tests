@@ -1,8 +1,9 @@
 import lattices { Arc, Hit, Span }
 import random
-import ./model {
-  Sample, Scale, are_one_place, is_close, lattice_of, phrases, probability_of, silence, word,
+import ./fixtures {
+  Scale, lattice_from, lattice_of, lattice_with, phrases, random_sample, silence, word,
 }
+import ./model { Sample, are_one_place, is_close, probability_of }
 
 // Each hit's span, probability and expected count.
 fn described(hits: [Hit]) -> List<Text> {
@@ -12,7 +13,7 @@ fn described(hits: [Hit]) -> List<Text> {
 }
 
 fn hits_on(paths: [(F64, Str)], phrase: [Text]) -> List<Text> {
-  described(Sample.of_paths(paths).lattice().find(phrase))
+  described(lattice_with(paths).find(phrase))
 }
 
 test "readings with different boundaries add up to one hit" {
@@ -180,9 +181,9 @@ test "hits too unlikely for a float tie at 0, so the earlier comes first" {
 test "hits are real readings, ranked and apart, and account for every occurrence" {
   scale = each(Scale.all)
   for seed in 0..500 {
-    sample = Sample.random(seed, scale)
+    sample = random_sample(seed, scale)
     routes = sample.routes()
-    lattice = sample.lattice()
+    lattice = lattice_from(sample)
     for phrase in phrases {
       hits = lattice.find(phrase)
       var found = 0.0, expected = 0.0
@@ -222,7 +223,7 @@ test "however boundaries shift, each digit has one hit, with just the paths that
       total += weight
     }
 
-    lattice = Sample.of_paths(paths.map(path => (path.0, path.1[..]))).lattice()
+    lattice = lattice_with(paths.map(path => (path.0, path.1[..])))
     for digit, text in digits {
       hits = lattice.find([text])
       for slot in 0..10 {
@@ -238,12 +239,12 @@ test "however boundaries shift, each digit has one hit, with just the paths that
 test "with all its nodes at one position, a lattice's hit has the paths that say the phrase" {
   scale = each(Scale.all)
   for seed in 0..500 {
-    placed = Sample.random(seed, scale)
+    placed = random_sample(seed, scale)
     sample = Sample { ..placed, positions: placed.positions.map(_ => 0) }
     routes = sample.routes()
     for phrase in phrases {
       saying = routes.filter(route => not sample.occurrences(route, phrase).is_empty())
-      hits = sample.lattice().find(phrase)
+      hits = lattice_from(sample).find(phrase)
       expect hits.size == min(saying.size, 1)
       expect hits.all(hit => is_close(hit.probability, probability_of(saying)))
     }
@@ -253,7 +254,7 @@ test "with all its nodes at one position, a lattice's hit has the paths that say
 test "every phrase in the best transcript is found where it was said" {
   scale = each(Scale.all)
   for seed in 0..500 {
-    lattice = Sample.random(seed, scale).lattice()
+    lattice = lattice_from(random_sample(seed, scale))
     best = lattice.best_transcript()
     for last in 0..best.size {
       for first in 0..=last {

@@ -1,8 +1,10 @@
 import lattices { Arc, Index, Lattice, Location, NameInUse, Results, Span }
 import random
-import ./model {
-  Sample, Scale, email_lattice, is_close, lattice_of, okay_lattice, phrases, random_spellings, word,
+import ./fixtures {
+  Scale, email_lattice, lattice_from, lattice_of, lattice_with, okay_lattice, phrases,
+  random_sample, random_spellings, word,
 }
+import ./model { is_close }
 
 // Says "green tea" with the first probability, and then again with the second.
 fn tea_lattice(first: F64, second: F64) -> Lattice {
@@ -61,8 +63,8 @@ test "a word with a space in it can be found" {
 test "locations can overlap a little, and a document's count has each occurrence once" {
   best = (0.55, "0 five 300 nine 600")
   var index = Index.new()
-  index.add("swapped", Sample.of_paths([best, (0.45, "0 nine 290 five 600")]).lattice())
-  index.add("repeated", Sample.of_paths([best, (0.45, "0 five 290 five 600")]).lattice())
+  index.add("swapped", lattice_with([best, (0.45, "0 nine 290 five 600")]))
+  index.add("repeated", lattice_with([best, (0.45, "0 five 290 five 600")]))
   results = index.search("five")
   expect results.counts.map(count => "{count.document} {count.expected_count.to_fixed(2)}")
     == ["repeated 1.45", "swapped 1.00"]
@@ -120,9 +122,9 @@ fn number_of(document: Str) -> Int { document.to_int() else panic("its name is a
 
 test "an index has each document's hits, and the count that its paths give" {
   scale = each(Scale.all)
-  samples = List.filled_by(200, seed => Sample.random(seed, scale))
+  samples = List.filled_by(200, seed => random_sample(seed, scale))
   var index = Index.new()
-  for number, sample in samples { index.add("{number}", sample.lattice()) }
+  for number, sample in samples { index.add("{number}", lattice_from(sample)) }
 
   for phrase in phrases {
     results = index.search(phrase.join(" "))
@@ -138,7 +140,7 @@ test "an index has each document's hits, and the count that its paths give" {
       document = "{number}"
       locations = results.locations.filter(at => at.document == document)
       expect locations.map(at => (at.span, at.probability))
-        == sample.lattice().find(phrase).map(hit => (hit.span, hit.probability))
+        == lattice_from(sample).find(phrase).map(hit => (hit.span, hit.probability))
 
       var expected = 0.0
       for route in sample.routes() {
@@ -154,7 +156,9 @@ test "an index has each document's hits, and the count that its paths give" {
 
 test "a document's count is the sum of those that its different spellings have alone" {
   var index = Index.new(), rng = random.new(1)
-  for seed in 0..100 { index.add("{seed}", Sample.random(seed, :mixed).lattice()) }
+  for seed in 0..100 {
+    index.add("{seed}", lattice_from(random_sample(seed, :mixed)))
+  }
 
   for _ in 0..100 {
     spellings = random_spellings(edit rng)

@@ -3,7 +3,8 @@
 import lattices { Arc, Lattice, Problem, Span }
 import math
 import random
-import ./model { Route, Sample, best_probability, lattice_of, probability_of, silence, word }
+import ./fixtures { lattice_from, lattice_of, random_sample, silence, word }
+import ./model { Route, Sample, best_probability, probability_of }
 
 fn scored(from: Int, to: Int, text: Str, log_weight: F64) -> Arc {
   Arc { ..word(from, to, text), weight: :log(log_weight) }
@@ -134,7 +135,7 @@ test "near the limits, a probability loses a digit for each tenfold in the arcs 
 // A random lattice, some of whose arcs have log weights near the limits or far past them. It has
 // few such sizes, so that they often cancel and leave the choice to the small weights.
 fn with_huge_weights(seed: Int) -> Sample {
-  var sample = Sample.random(seed, :mixed), rng = random.new(-seed)
+  var sample = random_sample(seed, :mixed), rng = random.new(-seed)
   sizes = [2.5e10, 5e10, 1e11, 1e11 + 1.0, 1e12, 1e14, 1e17, 1e30]
   size = sizes[rng.below(sizes.size)]
   for edit arc in sample.arcs {
@@ -160,7 +161,7 @@ test "whatever its weights, a lattice that's accepted has the right answers, to 
   var accepted = 0
   for seed in 0..3000 {
     sample = with_huge_weights(seed)
-    lattice = sample.lattice() catch :huge_weight(_) { continue }
+    lattice = lattice_from(sample) catch :huge_weight(_) { continue }
     routes = exact_routes(sample)
     for found in lattice.words() {
       through = routes.filter(route => route.arcs.has(found.arc))
@@ -180,7 +181,7 @@ test "a lattice is refused just when it's past a limit, and otherwise any beam c
   var accepted = 0, refused = 0
   for seed in 0..3000 {
     sample = with_huge_weights(seed)
-    lattice = sample.lattice() catch :huge_weight(arc) {
+    lattice = lattice_from(sample) catch :huge_weight(arc) {
       expect sample.is_to_blame(arc)
       refused += 1
       continue

@@ -1,4 +1,4 @@
-import ./model { Sample, Scale, lattice_of, phrases, silence, word }
+import ./fixtures { Scale, lattice_from, lattice_of, phrases, random_sample, silence, word }
 
 test "words that are next to each other in time, but on different paths, aren't a phrase" {
   arcs = [word(0, 1, "red"), word(1, 3, "wine"), word(0, 2, "bread"), word(2, 3, "line")]
@@ -23,9 +23,9 @@ test "an empty phrase is nowhere" { expect not lattice_of([0, 1], [silence(0, 1)
 test "a lattice contains just the phrases that its paths do" {
   scale = each(Scale.all)
   for seed in 0..500 {
-    sample = Sample.random(seed, scale)
+    sample = random_sample(seed, scale)
     routes = sample.routes()
-    lattice = sample.lattice()
+    lattice = lattice_from(sample)
     for phrase in phrases {
       is_said = routes.any(route => not sample.occurrences(route, phrase).is_empty())
       expect lattice.contains(phrase) == is_said

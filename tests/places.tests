@@ -2,9 +2,8 @@
 
 import lattices { Hit, Span }
 import random
-import ./model {
-  Route, Sample, are_one_place, in_common, is_close, lattice_of, phrases, random_spellings, word,
-}
+import ./fixtures { lattice_from, lattice_of, phrases, random_sample, random_spellings, word }
+import ./model { Route, Sample, are_one_place, in_common, is_close }
 
 // One time that a path says the phrase, with the node where it finishes.
 data Occurrence { node: Int, span: Span, log_weight: F64 }
@@ -77,8 +76,8 @@ fn check_against_paths(hits: [Hit], sample: Sample, spellings: [List<Text>]) {
 test "each hit has the span, probability and count that the list of paths gives" {
   var crowded = 0
   for seed in 0..2000 {
-    sample = Sample.random(seed, :log)
-    lattice = sample.lattice()
+    sample = random_sample(seed, :log)
+    lattice = lattice_from(sample)
     for phrase in phrases {
       hits = lattice.find(phrase)
       check_against_paths(hits, sample, [phrase])
@@ -92,8 +91,8 @@ test "each hit has the span, probability and count that the list of paths gives"
 test "each hit for several spellings is what the list of paths gives too" {
   var rng = random.new(1), merged = 0
   for seed in 0..2000 {
-    sample = Sample.random(seed, :log)
-    lattice = sample.lattice()
+    sample = random_sample(seed, :log)
+    lattice = lattice_from(sample)
     for _ in 0..6 {
       spellings = random_spellings(edit rng)
       hits = lattice.find_any(spellings)

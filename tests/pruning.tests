@@ -1,9 +1,8 @@
 import lattices { Span }
 import sim
 import tasks
-import ./model {
-  Sample, Scale, best_log_weight, is_close, lattice_of, phrases, probability_of, word,
-}
+import ./fixtures { Scale, lattice_from, lattice_of, phrases, random_sample, word }
+import ./model { Sample, best_log_weight, is_close, probability_of }
 
 test "pruning drops unlikely words, and shares their weight among the rest" {
   arcs = [word(0, 1, "tail", 0.05), word(0, 1, "sail", 0.6), word(0, 1, "sale", 0.2)]
@@ -16,7 +15,7 @@ test "pruning drops unlikely words, and shares their weight among the rest" {
 test "no beam is narrow enough to change the best transcript" {
   scale = each(Scale.all)
   for seed in 0..1000 {
-    lattice = Sample.random(seed, scale).lattice()
+    lattice = lattice_from(random_sample(seed, scale))
     best = lattice.best_transcript().map(found => found.arc)
     for beam in [0.0, 1.0] {
       expect lattice.pruned(beam).best_transcript().map(found => found.arc) == best
@@ -28,13 +27,13 @@ test "pruning keeps the arcs of the paths within the beam, in the same proportio
   scale = each(Scale.all)
   beam = each(0.01, 1.0, 3.0, F64.infinity())
   for seed in 0..500 {
-    sample = Sample.random(seed, scale)
+    sample = random_sample(seed, scale)
     routes = sample.routes()
     least = best_log_weight(routes) - beam
     kept = routes.filter(route => route.log_weight >= least).flat_map(route => route.arcs)
     left = routes.filter(route => route.arcs.all(arc => kept.has(arc)))
 
-    words = sample.lattice().pruned(beam).words()
+    words = lattice_from(sample).pruned(beam).words()
     expect Set.of(words.map(found => found.arc)) == Set.of(left.flat_map(r => sample.spoken(r)))
     for found in words {
       through = left.filter(route => route.arcs.has(found.arc))
@@ -59,8 +58,8 @@ fn within(sample: Sample, beam: F64) -> Sample {
 test "a lattice that's pruned twice has the words and counts of the paths that are left" {
   (first, second) = each((3.0, 1.0), (1.0, 3.0), (0.5, 0.5), (F64.infinity(), 0.0))
   for seed in 0..500 {
-    sample = Sample.random(seed, :log)
-    pruned = sample.lattice().pruned(first).pruned(second)
+    sample = random_sample(seed, :log)
+    pruned = lattice_from(sample).pruned(first).pruned(second)
     left = within(within(sample, first), second)
     routes = left.routes()
     words = pruned.words()

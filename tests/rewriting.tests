@@ -2,7 +2,8 @@
 
 import lattices { Arc, Hit, Lattice }
 import random
-import ./model { Sample, Scale, is_close, phrases, random_spellings, silence, word }
+import ./fixtures { Scale, lattice_from, phrases, random_sample, random_spellings, silence, word }
+import ./model { Sample, is_close }
 
 type Rewrite = renumber_nodes | shuffle_arcs | add_ignored_arcs | prune_nothing
 
@@ -23,10 +24,10 @@ fn rewritten(sample: Sample, rewrite: Rewrite, edit rng: random.Rng) -> Lattice 
     :add_ignored_arcs => {
       for _ in sample.arcs { add_ignored_arc(edit changed, edit rng) }
     }
-    :prune_nothing => return sample.lattice().pruned(F64.infinity())
+    :prune_nothing => return lattice_from(sample).pruned(F64.infinity())
   }
 
-  changed.lattice()
+  lattice_from(changed)
 }
 
 // Adds an arc of zero weight and no length, or a dead end if that would close a cycle.
@@ -36,7 +37,7 @@ fn add_ignored_arc(edit sample: Sample, edit rng: random.Rng) {
   beside =
     List.filled_by(size, to => to).filter(to => sample.positions[to] == sample.positions[from])
   sample.arcs.push(silence(from, beside[rng.below(beside.size)], 0.0))
-  _ = sample.lattice() catch :cycle(_) {
+  _ = lattice_from(sample) catch :cycle(_) {
     sample.positions.push(sample.positions[from])
     sample.arcs[sample.arcs.size - 1] = word(from, size, "a")
     return
@@ -66,9 +67,9 @@ test "hits depend only on the paths, and not on how they're written down" {
   rewrite = each(Rewrite.all)
   var rng = random.new(1)
   for seed in 0..2000 {
-    drawn = Sample.random(seed, Scale.all[rng.below(Scale.all.size)])
+    drawn = random_sample(seed, Scale.all[rng.below(Scale.all.size)])
     sample = if seed % 2 == 0 { drawn } else { full_of_ties(drawn) }
-    (lattice, other) = (sample.lattice(), rewritten(sample, rewrite, edit rng))
+    (lattice, other) = (lattice_from(sample), rewritten(sample, rewrite, edit rng))
     for phrase in phrases { check_same(other.find(phrase), lattice.find(phrase)) }
     for _ in 0..3 {
       spellings = random_spellings(edit rng)

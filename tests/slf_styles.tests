@@ -2,6 +2,7 @@
 
 import lattices { Arc, Lattice, SlfOptions }
 import random
+import ./fixtures { random_sample }
 import ./model { Sample, probability_of }
 
 // The text, which ends with its last node or link line, and the lattice that it means.
@@ -54,7 +55,7 @@ fn header_lines(sample: Sample, header: Header, edit rng: random.Rng) -> List<Te
 }
 
 fn written(seed: Int) -> Written {
-  var sample = Sample.random(seed, :linear), rng = random.new(-seed)
+  var sample = random_sample(seed, :linear), rng = random.new(-seed)
   header = Header {
     acscale: 2.0 * rng.float(),
     lmscale: 0.5 + 9.0 * rng.float(),

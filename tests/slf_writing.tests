@@ -2,7 +2,8 @@
 
 import lattices { Arc, Lattice, ReservedWord, SlfOptions, Word }
 import random
-import ./model { Sample, Scale, lattice_of, phrases, silence, word }
+import ./fixtures { Scale, lattice_from, lattice_of, phrases, random_sample, silence, word }
+import ./model { Sample }
 import ./slf_samples {
   a_with, described, expect_answers_of_a, expect_answers_of_b, hits_of, text_a, text_b,
 }
@@ -104,7 +105,7 @@ type Shape = as_drawn | full_of_ties | huge_weights
 
 fn shaped(seed: Int, shape: Shape) -> Sample {
   var rng = random.new(-seed)
-  var sample = Sample.random(seed, Scale.all[rng.below(Scale.all.size)])
+  var sample = random_sample(seed, Scale.all[rng.below(Scale.all.size)])
   match shape {
     :as_drawn => {}
     :full_of_ties => {
@@ -125,7 +126,7 @@ test "a random lattice, pruned or not, gives the same answers when it's read bac
   shape = each(Shape.all)
   var compared = 0
   for seed in 0..1000 {
-    lattice = shaped(seed, shape).lattice() catch :huge_weight(_) { continue }
+    lattice = lattice_from(shaped(seed, shape)) catch :huge_weight(_) { continue }
     expect_same_answers(lattice, read_back(lattice))
     pruned = lattice.pruned(beam: 1.0)
     expect_same_answers(pruned, read_back(pruned))

@@ -2,7 +2,10 @@
 
 import lattices { Hit, Lattice }
 import random
-import ./model { Sample, Scale, email_lattice, lattice_of, okay_lattice, random_spellings, word }
+import ./fixtures {
+  Scale, email_lattice, lattice_from, lattice_of, lattice_with, okay_lattice, random_sample,
+  random_spellings, word,
+}
 
 const emails: List<List<Text>> = [["email"], ["e", "mail"]]
 
@@ -12,8 +15,6 @@ fn described(hits: [Hit]) -> List<Text> {
     "{hit.span.start}-{hit.span.end} {hit.probability.to_fixed(4)} {hit.expected_count.to_fixed(4)}"
   })
 }
-
-fn lattice_with(paths: [(F64, Str)]) -> Lattice { Sample.of_paths(paths).lattice() }
 
 test "spellings that cover the same place are one hit, with the weight of both" {
   lattice = email_lattice(0.35, 0.25)
@@ -88,7 +89,7 @@ test "no answer depends on the spellings' order, on repeats, or on those that fi
   scale = each(Scale.all)
   var rng = random.new(1)
   for seed in 0..2000 {
-    lattice = Sample.random(seed, scale).lattice()
+    lattice = lattice_from(random_sample(seed, scale))
     spellings = random_spellings(edit rng)
     hits = lattice.find_any(spellings)
 

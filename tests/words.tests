@@ -1,8 +1,6 @@
 import lattices { Arc, Span }
-import ./model {
-  Sample, Scale, best_log_weight, best_probability, is_close, lattice_of, probability_of, silence,
-  word,
-}
+import ./fixtures { Scale, lattice_from, lattice_of, random_sample, silence, word }
+import ./model { best_log_weight, best_probability, is_close, probability_of }
 
 test "a word's probability depends on the rest of its paths" {
   arcs = [word(0, 1, "ice", 3.0), word(0, 2, "I"), word(1, 3, "cream"), word(2, 3, "scream", 9.0)]
@@ -15,9 +13,9 @@ test "a word's probability depends on the rest of its paths" {
 test "each word has the weight of the paths that pass through it" {
   scale = each(Scale.all)
   for seed in 0..1000 {
-    sample = Sample.random(seed, scale)
+    sample = random_sample(seed, scale)
     routes = sample.routes()
-    words = sample.lattice().words()
+    words = lattice_from(sample).words()
     for index, arc in sample.arcs {
       through = routes.filter(route => route.arcs.has(index))
       found = words.filter(each_word => each_word.arc == index)
@@ -67,9 +65,9 @@ test "the best transcript follows the heaviest path, and not the likeliest words
 test "no path is heavier than the best transcript's" {
   scale = each(Scale.all)
   for seed in 0..1000 {
-    sample = Sample.random(seed, scale)
+    sample = random_sample(seed, scale)
     routes = sample.routes()
-    best = sample.lattice().best_transcript().map(found => found.arc)
+    best = lattice_from(sample).best_transcript().map(found => found.arc)
     heaviest = routes.filter(route => is_close(route.probability, best_probability(routes)))
     expect heaviest.any(route => sample.spoken(route) == best)
   }
@@ -78,11 +76,11 @@ test "no path is heavier than the best transcript's" {
 test "where paths tie for best, the arc that was listed first wins, working back from the end" {
   var tied = 0
   for seed in 0..2000 {
-    sample = Sample.random(seed, :log)
+    sample = random_sample(seed, :log)
     routes = sample.routes()
     heaviest = routes.filter(route => route.log_weight == best_log_weight(routes))
     winner = heaviest.min_by(route => route.arcs.reversed()) else panic("a sample has a path")
-    expect sample.lattice().best_transcript().map(found => found.arc) == sample.spoken(winner)
+    expect lattice_from(sample).best_transcript().map(found => found.arc) == sample.spoken(winner)
     if heaviest.size > 1 { tied += 1 }
   }
 
@@ -92,7 +90,7 @@ test "where paths tie for best, the arc that was listed first wins, working back
 test "words are in order of where they end, and the best transcript's are among them" {
   scale = each(Scale.all)
   for seed in 0..500 {
-    lattice = Sample.random(seed, scale).lattice()
+    lattice = lattice_from(random_sample(seed, scale))
     words = lattice.words()
     expect words.map(found => found.span.end).is_sorted()
     expect lattice.best_transcript().all(found => words.has(found))
