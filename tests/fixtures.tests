@@ -125,6 +125,15 @@ pub fn random_sample(seed: Int, scale: Scale) -> Sample {
   Sample { positions, arcs, start: nodes[0], end: nodes[size - 1] }
 }
 
+// Every path is equally good, and many nodes share a position.
+pub fn full_of_ties(sample: Sample) -> Sample {
+  Sample {
+    ..sample,
+    positions: sample.positions.map(position => position.floor_div(3)),
+    arcs: sample.arcs.map(arc => Arc { ..arc, weight: :linear(1.0) }),
+  }
+}
+
 // Some of these overlap themselves, and some begin again partway through.
 pub const phrases: List<List<Text>> = [
   ["a"],

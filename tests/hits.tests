@@ -1,16 +1,10 @@
-import lattices { Arc, Hit, Span }
+import lattices { Arc, Span }
 import random
+import ./answers { described }
 import ./fixtures {
   Scale, lattice_from, lattice_of, lattice_with, phrases, random_sample, silence, word,
 }
 import ./model { Sample, are_one_place, is_close, probability_of }
-
-// Each hit's span, probability and expected count.
-fn described(hits: [Hit]) -> List<Text> {
-  hits.map(hit => {
-    "{hit.span.start}-{hit.span.end} {hit.probability.to_fixed(2)} {hit.expected_count.to_fixed(2)}"
-  })
-}
 
 fn hits_on(paths: [(F64, Str)], phrase: [Text]) -> List<Text> {
   described(lattice_with(paths).find(phrase))
@@ -28,23 +22,23 @@ test "readings with different boundaries add up to one hit" {
 
   lattice = lattice_of([0, 20, 15, 25, 60], arcs)
   expect lattice.best_transcript().map(found => found.text) == ["newark"]
-  expect described(lattice.find(["new", "york"])) == ["0-60 0.55 0.55"]
+  expect described(lattice.find(["new", "york"])) == ["0-60 0.5500 0.5500"]
 }
 
 test "a path that says a word twice in one place is counted once" {
   arcs = [word(0, 2, "no", 0.5), word(0, 1, "no", 0.3), word(1, 2, "no"), word(0, 2, "know", 0.2)]
-  expect described(lattice_of([0, 5, 10], arcs).find(["no"])) == ["0-10 0.80 1.10"]
+  expect described(lattice_of([0, 5, 10], arcs).find(["no"])) == ["0-10 0.8000 1.1000"]
 }
 
 test "a phrase that overlaps itself is counted once" {
   arcs = [word(0, 1, "very"), word(1, 2, "very"), word(2, 3, "very"), word(2, 3, "vary")]
-  expect described(lattice_of([0, 1, 2, 3], arcs).find(["very", "very"])) == ["0-2 1.00 1.50"]
+  expect described(lattice_of([0, 1, 2, 3], arcs).find(["very", "very"])) == ["0-2 1.0000 1.5000"]
 }
 
 test "a repeated word is two hits, even if the boundary between them is in doubt" {
   arcs = [word(0, 1, "no", 0.6), word(1, 3, "no"), word(0, 2, "no", 0.4), word(2, 3, "no")]
   hits = lattice_of([0, 10, each(8, 12), 20], arcs).find(["no"])
-  expect described(hits) == ["0-10 1.00 1.00", "10-20 1.00 1.00"]
+  expect described(hits) == ["0-10 1.0000 1.0000", "10-20 1.0000 1.0000"]
 }
 
 test "readings that end at one node stay together, and go where the best of them does" {
@@ -56,64 +50,65 @@ test "readings that end at one node stay together, and go where the best of them
     word(0, 3, "well", 0.2),
     word(3, 4, "no"),
   ]
-  expect described(lattice_of([0, 5, 10, 12, 20], arcs).find(["no"])) == ["0-10 1.00 1.00"]
+  expect described(lattice_of([0, 5, 10, 12, 20], arcs).find(["no"])) == ["0-10 1.0000 1.0000"]
 }
 
 test "a sliver of overlap doesn't join a mention to the one before it" {
   paths = [(0.55, "0 five 300 nine 600"), (0.45, "0 nine 290 five 600")]
-  expect hits_on(paths, ["five"]) == ["0-300 0.55 0.55", "290-600 0.45 0.45"]
+  expect hits_on(paths, ["five"]) == ["0-300 0.5500 0.5500", "290-600 0.4500 0.4500"]
 }
 
 test "a sliver of overlap doesn't join a mention to the one after it" {
   paths = [(0.55, "0 nine 300 five 600"), (0.45, "0 five 310 nine 600")]
-  expect hits_on(paths, ["five"]) == ["300-600 0.55 0.55", "0-310 0.45 0.45"]
+  expect hits_on(paths, ["five"]) == ["300-600 0.5500 0.5500", "0-310 0.4500 0.4500"]
 }
 
 test "a repeat that the best guess missed has its own hit" {
   paths = [(0.55, "0 five 300 nine 600"), (0.45, "0 five 290 five 600")]
-  expect hits_on(paths, ["five"]) == ["0-300 1.00 1.00", "290-600 0.45 0.45"]
+  expect hits_on(paths, ["five"]) == ["0-300 1.0000 1.0000", "290-600 0.4500 0.4500"]
 }
 
 test "sharing exactly half of the shorter span is enough, and less isn't" {
   best = (0.55, "0 five 300 nine 600")
-  expect hits_on([best, (0.45, "0 oh 150 five 600")], ["five"]) == ["0-300 1.00 1.00"]
+  expect hits_on([best, (0.45, "0 oh 150 five 600")], ["five"]) == ["0-300 1.0000 1.0000"]
   expect hits_on([best, (0.45, "0 oh 151 five 600")], ["five"])
-    == ["0-300 0.55 0.55", "151-600 0.45 0.45"]
+    == ["0-300 0.5500 0.5500", "151-600 0.4500 0.4500"]
 }
 
 test "phrases of several words can overlap a little too" {
   paths = [(0.6, "0 new 200 york 500 newark 1000"), (0.4, "0 newark 480 new 700 - 750 york 1000")]
-  expect hits_on(paths, ["new", "york"]) == ["0-500 0.60 0.60", "480-1000 0.40 0.40"]
+  expect hits_on(paths, ["new", "york"]) == ["0-500 0.6000 0.6000", "480-1000 0.4000 0.4000"]
 }
 
 test "a reading that grazes a mention on each side marks its own place" {
   paths = [(0.7, "0 no 300 way 600 no 900"), (0.3, "0 oh 280 no 620 oh 900")]
-  expect hits_on(paths, ["no"]) == ["0-300 0.70 0.70", "600-900 0.70 0.70", "280-620 0.30 0.30"]
+  expect hits_on(paths, ["no"])
+    == ["0-300 0.7000 0.7000", "600-900 0.7000 0.7000", "280-620 0.3000 0.3000"]
 }
 
 test "a short reading inside a long one is in the same place" {
   paths = [(0.5, "0 no 600"), (0.3, "0 no 100 no 600"), (0.2, "0 know 600")]
-  expect hits_on(paths, ["no"]) == ["0-600 0.80 1.10"]
+  expect hits_on(paths, ["no"]) == ["0-600 0.8000 1.1000"]
 }
 
 test "a reading that shares as much with each of two places joins the earlier" {
   paths = [(0.7, "0 no 300 no 600"), (0.3, "0 oh 200 no 400 oh 600")]
-  expect hits_on(paths, ["no"]) == ["0-300 1.00 1.00", "300-600 0.70 0.70"]
+  expect hits_on(paths, ["no"]) == ["0-300 1.0000 1.0000", "300-600 0.7000 0.7000"]
 }
 
 test "a reading that ends after two places joins the later, even if it overlaps the other more" {
   best = (0.6, "0 no 500 no 600 - 900")
   expect hits_on([best, (0.4, "0 no 600 - 900")], ["no"])
-    == ["0-500 1.00 1.00", "500-600 0.60 0.60"]
+    == ["0-500 1.0000 1.0000", "500-600 0.6000 0.6000"]
   expect hits_on([best, (0.4, "0 no 601 - 900")], ["no"])
-    == ["500-600 1.00 1.00", "0-500 0.60 0.60"]
+    == ["500-600 1.0000 1.0000", "0-500 0.6000 0.6000"]
 }
 
 test "a very unlikely reading can mark a place that a likely one then joins" {
   likely: List<(F64, Str)> = [(0.51, "0 five 300 - 900"), (0.49, "0 oh 150 five 600 - 900")]
-  expect hits_on(likely, ["five"]) == ["0-300 1.00 1.00"]
+  expect hits_on(likely, ["five"]) == ["0-300 1.0000 1.0000"]
   expect hits_on(likely + [(1e-12, "0 oh 290 five 610 - 900")], ["five"])
-    == ["0-300 0.51 0.51", "290-610 0.49 0.49"]
+    == ["0-300 0.5100 0.5100", "290-610 0.4900 0.4900"]
 }
 
 test "the best transcript keeps its hit when it ties with a shorter reading and a later one" {
@@ -129,7 +124,7 @@ test "the best transcript keeps its hit when it ties with a shorter reading and 
   // 92-200 is the same place as 90-100, but not as 0-100, so it mustn't be the one to mark it.
   lattice = lattice_of([0, 90, 92, 100, 200], arcs)
   expect lattice.best_transcript().map(found => found.span) == [Span { start: 0, end: 100 }]
-  expect described(lattice.find(["no"])) == ["90-100 1.00 1.00"]
+  expect described(lattice.find(["no"])) == ["90-100 1.0000 1.0000"]
 }
 
 test "of two readings that tie and end together, the shorter marks the place, at any node" {
@@ -152,13 +147,14 @@ test "of two readings that tie and end together, the shorter marks the place, at
     lattice_of(positions, arcs.reversed()),
     lattice_of(positions, arcs).pruned(F64.infinity()),
   ] {
-    expect described(lattice.find(["no"])) == ["0-300 0.60 0.60", "400-600 0.40 0.40"]
+    expect described(lattice.find(["no"])) == ["0-300 0.6000 0.6000", "400-600 0.4000 0.4000"]
   }
 }
 
 test "the likeliest hit comes first" {
   arcs = [word(0, 1, "tea"), word(0, 1, "tee", 3.0), word(1, 2, "tea", 3.0), word(1, 2, "t")]
-  expect described(lattice_of([0, 1, 2], arcs).find(["tea"])) == ["1-2 0.75 0.75", "0-1 0.25 0.25"]
+  expect described(lattice_of([0, 1, 2], arcs).find(["tea"]))
+    == ["1-2 0.7500 0.7500", "0-1 0.2500 0.2500"]
 }
 
 test "a reading too unlikely for a float is still found" {

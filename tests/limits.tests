@@ -3,6 +3,7 @@
 import lattices { Arc, Lattice, Problem, Span }
 import math
 import random
+import ./answers { hits_of }
 import ./fixtures { lattice_from, lattice_of, random_sample, silence, word }
 import ./model { Route, Sample, best_probability, probability_of }
 
@@ -13,10 +14,6 @@ fn scored(from: Int, to: Int, text: Str, log_weight: F64) -> Arc {
 // "a" with this log weight, and then "b" or the likelier "c".
 fn choice_after(log_weight: F64) -> List<Arc> {
   [scored(0, 1, "a", log_weight), scored(1, 2, "b", -3.0), scored(1, 2, "c", -1.0)]
-}
-
-fn hits_of(lattice: Lattice, phrase: [Text]) -> List<Text> {
-  lattice.find(phrase).map(hit => "{hit.span.start}-{hit.span.end} {hit.probability.to_fixed(4)}")
 }
 
 test "a huge cost on every path is refused, whether it's before a choice or after it" {

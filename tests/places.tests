@@ -2,6 +2,7 @@
 
 import lattices { Hit, Span }
 import random
+import ./answers { check_same }
 import ./fixtures { lattice_from, lattice_of, phrases, random_sample, random_spellings, word }
 import ./model { Route, Sample, are_one_place, in_common, is_close }
 
@@ -62,14 +63,7 @@ fn plain_hits(sample: Sample, spellings: [List<Text>]) -> List<Hit> {
 
 fn check_against_paths(hits: [Hit], sample: Sample, spellings: [List<Text>]) {
   expect hits.map(hit => (-hit.probability, hit.span.end)).is_sorted()
-
-  expected = plain_hits(sample, spellings)
-  by_position = hits.sorted_by(hit => hit.span.end)
-  expect by_position.map(hit => hit.span) == expected.map(hit => hit.span)
-  for i, hit in by_position {
-    expect is_close(hit.probability, expected[i].probability)
-    expect is_close(hit.expected_count, expected[i].expected_count)
-  }
+  check_same(hits, plain_hits(sample, spellings))
 }
 
 // Only `:log` weights tie exactly. With the others, rounding would decide which reading is best.

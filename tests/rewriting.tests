@@ -1,9 +1,12 @@
 // Writes the same paths down in other ways, and expects the same hits.
 
-import lattices { Arc, Hit, Lattice }
+import lattices { Arc, Lattice }
 import random
-import ./fixtures { Scale, lattice_from, phrases, random_sample, random_spellings, silence, word }
-import ./model { Sample, is_close }
+import ./answers { check_same }
+import ./fixtures {
+  Scale, full_of_ties, lattice_from, phrases, random_sample, random_spellings, silence, word,
+}
+import ./model { Sample }
 
 type Rewrite = renumber_nodes | shuffle_arcs | add_ignored_arcs | prune_nothing
 
@@ -41,25 +44,6 @@ fn add_ignored_arc(edit sample: Sample, edit rng: random.Rng) {
     sample.positions.push(sample.positions[from])
     sample.arcs[sample.arcs.size - 1] = word(from, size, "a")
     return
-  }
-}
-
-// Every path is equally good, and many nodes share a position.
-fn full_of_ties(sample: Sample) -> Sample {
-  Sample {
-    ..sample,
-    positions: sample.positions.map(position => position.floor_div(3)),
-    arcs: sample.arcs.map(arc => Arc { ..arc, weight: :linear(1.0) }),
-  }
-}
-
-fn check_same(take hits: List<Hit>, take expected: List<Hit>) {
-  hits.sort_by(hit => hit.span.end)
-  expected.sort_by(hit => hit.span.end)
-  expect hits.map(hit => hit.span) == expected.map(hit => hit.span)
-  for i, hit in hits {
-    expect is_close(hit.probability, expected[i].probability)
-    expect is_close(hit.expected_count, expected[i].expected_count)
   }
 }
 

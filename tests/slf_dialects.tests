@@ -2,7 +2,7 @@
 // has to give the numbers that were meant, or be refused.
 
 import lattices { Lattice }
-import ./slf_samples { described }
+import ./answers { described_words }
 
 // Where a word's score is written. A word that has none has a log weight of 0.
 type Home = nowhere | link(Text) | node(Text)
@@ -79,7 +79,7 @@ test "a text gives the times and probabilities that were meant, or is refused" {
   // README.md's one exception: beside a score that's read, `p`, `n` and `ngram` are ignored.
   is_any_read = rivals.any(rival => rival.is_read())
   weights = rivals.map(rival => if is_any_read and rival.is_extra() { 1.0 } else { rival.weight() })
-  expect described(lattice.words()).sorted() == [
+  expect described_words(lattice.words()).sorted() == [
     "no 0-900 {(weights[1] / weights.sum()).to_fixed(4)}",
     "yes 0-900 {(weights[0] / weights.sum()).to_fixed(4)}",
   ]

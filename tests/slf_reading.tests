@@ -1,9 +1,9 @@
 // Reads SLF text as a caller would.
 
 import lattices { Lattice, SlfOptions, SlfProblem }
+import ./answers { hits_of }
 import ./slf_samples {
-  a_with, c_with, expect_answers_of_a, expect_answers_of_b, expect_answers_of_c, hits_of, text_a,
-  text_b, text_c,
+  edited, expect_answers_of_a, expect_answers_of_b, expect_answers_of_c, text_a, text_b, text_c,
 }
 
 fn new_york(text: Str, options: SlfOptions = SlfOptions {}) -> List<Text> {
@@ -33,19 +33,21 @@ test "the caller chooses the markers, but !NULL is always a silence" {
   lattice = Lattice.from_slf(text_a, SlfOptions { markers: [] })
   expect hits_of(lattice, ["new", "york"]) == []
   expect hits_of(lattice, ["new", "<sil>", "york"]) == ["100-1005 0.3775"]
-  expect new_york(a_with("<sil>", "um"), SlfOptions { markers: ["um"] }) == ["100-1005 0.3775"]
-  expect new_york(a_with("<sil>", "!NULL"), SlfOptions { markers: [] }) == ["100-1005 0.5000"]
+  expect new_york(edited(text_a, "<sil>", "um"), SlfOptions { markers: ["um"] })
+    == ["100-1005 0.3775"]
+  expect new_york(edited(text_a, "<sil>", "!NULL"), SlfOptions { markers: [] })
+    == ["100-1005 0.5000"]
 }
 
 test "a marker pays the penalty, and a link with no word or with !NULL doesn't" {
   marker = each("<s>", "</s>", "<sil>", "<eps>", "!SENT_START", "!SENT_END")
-  expect new_york(a_with("<sil>", marker)) == ["100-1005 0.3775"]
-  expect new_york(a_with("W=<sil>", "")) == ["100-1005 0.5000"]
-  expect new_york(a_with("a=-30", "a=-30 W=!NULL")) == ["100-1005 0.5000"]
+  expect new_york(edited(text_a, "<sil>", marker)) == ["100-1005 0.3775"]
+  expect new_york(edited(text_a, "W=<sil>", "")) == ["100-1005 0.5000"]
+  expect new_york(edited(text_a, "a=-30", "a=-30 W=!NULL")) == ["100-1005 0.5000"]
 }
 
 test "the header has to name the end, or the start, if two nodes could be it" {
-  larger = a_with("N=7 L=7", "N=8 L=8")
+  larger = edited(text_a, "N=7 L=7", "N=8 L=8")
   two_ends = "{larger}I=7 t=0.30 W=knew\nJ=7 S=1 E=7 a=-1\n"
   expect Lattice.from_slf(two_ends) fails SlfProblem { line: none, reason: :several_ends(6, 7) }
 
@@ -59,7 +61,7 @@ test "the header has to name the end, or the start, if two nodes could be it" {
 }
 
 test "the start node may have a silence, but no other word" {
-  expect Lattice.from_slf(a_with("W=!NULL", "W=hello")) fails SlfProblem {
+  expect Lattice.from_slf(edited(text_a, "W=!NULL", "W=hello")) fails SlfProblem {
     line: 4,
     reason: :word_on_start,
   }
@@ -78,10 +80,12 @@ fn refusal(text: Str) -> SlfProblem {
 }
 
 test "bad text is refused at the line that's to blame" {
-  expect refusal(a_with("a=-200", "a=-2oo")) == SlfProblem { line: 12, reason: :bad_number("a") }
-  expect refusal(a_with("J=5", "J=4")) == SlfProblem { line: 16, reason: :repeated(:link, 4) }
+  expect refusal(edited(text_a, "a=-200", "a=-2oo"))
+    == SlfProblem { line: 12, reason: :bad_number("a") }
+  expect refusal(edited(text_a, "J=5", "J=4"))
+    == SlfProblem { line: 16, reason: :repeated(:link, 4) }
   expect refusal(text_a + text_a) == SlfProblem { line: 18, reason: :late_header }
-  expect refusal(a_with("N=7", "N=1000000000"))
+  expect refusal(edited(text_a, "N=7", "N=1000000000"))
     == SlfProblem { line: none, reason: :missing(:node, 7) }
 
   expect refusal("") == SlfProblem { line: none, reason: :missing_field("N") }
@@ -90,50 +94,53 @@ test "bad text is refused at the line that's to blame" {
 test "a tscale has to be the number 1" {
   expect_answers_of_c(Lattice.from_slf(text_c))
   for one in ["1", "1.0", "+1.", "10e-1", `"1"`, `\061`, "1 tscale=1"] {
-    expect_answers_of_c(Lattice.from_slf(c_with("lmscale=10", "lmscale=10 tscale={one}")))
+    expect_answers_of_c(Lattice.from_slf(edited(text_c, "lmscale=10", "lmscale=10 tscale={one}")))
   }
 
   other = each("0.01", "10", "0", "-1", "1.00000000000000000001", "nan", "", "one", "1 tscale=2")
-  expect refusal(c_with("lmscale=10", "lmscale=10 tscale={other}"))
+  expect refusal(edited(text_c, "lmscale=10", "lmscale=10 tscale={other}"))
     == SlfProblem { line: 1, reason: :bad_time_scale }
 
-  expect refusal(c_with("L=3", "L=3 tscale={other}")).line == 2
-  expect_answers_of_c(Lattice.from_slf(c_with("t=0.3", "t=0.3 tscale={other}")))
+  expect refusal(edited(text_c, "L=3", "L=3 tscale={other}")).line == 2
+  expect_answers_of_c(Lattice.from_slf(edited(text_c, "t=0.3", "t=0.3 tscale={other}")))
 }
 
 test "a node can't have a score" {
   name = each("a", "acoustic", "l", "language", "r")
-  expect refusal(c_with("t=0.3", "t=0.3 {name}={each("-9", "0", "x")}"))
+  expect refusal(edited(text_c, "t=0.3", "t=0.3 {name}={each("-9", "0", "x")}"))
     == SlfProblem { line: 4, reason: :score_on_node(name.first_bytes(1)) }
 
-  expect_answers_of_c(Lattice.from_slf(c_with("t=0.3", "t=0.3 v=-9 p=0.1 n=-9")))
+  expect_answers_of_c(Lattice.from_slf(edited(text_c, "t=0.3", "t=0.3 v=-9 p=0.1 n=-9")))
 }
 
 test "p, n and ngram can't be the only scores, and the first line with one is blamed" {
-  expect refusal(c_with("a=-1", "p=0.1").replace("a=-3", "p=0.9")).line == 6
+  expect refusal(edited(text_c, "a=-1", "p=0.1").replace("a=-3", "p=0.9")).line == 6
 
-  text = c_with(" a=-1", "").replace("a=-3", each("p=0.9", "n=-3", "ngram=-3"))
+  text = edited(text_c, " a=-1", "").replace("a=-3", each("p=0.9", "n=-3", "ngram=-3"))
   expect refusal(text) == SlfProblem { line: 8, reason: :unread_scores }
   expect refusal(text.replace("L=3", "L=4") + "J=3 S=0 E=2 p=0.1\n").line == 8
   expect refusal(text.replace("L=3\n", "L=4\nJ=3 S=0 E=2 p=0.1\n")).line == 3
 }
 
 test "p, n and ngram are ignored if any link has a, l or r, even of 0" {
-  expect_answers_of_c(Lattice.from_slf(c_with("W=york", "W=york p=0.9 n=-5")))
+  expect_answers_of_c(Lattice.from_slf(edited(text_c, "W=york", "W=york p=0.9 n=-5")))
 
   name = each("a", "acoustic", "l", "language", "r")
-  expect new_york(c_with("a=-1", "p=x p=0.1").replace("a=-3", "{name}=0")) == ["0-900 0.5000"]
+  expect new_york(edited(text_c, "a=-1", "p=x p=0.1").replace("a=-3", "{name}=0"))
+    == ["0-900 0.5000"]
 }
 
 test "a text may have no scores at all" {
-  expect new_york(c_with(" a=-1", "").replace(" a=-3", "")) == ["0-900 0.5000"]
+  expect new_york(edited(text_c, " a=-1", "").replace(" a=-3", "")) == ["0-900 0.5000"]
 }
 
 test "a value that ends in a backslash doesn't swallow the next field" {
   blank = each(" ", "\t")
-  expect refusal(c_with("lmscale", `lmname=C:\lm\` + "{blank}lmscale")).line == 1
-  expect_answers_of_c(Lattice.from_slf(c_with("lmscale", `lmname=C:\\lm\\` + "{blank}lmscale")))
-  expect refusal(c_with("W=newark", each(`W=\`, `W=a\ b=c`)))
+  expect refusal(edited(text_c, "lmscale", `lmname=C:\lm\` + "{blank}lmscale")).line == 1
+  expect_answers_of_c(
+    Lattice.from_slf(edited(text_c, "lmscale", `lmname=C:\\lm\\` + "{blank}lmscale"))
+  )
+  expect refusal(edited(text_c, "W=newark", each(`W=\`, `W=a\ b=c`)))
     == SlfProblem { line: 8, reason: :ambiguous_escape("W") }
 }
 
@@ -147,7 +154,7 @@ test "a backslash or a space in a word is still read where it can only mean one 
     (`W=a\ b\075c`, "a b=c"),
   )
 
-  lattice = Lattice.from_slf(c_with("W=newark", field))
+  lattice = Lattice.from_slf(edited(text_c, "W=newark", field))
   for found in [lattice, Lattice.from_slf(lattice.to_slf())] {
     expect hits_of(found, [word]) == ["0-900 0.4502"]
     expect found.words().map(said => said.text) == ["new", "york", word]
@@ -161,26 +168,26 @@ test "text that's cut short at any character is refused" {
 
 test "a cycle is refused as one, even if it leaves no node to be the start or the end" {
   node = each(3, 0, 6)
-  expect refusal(a_with("L=7", "L=8") + "J=7 S={node} E={node}\n")
+  expect refusal(edited(text_a, "L=7", "L=8") + "J=7 S={node} E={node}\n")
     == SlfProblem { line: none, reason: :lattice(:cycle([node])) }
 }
 
 test refusal {
-  a_with("t=0.45", "t=0.30")         => SlfProblem { line: 13, reason: :lattice(:goes_backward(2)) }
-  a_with("a=-50", "a=-1e30")         => SlfProblem { line: 11, reason: :lattice(:huge_weight(0)) }
-  a_with("l=-4.5", "l=-1e308")       => SlfProblem { line: 15, reason: :lattice(:bad_weight(4)) }
-  a_with("W=york", "W=")             => SlfProblem { line: 14, reason: :lattice(:empty_word(3)) }
-  a_with("a=-30", `W=""`)            => SlfProblem { line: 13, reason: :lattice(:empty_word(2)) }
-  a_with("E=5", "E=7")               => SlfProblem { line: 15, reason: :lattice(:no_such_node(7)) }
-  a_with("S=5", "S=-1")              => SlfProblem { line: 17, reason: :lattice(:no_such_node(-1)) }
-  a_with("N=7", "N=7 end=7")         => SlfProblem { line: 3, reason: :lattice(:no_such_node(7)) }
-  a_with("N=7", "N=7 start=3 end=5") => SlfProblem { line: none, reason: :lattice(:no_path) }
-  "N=0 L=0\n"                        => SlfProblem { line: none, reason: :lattice(:no_such_node(0)) }
-  text_b.replace("t=0.2996", "t=-1") => SlfProblem { line: 5, reason: :lattice(:goes_backward(0)) }
+  edited(text_a, "t=0.45", "t=0.30")         => SlfProblem { line: 13, reason: :lattice(:goes_backward(2)) }
+  edited(text_a, "a=-50", "a=-1e30")         => SlfProblem { line: 11, reason: :lattice(:huge_weight(0)) }
+  edited(text_a, "l=-4.5", "l=-1e308")       => SlfProblem { line: 15, reason: :lattice(:bad_weight(4)) }
+  edited(text_a, "W=york", "W=")             => SlfProblem { line: 14, reason: :lattice(:empty_word(3)) }
+  edited(text_a, "a=-30", `W=""`)            => SlfProblem { line: 13, reason: :lattice(:empty_word(2)) }
+  edited(text_a, "E=5", "E=7")               => SlfProblem { line: 15, reason: :lattice(:no_such_node(7)) }
+  edited(text_a, "S=5", "S=-1")              => SlfProblem { line: 17, reason: :lattice(:no_such_node(-1)) }
+  edited(text_a, "N=7", "N=7 end=7")         => SlfProblem { line: 3, reason: :lattice(:no_such_node(7)) }
+  edited(text_a, "N=7", "N=7 start=3 end=5") => SlfProblem { line: none, reason: :lattice(:no_path) }
+  "N=0 L=0\n"                                => SlfProblem { line: none, reason: :lattice(:no_such_node(0)) }
+  text_b.replace("t=0.2996", "t=-1")         => SlfProblem { line: 5, reason: :lattice(:goes_backward(0)) }
 }
 
 test "a huge cost that some path avoids is accepted" {
-  lattice = Lattice.from_slf(a_with("a=-585", "a=-1e30"))
+  lattice = Lattice.from_slf(edited(text_a, "a=-585", "a=-1e30"))
   expect hits_of(lattice, ["new", "york"]) == ["100-1005 1.0000"]
   expect hits_of(lattice, ["newark"]) == ["100-1005 0.0000"]
 }
@@ -190,7 +197,8 @@ test "one node makes a lattice with no words" {
 }
 
 test "a word is the same word, whichever nodes and links give it" {
-  lattice = Lattice.from_slf(a_with("W=newark", "W=york").replace("l=-2\n", "l=-2 W=yor\\153\n"))
+  lattice =
+    Lattice.from_slf(edited(text_a, "W=newark", "W=york").replace("l=-2\n", "l=-2 W=yor\\153\n"))
   expect hits_of(lattice, ["york", "york"]) == ["100-1005 0.3775"]
   expect lattice.words().map(word => word.text) == ["york", "york", "york"]
 }
@@ -210,5 +218,5 @@ test message {
   "N=0 L=0 tscale=0.01\n"               => "line 1: tscale has to be 1, since times are read as seconds"
   "N=1 L=0\nI=0 t=0 acoustic=-1\n"      => "line 2: a node has the score a, which would be lost"
   "N=1 L=1\nI=0 t=0\nJ=0 S=0 E=0 p=1\n" => "line 3: p, n and ngram aren't read, and no link has a score in a, l or r"
-  a_with("t=0.45", "t=0.30")            => "line 13: arc 2 ends at an earlier position than it starts"
+  edited(text_a, "t=0.45", "t=0.30")    => "line 13: arc 2 ends at an earlier position than it starts"
 }

@@ -1,6 +1,7 @@
-// SLF texts that several tests use, and ways to say what a lattice holds.
+// SLF texts that several tests use, and the answers that they should give.
 
-import lattices { Lattice, Word }
+import lattices { Lattice }
+import ./answers { described_words, hits_of }
 
 // Words are on nodes.
 pub const text_a = """
@@ -38,11 +39,6 @@ pub const text_b = """
 
   """
 
-pub fn a_with(before: Str, after: Str) -> Text {
-  expect text_a.count(before) == 1
-  text_a.replace(before, after)
-}
-
 pub const text_c = """
   lmscale=10
   N=3 L=3
@@ -55,26 +51,19 @@ pub const text_c = """
 
   """
 
-pub fn c_with(before: Str, after: Str) -> Text {
-  expect text_c.count(before) == 1
-  text_c.replace(before, after)
-}
-
-pub fn described(words: [Word]) -> List<Text> {
-  words.map(word => "{word.text} {word.span.start}-{word.span.end} {word.probability.to_fixed(4)}")
-}
-
-pub fn hits_of(lattice: Lattice, phrase: [Text]) -> List<Text> {
-  lattice.find(phrase).map(hit => "{hit.span.start}-{hit.span.end} {hit.probability.to_fixed(4)}")
+// Changes the one place where a text has `before`.
+pub fn edited(text: Str, before: Str, after: Str) -> Text {
+  expect text.count(before) == 1
+  text.replace(before, after)
 }
 
 pub fn expect_answers_of_a(lattice: Lattice) {
-  expect described(lattice.best_transcript()) == ["newark 100-1005 0.6225"]
+  expect described_words(lattice.best_transcript()) == ["newark 100-1005 0.6225"]
   expect hits_of(lattice, ["new", "york"]) == ["100-1005 0.3775"]
 }
 
 pub fn expect_answers_of_b(lattice: Lattice) {
-  expect described(lattice.words())
+  expect described_words(lattice.words())
     == ["'em 0-300 0.5000", "new york 0-300 0.5000", "bar 300-600 0.2689", "café 300-600 0.7311"]
   expect lattice.best_transcript().map(word => word.text) == ["'em", "café"]
 }

@@ -2,11 +2,12 @@
 
 import lattices { Arc, Lattice, ReservedWord, SlfOptions, Word }
 import random
-import ./fixtures { Scale, lattice_from, lattice_of, phrases, random_sample, silence, word }
-import ./model { Sample }
-import ./slf_samples {
-  a_with, described, expect_answers_of_a, expect_answers_of_b, hits_of, text_a, text_b,
+import ./answers { described_words, hits_of }
+import ./fixtures {
+  Scale, full_of_ties, lattice_from, lattice_of, phrases, random_sample, silence, word,
 }
+import ./model { Sample }
+import ./slf_samples { edited, expect_answers_of_a, expect_answers_of_b, text_a, text_b }
 
 fn read_back(lattice: Lattice) -> Lattice {
   Lattice.from_slf(lattice.to_slf(), SlfOptions { markers: [] })
@@ -39,7 +40,7 @@ test "a lattice that was read answers the same once it's written and read back" 
   expect_answers_of_a(Lattice.from_slf(Lattice.from_slf(text_a).to_slf()))
   expect_answers_of_b(Lattice.from_slf(Lattice.from_slf(text_b).to_slf()))
 
-  lopsided = read_back(Lattice.from_slf(a_with("a=-585", "a=-1e30")))
+  lopsided = read_back(Lattice.from_slf(edited(text_a, "a=-585", "a=-1e30")))
   expect hits_of(lopsided, ["new", "york"]) == ["100-1005 1.0000"]
   expect hits_of(lopsided, ["newark"]) == ["100-1005 0.0000"]
 }
@@ -51,7 +52,7 @@ test "the scales that a caller gives don't change what was written" {
 
 test "a pruned lattice is written without what it lost" {
   pruned = Lattice.from_slf(text_a).pruned(beam: 0.4)
-  expect described(read_back(pruned).words()) == ["newark 100-1005 1.0000"]
+  expect described_words(read_back(pruned).words()) == ["newark 100-1005 1.0000"]
 }
 
 fn made_by_hand(third: Str) -> Lattice {
@@ -108,10 +109,7 @@ fn shaped(seed: Int, shape: Shape) -> Sample {
   var sample = random_sample(seed, Scale.all[rng.below(Scale.all.size)])
   match shape {
     :as_drawn => {}
-    :full_of_ties => {
-      for edit position in sample.positions { position = position.floor_div(3) }
-      for edit arc in sample.arcs { arc.weight = :linear(1.0) }
-    }
+    :full_of_ties => return full_of_ties(sample)
     :huge_weights => for edit arc in sample.arcs {
       if rng.chance(0.3) {
         arc.weight = :log([-1e300, -1e30, -1e11, 5e10, 5e-324][rng.below(5)])

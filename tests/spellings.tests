@@ -1,20 +1,13 @@
 // Searches one lattice for several spellings at once.
 
-import lattices { Hit, Lattice }
 import random
+import ./answers { described }
 import ./fixtures {
   Scale, email_lattice, lattice_from, lattice_of, lattice_with, okay_lattice, random_sample,
   random_spellings, word,
 }
 
 const emails: List<List<Text>> = [["email"], ["e", "mail"]]
-
-// Each hit's span, probability and expected count.
-fn described(hits: [Hit]) -> List<Text> {
-  hits.map(hit => {
-    "{hit.span.start}-{hit.span.end} {hit.probability.to_fixed(4)} {hit.expected_count.to_fixed(4)}"
-  })
-}
 
 test "spellings that cover the same place are one hit, with the weight of both" {
   lattice = email_lattice(0.35, 0.25)
