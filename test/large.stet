@@ -2,6 +2,7 @@
 
 import lattices { Arc, Index, Lattice }
 import random
+import ./helpers { check, timed }
 
 fn main() {
   many_documents()
@@ -166,15 +167,4 @@ fn long_path_past_a_limit(sign: F64) {
   })
 
   check(named, "the arc that stands out is named")
-}
-
-fn timed<T: Owned, E>(job: Str, run: fn() -> T fails E) -> T fails E {
-  start = Clock.monotonic()
-  answer = run()
-  Console.print("{job}: {(Clock.monotonic() - start).ms()} ms")
-  answer
-}
-
-fn check(is_right: Bool, what: Str) {
-  if not is_right { panic("wrong: {what}") }
 }

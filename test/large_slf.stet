@@ -3,6 +3,7 @@
 import lattices { Lattice, SlfProblem }
 import random
 import tasks
+import ./helpers { check, timed }
 
 // Each job takes a second or two at most, and would take minutes if its time weren't in proportion.
 const time_limit = 30s
@@ -27,9 +28,7 @@ fn million_links() {
   rng.shuffle(edit lines)
   text = "lmscale=12\nN={slots + 1} L={4 * slots}\n{lines.join("")}"
   lattice = read("a million links", text)
-  start = Clock.monotonic()
-  written = lattice.to_slf()
-  Console.print("write them: {(Clock.monotonic() - start).ms()} ms")
+  written = timed("write them", () => lattice.to_slf())
 
   for found in [lattice, read("them back", written)] {
     hits = found.find(["w0", "w4"])
@@ -71,15 +70,7 @@ fn huge_counts() {
 }
 
 fn read(job: Str, text: Str) -> Lattice {
-  start = Clock.monotonic()
-  lattice = tasks.isolated(limits: tasks.Limits { cpu: :total(time_limit) }, () => {
-    Lattice.from_slf(text)
+  timed("read {job}, {text.size / 1_000_000} MB", () => {
+    tasks.isolated(limits: tasks.Limits { cpu: :total(time_limit) }, () => Lattice.from_slf(text))
   })
-
-  Console.print("read {job}, {text.size / 1_000_000} MB: {(Clock.monotonic() - start).ms()} ms")
-  lattice
-}
-
-fn check(is_right: Bool, what: Str) {
-  if not is_right { panic("wrong: {what}") }
 }

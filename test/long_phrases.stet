@@ -1,8 +1,8 @@
 // Checks that a search's time grows no faster than the phrase's length.
 
-import lattices { Arc, Lattice }
 import random
 import tasks
+import ./helpers { doubtful }
 
 const slots = 4000
 const short = 20
@@ -25,21 +25,9 @@ fn main() {
   check_growth("Fibonacci", words[..slots])
 }
 
-// In each slot, the best guess is one of these words, but it could be another or a silence.
-fn doubtful(words: [Text]) -> Lattice {
-  var arcs = List<Arc>()
-  for from, word in words {
-    arcs.push(Arc { from, to: from + 1, word, weight: :linear(0.9) })
-    arcs.push(Arc { from, to: from + 1, word: "other", weight: :linear(0.05) })
-    arcs.push(Arc { from, to: from + 1, word: none, weight: :linear(0.05) })
-  }
-
-  Lattice.new(List.filled_by(words.size + 1, node => node), arcs, start: 0, end: words.size)
-}
-
 // Searches for the start of a transcript, and then for much more of it.
 fn check_growth(name: Str, words: [Text]) {
-  lattice = doubtful(words)
+  lattice = doubtful(words, silence: 0.05)
   start = Clock.monotonic()
   if lattice.find(words[..short]).is_empty() { panic("{name}: the short phrase wasn't found") }
 

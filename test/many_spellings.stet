@@ -1,8 +1,9 @@
 // Searches for long lists of spellings in awkward shapes, within a time limit, and checks the
 // counts.
 
-import lattices { Arc, Index, Lattice }
+import lattices { Index, Lattice }
 import tasks
+import ./helpers { doubtful, timed }
 
 // Each search takes under a second, so this leaves room for a slow machine.
 const time_limit = 15s
@@ -37,22 +38,12 @@ fn main() {
   many_documents(names)
 }
 
-// In each slot, the best guess is one of these words, but it could be another.
-fn doubtful(words: [Text]) -> Lattice {
-  var arcs = List<Arc>()
-  for from, word in words {
-    arcs.push(Arc { from, to: from + 1, word, weight: :linear(0.9) })
-    arcs.push(Arc { from, to: from + 1, word: "other", weight: :linear(0.1) })
-  }
-
-  Lattice.new(List.filled_by(words.size + 1, node => node), arcs, start: 0, end: words.size)
-}
-
-// How often such a lattice, with the same word in every slot, has that word `size` times running.
+// How often a doubtful lattice, with the same word in every slot, has that word `size` times
+// running.
 fn echo_count(slots: Int, size: Int) -> F64 { F64(slots - size + 1) * F64(0.9).pow(F64(size)) }
 
 fn check_count(job: Str, lattice: Lattice, spellings: [List<Text>], expected: F64) {
-  hits = timed("{job}, {spellings.size} spellings", () => lattice.find_any(spellings))
+  hits = in_time("{job}, {spellings.size} spellings", () => lattice.find_any(spellings))
   count = hits.sum(hit => hit.expected_count)
   if not count.is_near(expected, 1e-3) { panic("{job}: the count is {count}, and not {expected}") }
 }
@@ -63,15 +54,12 @@ fn many_documents(names: [Text]) {
   for words in names.chunks(10) { index.add(words[0], doubtful(words)) }
 
   spellings = names.chunks(100).map(words => words[3..5].join(" "))
-  results = timed("an index, {spellings.size} spellings", () => index.search_any(spellings))
+  results = in_time("an index, {spellings.size} spellings", () => index.search_any(spellings))
   if results.counts.size != 1000 or results.locations.size != 1000 {
     panic("each spelling should be found once")
   }
 }
 
-fn timed<T: Owned + Copy>(job: Str, search: fn() -> T) -> T {
-  start = Clock.monotonic()
-  answer = tasks.isolated(limits: tasks.Limits { cpu: :total(time_limit) }, () => search())
-  Console.print("{job}: {(Clock.monotonic() - start).ms()} ms")
-  answer
+fn in_time<T: Owned + Copy>(job: Str, search: fn() -> T) -> T {
+  timed(job, () => tasks.isolated(limits: tasks.Limits { cpu: :total(time_limit) }, () => search()))
 }

@@ -3,6 +3,7 @@
 import lattices { Arc, Index, Lattice, Results }
 import random
 import tasks
+import ./helpers { timed }
 
 fn main() {
   for seed in 0..12 { drawn_search(seed) }
@@ -65,8 +66,7 @@ fn index_of(paths: [List<Text>]) -> Index {
 fn search(job: Str, paths: [List<Text>], spellings: [Text]) -> Results {
   index = index_of(paths)
   memory = 1_000_000 + 400 * spellings.size + 1000 * paths.size
-  start = Clock.monotonic()
-  results = tasks.isolated(limits: tasks.Limits { memory }, () => index.search_any(spellings))
-  Console.print("{job}, {spellings.size} spellings: {(Clock.monotonic() - start).ms()} ms")
-  results
+  timed("{job}, {spellings.size} spellings", () => {
+    tasks.isolated(limits: tasks.Limits { memory }, () => index.search_any(spellings))
+  })
 }
