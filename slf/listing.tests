@@ -47,6 +47,13 @@ test refusal {
   "N=2", "N=-2"                          => "line 1: N isn't a number of the right kind, or is out of range"
   "L=1", "L=1.0"                         => "line 2: L isn't a number of the right kind, or is out of range"
   "N=2", "SUBLAT=inner N=2"              => "line 1: sublattices aren't supported"
+  "N=2", "N=2 SUBLAT=\"inner"            => "line 1: sublattices aren't supported"
+  "r=-3", "SUBLAT=a SUBLAT=b c"          => "line 4: sublattices aren't supported"
+  "r=-3", "c SUBLAT=a"                   => "line 4: a field isn't written as name=value"
+  "W=yes", "SUBLAT=inner"                => "line 3: sublattices aren't supported"
+  "W=yes", "L=inner c"                   => "line 3: a field isn't written as name=value"
+  "W=yes", "L=a L=b"                     => "line 3: L is given twice"
+  "W=yes", "r=1 a=1 a=1"                 => "line 3: a node has the score r, which would be lost"
   "W=yes", "L=inner"                     => "line 3: sublattices aren't supported"
   "W=yes", "LINKS=inner"                 => "line 3: sublattices aren't supported"
   "I=0", "\n#\nbase=10\nI=0"             => "line 7: after the header, a line has to begin with I or J"

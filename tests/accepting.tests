@@ -159,3 +159,17 @@ test "the largest and smallest linear weights are accepted, and keep their propo
   expect lattice_of([0, 1, 2], arcs).words().map(found => found.probability.to_fixed(9))
     == ["0.750000000", "0.250000000", "1.000000000"]
 }
+
+fn message(arcs: [Arc]) -> Text {
+  _ = lattice_of([0, 100], arcs) catch problem { return "{problem}" }
+  "accepted"
+}
+
+test message {
+  [word(0, 1, "a")]                  => "accepted"
+  [word(0, 7, "a")]                  => "node 7 has no position"
+  [word(0, 1, "")]                   => "arc 0 has an empty word (for a silence, use none)"
+  [word(0, 1, "a", -1.0)]            => "arc 0 has a weight that is negative, too large or not a number"
+  [word(0, 1, "a", 0.0)]             => "no path with any weight leads from the start to the end"
+  [word(0, 1, "a"), word(1, 1, "a")] => "the lattice has a cycle through nodes [1]"
+}

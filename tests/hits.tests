@@ -1,6 +1,6 @@
 import lattices { Arc, Span }
 import random
-import ./answers { described }
+import ./answers { described, hits_of }
 import ./fixtures {
   Scale, lattice_from, lattice_of, lattice_with, phrases, random_sample, silence, word,
 }
@@ -109,6 +109,29 @@ test "a very unlikely reading can mark a place that a likely one then joins" {
   expect hits_on(likely, ["five"]) == ["0-300 1.0000 1.0000"]
   expect hits_on(likely + [(1e-12, "0 oh 290 five 610 - 900")], ["five"])
     == ["0-300 0.5100 0.5100", "290-610 0.4900 0.4900"]
+}
+
+test "an arc of almost no weight can split a good hit in two, and pruning can join it again" {
+  likely: List<(F64, Str)> = [
+    (0.45, "0 w 300 - 500"),
+    (0.44, "0 - 100 w 400 - 500"),
+    (0.11, "0 x 500"),
+  ]
+  expect hits_of(lattice_with(likely), ["w"]) == ["0-300 0.8900"]
+
+  split = lattice_with(likely + [(1e-9, "0 - 170 w 450 - 500")])
+  expect hits_of(split, ["w"]) == ["0-300 0.4500", "170-450 0.4400"]
+  expect hits_of(split.pruned(beam: 10.0), ["w"]) == ["0-300 0.8900"]
+}
+
+test "one reading across a long silence can hide separate mentions inside it" {
+  var arcs: List<Arc> = [word(0, 1, "new"), silence(2, 3), silence(5, 6), word(6, 7, "york")]
+  for (from, text) in [(1, "york"), (3, "new"), (4, "york")] {
+    arcs.extend([word(from, from + 1, text, 0.4), silence(from, from + 1, 0.6)])
+  }
+
+  lattice = lattice_of([0, 300, 600, 20_000, 20_300, 20_600, 60_000, 60_300], arcs)
+  expect described(lattice.find(["new", "york"])) == ["0-60300 1.0000 1.1600"]
 }
 
 test "the best transcript keeps its hit when it ties with a shorter reading and a later one" {

@@ -1,6 +1,7 @@
 import lattices { Span }
 import sim
 import tasks
+import ./answers { hits_of }
 import ./fixtures { Scale, lattice_from, lattice_of, phrases, random_sample, word }
 import ./model { Sample, best_log_weight, is_close, probability_of }
 
@@ -10,6 +11,14 @@ test "pruning drops unlikely words, and shares their weight among the rest" {
   expect pruned.words().map(found => "{found.arc} {found.text} {found.probability.to_fixed(2)}")
     == ["1 sail 0.75", "2 sale 0.25"]
   expect pruned.find(["tail"]).is_empty() and pruned.find(["sale"]).size == 1
+}
+
+test "pruning can remove a likely word whose weight is spread over many arcs" {
+  lattice = lattice_of([0, 300], List.filled(90, word(0, 1, "w", 0.01)) + [word(0, 1, "x", 0.1)])
+  expect hits_of(lattice, ["w"]) == ["0-300 0.9000"]
+
+  pruned = lattice.pruned(beam: 2.0)
+  expect hits_of(pruned, ["w"]) == [] and hits_of(pruned, ["x"]) == ["0-300 1.0000"]
 }
 
 test "no beam is narrow enough to change the best transcript" {

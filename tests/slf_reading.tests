@@ -1,6 +1,6 @@
 // Reads SLF text as a caller would.
 
-import lattices { Lattice, SlfOptions, SlfProblem }
+import lattices { Index, Lattice, SlfOptions, SlfProblem }
 import ./answers { hits_of }
 import ./slf_samples {
   edited, expect_answers_of_a, expect_answers_of_b, expect_answers_of_c, text_a, text_b, text_c,
@@ -201,6 +201,74 @@ test "a word is the same word, whichever nodes and links give it" {
     Lattice.from_slf(edited(text_a, "W=newark", "W=york").replace("l=-2\n", "l=-2 W=yor\\153\n"))
   expect hits_of(lattice, ["york", "york"]) == ["100-1005 0.3775"]
   expect lattice.words().map(word => word.text) == ["york", "york", "york"]
+}
+
+// Two links take "new" from one node, and one into the node with "york" has a word of its own.
+const mixed_text = """
+  N=4 L=5
+  I=0 t=0
+  I=1 t=0.3 W=new
+  I=2 t=0.9 W=york
+  I=3 t=0.9
+  J=0 S=2 E=3
+  J=1 S=0 E=2 W=newark l=-3
+  J=2 S=0 E=1 l=-1
+  J=3 S=0 E=1 l=-2
+  J=4 S=1 E=2
+
+  """
+
+fn numbered_words(lattice: Lattice) -> List<Text> {
+  lattice.words().map(word => "{word.arc} {word.text} {word.probability.to_fixed(4)}")
+}
+
+fn located(index: Index, phrase: Str) -> List<Text> {
+  index.search(phrase).locations.map(at => {
+    "{at.document} {at.span.start}-{at.span.end} {at.probability.to_fixed(4)}"
+  })
+}
+
+test "words from nodes and from links are kept through pruning, and found in an index" {
+  whole = Lattice.from_slf(mixed_text)
+  expect numbered_words(whole)
+    == ["2 new 0.6652", "3 new 0.2447", "1 newark 0.0900", "4 york 0.9100"]
+
+  pruned = whole.pruned(beam: 1.5)
+  expect numbered_words(pruned) == ["2 new 0.7311", "3 new 0.2689", "4 york 1.0000"]
+
+  var index = Index.new()
+  index.add("whole", whole)
+  index.add("pruned", pruned)
+  expect located(index, "new york") == ["pruned 0-900 1.0000", "whole 0-900 0.9100"]
+  expect located(index, "newark") == ["whole 0-900 0.0900"]
+  expect index.add("whole", whole) fails problem
+    and "{problem}" == "the index already has a document named whole"
+}
+
+test "a link keeps its node's word when an earlier link that takes it is on no path" {
+  text = "start=0\n" + edited(mixed_text, "N=4", "N=5").replace("J=2 S=0", "I=4 t=0\nJ=2 S=4")
+  expect numbered_words(Lattice.from_slf(text))
+    == ["3 new 0.7311", "1 newark 0.2689", "4 york 0.7311"]
+}
+
+test "an empty word is blamed on the first link that takes it, ahead of any later fault" {
+  text = edited(mixed_text, "W=new\n", "W=\n")
+  (before, after) = each(
+    ("J=4 S=1", "J=4 S=9"),
+    ("l=-1", "l=1e308 a=1e308"),
+    ("N=4", "N=4 end=9"),
+    ("J=0 S=2", "J=0 S=0"),
+    ("I=0 t=0", "I=0 t=0 W=a"),
+  )
+
+  expect refusal(edited(mixed_text, before, after)).reason is not :lattice(:empty_word(_))
+  expect refusal(edited(text, before, after))
+    == SlfProblem { line: 8, reason: :lattice(:empty_word(2)) }
+}
+
+test "an empty word on a node is accepted if no link takes it" {
+  text = edited(mixed_text, "W=york", "W=").replace("J=4", "J=4 W=york")
+  expect new_york(text) == ["0-900 0.9100"]
 }
 
 fn message(text: Str) -> Text { "{refusal(text)}" }
