@@ -4,13 +4,13 @@ part of lattices
 
 // Lattices under names of your choosing, which can be searched together.
 pub type Index {
-  documents: Map<Text, Lattice>,
+  documents: Map<Text, Lattice>,  // A document's number is how many were added before it.
 
-  // For each word, the positions in `documents` of those that have it, in order.
+  // For each word, the numbers of the documents that have it, in order.
   postings: Map<Text, List<Size>>,
 }
-  claim every position in 0..@documents.size {
-    is_posted(@postings, @documents.value_at(position), position)
+  claim every number in 0..@documents.size {
+    is_posted(@postings, @documents.value_at(number), number)
   }
   claim are_rising(@postings, @documents.size)
 
@@ -42,18 +42,17 @@ pub fn Index.add(edit self, name: Str, take lattice: Lattice) fails NameInUse {
 
   if @documents.has(name) { fail NameInUse { name } }
   for word, _ in lattice.trellis.vocabulary {
-    invariant every position in 0..@documents.size {
-      is_posted(@postings, @documents.value_at(position), position)
+    invariant every number in 0..@documents.size {
+      is_posted(@postings, @documents.value_at(number), number)
     }
 
     invariant are_rising(@postings, @documents.size + 1)
-    invariant every known, positions in @postings {
-      if _rest.has(known) { rise_to(positions, @documents.size) }
+    invariant every known, numbers in @postings {
+      if _rest.has(known) { rise_to(numbers, @documents.size) }
     }
 
     invariant every known, _ in lattice.trellis.vocabulary {
-      _rest.has(known)
-        or (@postings.get(known) is some(positions) and positions.has(@documents.size))
+      _rest.has(known) or (@postings.get(known) is some(numbers) and numbers.has(@documents.size))
     }
 
     @postings.get_or_insert(word, []).push(@documents.size)
@@ -80,17 +79,17 @@ pub fn Index.search_words(self, phrase: [Text]) -> Results {
     @get(at.document) is some(lattice) and lattice.says_at(phrase, at.span)
   }
 
-  claim every position in 0..@documents.size {
-    if @documents.value_at(position).says(phrase) {
-      any at in result.locations { at.document == @documents.key_at(position) }
+  claim every number in 0..@documents.size {
+    if @documents.value_at(number).says(phrase) {
+      any at in result.locations { at.document == @documents.key_at(number) }
     }
   }
 
   // The locations are just the hits that `find` gives, and a count is the sum of a document's.
   claim every at in result.locations { @has_hit([phrase], at) }
   claim every count in result.counts { @has_count([phrase], count) }
-  claim every position in 0..@documents.size {
-    @is_reported([phrase], position, result.locations, result.counts)
+  claim every number in 0..@documents.size {
+    @is_reported([phrase], number, result.locations, result.counts)
   }
 
   // Both are ranked, with no repeats.
@@ -111,17 +110,17 @@ pub fn Index.search_any_words(self, spellings: [List<Text>]) -> Results {
     @get(at.document) is some(lattice) and lattice.says_any_at(spellings, at.span)
   }
 
-  claim every position in 0..@documents.size {
-    if @documents.value_at(position).says_any(spellings) {
-      any at in result.locations { at.document == @documents.key_at(position) }
+  claim every number in 0..@documents.size {
+    if @documents.value_at(number).says_any(spellings) {
+      any at in result.locations { at.document == @documents.key_at(number) }
     }
   }
 
   // The locations are just the hits that `find_any` gives, and a count is the sum of a document's.
   claim every at in result.locations { @has_hit(spellings, at) }
   claim every count in result.counts { @has_count(spellings, count) }
-  claim every position in 0..@documents.size {
-    @is_reported(spellings, position, result.locations, result.counts)
+  claim every number in 0..@documents.size {
+    @is_reported(spellings, number, result.locations, result.counts)
   }
 
   // Both are ranked, with no repeats.
@@ -135,7 +134,7 @@ pub fn Index.search_any_words(self, spellings: [List<Text>]) -> Results {
 
   var locations = List<Location>(), counts = List<DocumentCount>()
   candidates = @candidates(spellings)
-  for done, position in candidates {
+  for done, number in candidates {
     invariant every at in locations { @has_hit(spellings, at) }
     invariant every count in counts { @has_count(spellings, count) }
     invariant every earlier in candidates[..done] {
@@ -143,14 +142,16 @@ pub fn Index.search_any_words(self, spellings: [List<Text>]) -> Results {
     }
 
     invariant @has_ties_in_order(locations) and @are_oldest_first(counts)
-    invariant every at in locations { done > 0 and @age(at.document) <= candidates[done - 1] }
-    invariant every count in counts { done > 0 and @age(count.document) <= candidates[done - 1] }
+    invariant every at in locations { done > 0 and @number_of(at.document) <= candidates[done - 1] }
+    invariant every count in counts {
+      done > 0 and @number_of(count.document) <= candidates[done - 1]
+    }
 
-    document = @documents.key_at(position)
-    hits = @documents.value_at(position).find_any(spellings)
+    document = @documents.key_at(number)
+    hits = @documents.value_at(number).find_any(spellings)
     if hits.is_empty() { continue }
 
-    prove @age(document) == position
+    prove @number_of(document) == number
     locations.append(hits.map(hit => Location {
       document,
       span: hit.span,
@@ -160,13 +161,11 @@ pub fn Index.search_any_words(self, spellings: [List<Text>]) -> Results {
     counts.push(DocumentCount { document, expected_count: expected_count_of(hits) })
   }
 
-  prove every position in 0..@documents.size {
-    @is_reported(spellings, position, locations, counts)
-  }
+  prove every number in 0..@documents.size { @is_reported(spellings, number, locations, counts) }
 
   results = @ranked(locations, counts)
-  prove every position in 0..@documents.size {
-    @is_reported(spellings, position, results.locations, results.counts)
+  prove every number in 0..@documents.size {
+    @is_reported(spellings, number, results.locations, results.counts)
   }
 
   results
@@ -176,44 +175,45 @@ pub fn Index.search_any_words(self, spellings: [List<Text>]) -> Results {
 
 fn words_of(phrase: Str) -> List<Text> { unicode.words(phrase).map(word => "{word}") }
 
-// Returns the documents that may have one of the spellings, in the order that they were added.
+// Returns the numbers of the documents that may have one of the spellings, in the order that they
+// were added.
 fn Index.candidates(self, spellings: [List<Text>]) -> List<Size> {
   claim rise_to(result, @documents.size)
-  claim every position in 0..@documents.size {
-    if @documents.value_at(position).says_any(spellings) { result.has(position) }
+  claim every number in 0..@documents.size {
+    if @documents.value_at(number).says_any(spellings) { result.has(number) }
   }
 
   // Many spellings may lead to one document, so a list could grow as the spellings times the
   // documents.
-  var positions = Set<Size>()
+  var numbers = Set<Size>()
   for done, phrase in spellings {
-    invariant every position in positions { position < @documents.size }
+    invariant every number in numbers { number < @documents.size }
     invariant every earlier in spellings[..done] {
-      every position in 0..@documents.size {
-        if @documents.value_at(position).says(earlier) { positions.has(position) }
+      every number in 0..@documents.size {
+        if @documents.value_at(number).says(earlier) { numbers.has(number) }
       }
     }
 
-    positions.extend(@with_rarest_word(phrase))
+    numbers.extend(@with_rarest_word(phrase))
   }
 
-  positions.keys().sorted()
+  numbers.keys().sorted()
 }
 
-// Returns the documents that have the phrase's rarest word.
+// Returns the numbers of the documents that have the phrase's rarest word.
 fn Index.with_rarest_word(self, phrase: [Text]) -> [Size] {
   claim rise_to(result, @documents.size)
-  claim every position in 0..@documents.size {
-    if @documents.value_at(position).says(phrase) { result.has(position) }
+  claim every number in 0..@documents.size {
+    if @documents.value_at(number).says(phrase) { result.has(number) }
   }
 
-  prove every position in 0..@documents.size {
-    if @documents.value_at(position).says(phrase) {
+  prove every number in 0..@documents.size {
+    if @documents.value_at(number).says(phrase) {
       phrase.size > 0
-        and every word in phrase { @documents.value_at(position).trellis.vocabulary.has(word) }
+        and every word in phrase { @documents.value_at(number).trellis.vocabulary.has(word) }
     }
   } by {
-    needs_every_word(@documents.value_at(position).trellis, phrase, phrase.size)
+    needs_every_word(@documents.value_at(number).trellis, phrase, phrase.size)
   }
 
   rarest = phrase.min_by(word => @postings.get(word)?.size else 0) else return []

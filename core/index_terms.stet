@@ -28,18 +28,18 @@ spec fn total_count(hits: [Hit]) -> F64 {
 spec fn Index.is_reported(
   self,
   spellings: [List<Text>],
-  position: Int,
+  number: Int,
   locations: [Location],
   counts: [DocumentCount],
 ) -> Bool {
-  0 <= position < @documents.size
-    and if @documents.value_at(position).says_any(spellings) {
-      @documents.value_at(position).find_any(spellings) returns _
-        and (any at in locations { at.document == @documents.key_at(position) })
-        and (any count in counts { count.document == @documents.key_at(position) })
-        and every hit in @documents.value_at(position).find_any(spellings) {
+  0 <= number < @documents.size
+    and if @documents.value_at(number).says_any(spellings) {
+      @documents.value_at(number).find_any(spellings) returns _
+        and (any at in locations { at.document == @documents.key_at(number) })
+        and (any count in counts { count.document == @documents.key_at(number) })
+        and every hit in @documents.value_at(number).find_any(spellings) {
           any at in locations {
-            at.document == @documents.key_at(position)
+            at.document == @documents.key_at(number)
               and at.span == hit.span
               and at.probability == hit.probability
           }
@@ -47,20 +47,20 @@ spec fn Index.is_reported(
     }
 }
 
-// How many documents were added before this one.
-spec fn Index.age(self, name: Text) -> Int { @documents.position(name) else @documents.size }
+spec fn Index.number_of(self, name: Text) -> Int { @documents.position(name) else @documents.size }
 
 spec fn Index.lists_before(self, a: Location, b: Location) -> Bool {
   a.probability > b.probability or (a.probability == b.probability and @wins_tie(a, b))
 }
 
 spec fn Index.wins_tie(self, a: Location, b: Location) -> Bool {
-  @age(a.document) < @age(b.document) or (a.document == b.document and a.span.end < b.span.end)
+  @number_of(a.document) < @number_of(b.document)
+    or (a.document == b.document and a.span.end < b.span.end)
 }
 
 spec fn Index.counts_before(self, a: DocumentCount, b: DocumentCount) -> Bool {
   a.expected_count > b.expected_count
-    or (a.expected_count == b.expected_count and @age(a.document) < @age(b.document))
+    or (a.expected_count == b.expected_count and @number_of(a.document) < @number_of(b.document))
 }
 
 // Before they're ranked, any that tie are already in order, so a stable sort leaves them so.
@@ -76,22 +76,24 @@ spec fn Index.has_ties_in_order(self, locations: [Location]) -> Bool {
 
 spec fn Index.are_oldest_first(self, counts: [DocumentCount]) -> Bool {
   (every count in counts { count.expected_count >= 0.0 }) and every i in 0..counts.size {
-    every j in 0..i { @age(counts[j].document) < @age(counts[i].document) }
+    every j in 0..i {
+      @number_of(counts[j].document) < @number_of(counts[i].document)
+    }
   }
 }
 
-spec fn is_posted(postings: Map<Text, List<Size>>, lattice: Lattice, position: Int) -> Bool {
+spec fn is_posted(postings: Map<Text, List<Size>>, lattice: Lattice, number: Int) -> Bool {
   every word, _ in lattice.trellis.vocabulary {
-    postings.get(word) is some(positions) and any listed in positions { listed == position }
+    postings.get(word) is some(numbers) and any listed in numbers { listed == number }
   }
 }
 
 spec fn are_rising(postings: Map<Text, List<Size>>, limit: Int) -> Bool {
-  every _, positions in postings { rise_to(positions, limit) }
+  every _, numbers in postings { rise_to(numbers, limit) }
 }
 
-spec fn rise_to(positions: [Size], limit: Int) -> Bool {
-  every i in 0..positions.size {
-    positions[i] < limit and every j in 0..i { positions[j] < positions[i] }
+spec fn rise_to(numbers: [Size], limit: Int) -> Bool {
+  every i in 0..numbers.size {
+    numbers[i] < limit and every j in 0..i { numbers[j] < numbers[i] }
   }
 }
