@@ -7,7 +7,7 @@ pub module
 must only panic explicitly
 must terminate
 
-part index, core/index_terms, core/laws
+part index, core/hits, core/index_terms, core/lattice_terms, core/laws, core/laws_proof
 
 import unicode
 import ./core/counting { Counter }
@@ -330,129 +330,6 @@ pub fn Lattice.find_any(self, spellings: [List<Text>]) -> List<Hit> {
   }
 
   likeliest_first(hits)
-}
-
-fn likeliest_first(take hits: List<Hit>) -> List<Hit> {
-  proved require every hit in hits { not hit.probability.is_nan() }
-  proved require every i in 0..hits.size {
-    every j in 0..i { hits[j].span.end < hits[i].span.end }
-  }
-
-  claim is_permutation(result, old hits)
-  claim every hit in old hits {
-    any moved in result { identical(moved, hit) }
-  }
-
-  claim every hit in result {
-    any given in old hits { identical(given, hit) }
-  }
-
-  claim every i in 0..result.size {
-    every j in 0..i { ranks_above(result[j], result[i]) }
-  }
-
-  hits.sort_with((a, b) => a.probability > b.probability)
-  hits
-}
-
-spec fn ranks_above(a: Hit, b: Hit) -> Bool {
-  a.probability > b.probability or (a.probability == b.probability and a.span.end < b.span.end)
-}
-
-fn Lattice.places_of(self, readings: [Reading]) -> List<Place> {
-  proved require every reading in readings { reading.from < reading.to < @trellis.positions.size }
-  proved require are_in_node_order(readings)
-
-  claim @covers_the_best(result, readings)
-  claim every place in result {
-    any reading in readings { place.span == @trellis.span(reading.from, reading.to) }
-  }
-
-  claim every i in 0..result.size {
-    every j in 0..i {
-      result[j].span.end < result[i].span.end and not is_same_place(result[i].span, result[j].span)
-    }
-  }
-
-  claim every reading in readings {
-    any place in result {
-      is_same_place(place.span, @trellis.span(reading.from, reading.to))
-    }
-  }
-
-  claim every place in result {
-    not place.nodes.is_empty() and every node in place.nodes {
-      any reading in readings { reading.to == node }
-    }
-  }
-
-  endings = readings.map(reading => Ending {
-    node: reading.to,
-    span: @trellis.span(reading.from, reading.to),
-    shortfall: reading.shortfall + @trellis.shortfalls[reading.to],
-  })
-
-  prove every ending in endings { ending.shortfall >= 0.0 }
-  prove every i, reading in readings {
-    if reading.shortfall == 0.0 and @trellis.shortfalls[reading.to] == 0.0 {
-      endings[i].shortfall == 0.0
-    }
-  }
-
-  combine(endings)
-}
-
-fn Lattice.hits_at(self, places: [Place], search: Search) -> List<Hit> {
-  proved require every words in search.spellings { words.size > 0 }
-  proved require every node in search.reached { node < @trellis.positions.size }
-  proved require every place in places {
-    not place.nodes.is_empty() and every node in place.nodes { search.reached.has(node) }
-  }
-
-  claim result.size == places.size, every i, hit in result { hit.span == places[i].span }
-  claim every hit in result { 0.0 <= hit.probability <= 1.0 and hit.expected_count >= 0.0 }
-
-  counter = Counter.new(@trellis, @flow, search.spellings, search.reached)
-  places.map(place => Hit {
-    span: place.span,
-    probability: counter.probability(place.nodes),
-    expected_count: counter.expected_count(place.nodes),
-  })
-}
-
-// Whether connected arcs have the phrase's words, with only silences between them.
-pub spec fn Lattice.says(self, phrase: [Text]) -> Bool {
-  any from: u32 {
-    any to: u32 { reads(@trellis, phrase, phrase.size, from, to) }
-  }
-}
-
-// The same, where the first word starts at the span's start and the last ends at its end.
-pub spec fn Lattice.says_at(self, phrase: [Text], span: Span) -> Bool {
-  reads_at(@trellis, phrase, span)
-}
-
-pub spec fn Lattice.says_any(self, spellings: [List<Text>]) -> Bool {
-  any phrase in spellings { @says(phrase) }
-}
-
-pub spec fn Lattice.says_any_at(self, spellings: [List<Text>], span: Span) -> Bool {
-  any phrase in spellings { @says_at(phrase, span) }
-}
-
-// Whether some reading that ends at a node covers the same place as the span.
-spec fn Lattice.says_around(self, phrase: [Text], span: Span, to: u32) -> Bool {
-  any from: u32 {
-    reads(@trellis, phrase, phrase.size, from, to)
-      and @trellis.positions.get(from) is some(start)
-      and @trellis.positions.get(to) is some(end)
-      and start <= end
-      and is_same_place(span, Span { start, end })
-  }
-}
-
-spec fn Lattice.says_any_around(self, spellings: [List<Text>], span: Span, to: u32) -> Bool {
-  any phrase in spellings { @says_around(phrase, span, to) }
 }
 
 fn Lattice.word_on(self, id: Size) -> Word? {

@@ -199,7 +199,7 @@ pub proof fn cut_text_keeps_every_node_and_link(
   }
 }
 
-// The rest has the terms of those rules, and the lemmas that prove them.
+// The rest has the terms that only those rules use. Their lemmas are in laws_proof.stet.
 
 spec fn is_word_of(word: Word, positions: [Int], arcs: [Arc]) -> Bool {
   arcs.get(word.arc) is some(arc)
@@ -221,49 +221,6 @@ spec fn are_words_along(words: [Word], positions: [Int], arcs: [Arc], steps: [In
     and are_words_along(words[..words.size - 1], positions, arcs, earlier)
 }
 
-// The same, in terms of a trellis's links.
-spec fn are_words_on(words: [Word], trellis: Trellis, path: [u32]) -> Bool {
-  decreases path.size
-
-  last = path.last() else return words.size == 0
-  link = trellis.links.get(last) else return false
-  earlier = path[..path.size - 1]
-  if link.word is none { return are_words_on(words, trellis, earlier) }
-  word = words.last() else return false
-  is_word_on(word, trellis, link) and are_words_on(words[..words.size - 1], trellis, earlier)
-}
-
-spec fn is_word_on(word: Word, trellis: Trellis, link: Link) -> Bool {
-  word.arc == link.arc
-    and link.word is some(own)
-    and trellis.vocabulary.position(word.text) == Int(own)
-    and trellis.positions.get(link.from) == word.span.start
-    and trellis.positions.get(link.to) == word.span.end
-}
-
-spec fn Lattice.is_best_transcript(self, words: [Word], path: [u32]) -> Bool {
-  @trellis.is_best_way(path, 0, @trellis.positions.size - 1) and are_words_on(words, @trellis, path)
-}
-
-proof fn words_are_the_arcs(copied: Copied, words: [Word], path: [u32]) {
-  require copied.is_faithful(), are_words_on(words, copied.trellis, path)
-
-  decreases path.size
-
-  claim are_words_along(words, copied.positions, copied.arcs, steps_of(copied.trellis.links, path))
-
-  links = copied.trellis.links
-  last = path.last() else return
-  link = links[last]
-  earlier = path[..path.size - 1]
-  prove steps_of(links, path)[..earlier.size] == steps_of(links, earlier)
-  words_are_the_arcs(
-    copied,
-    if link.word is none { words } else { words[..words.size - 1] },
-    earlier,
-  )
-}
-
 // Whether the words from `first` on begin with the phrase, and it has this span.
 spec fn has_phrase(words: [Word], first: Int, phrase: [Text], span: Span) -> Bool {
   phrase.size > 0
@@ -271,113 +228,4 @@ spec fn has_phrase(words: [Word], first: Int, phrase: [Text], span: Span) -> Boo
     and (every i, text in phrase { words[first + i].text == text })
     and words[first].span.start == span.start
     and words[first + phrase.size - 1].span.end == span.end
-}
-
-// Whether a path with no shortfall says the phrase with this span.
-spec fn Lattice.says_best_at(self, phrase: [Text], span: Span) -> Bool {
-  opaque
-
-  any from: u32 {
-    any to: u32 {
-      is_best_reading(@trellis, phrase, phrase.size, from, to, span.start, span.end)
-    }
-  }
-}
-
-spec fn is_best_reading(
-  trellis: Trellis,
-  phrase: [Text],
-  count: Int,
-  from: u32,
-  to: u32,
-  start: Int,
-  end: Int,
-) -> Bool {
-  reads_best(trellis, phrase, count, from, to)
-    and trellis.shortfalls.get(to) == 0.0
-    and trellis.positions.get(from) == start
-    and trellis.positions.get(to) == end
-}
-
-proof fn best_way_reads(
-  trellis: Trellis,
-  words: [Word],
-  path: [u32],
-  node: u32,
-  first: Int,
-  phrase: [Text],
-  count: Int,
-) {
-  require trellis.is_best_way(path, 0, node), trellis.shortfalls.get(node) == 0.0
-  require are_words_on(words, trellis, path)
-  require 1 <= count <= phrase.size, 0 <= first <= words.size - count
-  require every i in 0..count { words[first + i].text == phrase[i] }
-
-  decreases path.size
-
-  spec start = words[first].span.start
-  spec end = words[first + count - 1].span.end
-
-  claim any from: u32 {
-    any to: u32 {
-      is_best_reading(trellis, phrase, count, from, to, start, end)
-        and (first + count < words.size or is_best_silence(trellis.links, to, node))
-    }
-  }
-
-  last = path.last() else return
-  link = trellis.links[last]
-  earlier = path[..path.size - 1]
-  trellis.best_link_starts_on_best_path(last)
-  if link.word is none {
-    best_way_reads(trellis, words, earlier, link.from, first, phrase, count)
-  } else if first + count < words.size {
-    best_way_reads(trellis, words[..words.size - 1], earlier, link.from, first, phrase, count)
-  } else {
-    prove is_word_on(words[first + count - 1], trellis, link)
-    prove is_best_silence(trellis.links, node, node)
-    if count > 1 {
-      best_way_reads(trellis, words[..words.size - 1], earlier, link.from, first, phrase, count - 1)
-      prove every from: u32 {
-        every to: u32 {
-          if reads_best(trellis, phrase, count - 1, from, to)
-              and is_best_silence(trellis.links, to, link.from)
-              and trellis.positions.get(from) == start {
-            is_best_reading(trellis, phrase, count, from, node, start, end)
-          }
-        }
-      }
-    }
-  }
-}
-
-spec fn Lattice.covers_the_best(self, places: [Place], readings: [Reading]) -> Bool {
-  every reading in readings {
-    reading.from < reading.to < @trellis.positions.size
-      and if reading.shortfall == 0.0 and @trellis.shortfalls[reading.to] == 0.0 {
-        any place in places {
-          covers_from_behind(place.span, @trellis.span(reading.from, reading.to))
-        }
-      }
-  }
-}
-
-spec fn lie_along(words: [Word], trellis: Trellis, path: [u32]) -> Bool {
-  every word in words {
-    any id in path {
-      id < trellis.links.size and is_word_on(word, trellis, trellis.links[id])
-    }
-  }
-}
-
-proof fn words_lie_along(words: [Word], trellis: Trellis, path: [u32]) {
-  require are_words_on(words, trellis, path)
-
-  decreases path.size
-
-  claim lie_along(words, trellis, path)
-
-  last = path.last() else return
-  before = if trellis.links[last].word is none { words } else { words[..words.size - 1] }
-  words_lie_along(before, trellis, path[..path.size - 1])
 }
