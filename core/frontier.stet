@@ -42,6 +42,13 @@ pub fn Frontier.new() -> Frontier {
   Frontier { by_node: SortedMap.new() }
 }
 
+pub fn Frontier.is_empty(self) -> Bool {
+  claim result == every node: u32 { not @has(node) }
+
+  prove if @by_node.entries().first() is some(entry) { @has(entry.key) }
+  @by_node.is_empty()
+}
+
 pub fn Frontier.offer(edit self, reading: Reading) {
   proved require reading.shortfall >= 0.0
 

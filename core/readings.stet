@@ -62,85 +62,34 @@ pub fn follow_any(trellis: Trellis, spellings: [List<Text>]) -> Search? {
     }
   }
 
-  if spellings.size == 1 { return follow(trellis, spellings[0]) }  // There's nothing to merge.
-
   var found = List<List<u32>>(), best = Frontier.new(), reached = Set<u32>()
   for done, phrase in spellings {
     invariant every to: u32 {
-      if best.start_of(to) is some(from) {
-        from < to and reads_any(trellis, spellings, from, to) and reached.has(to)
-      }
+      if best.start_of(to) is some(from) { reads_any(trellis, spellings, from, to) }
     }
 
     invariant every earlier in spellings[..done] { keeps_readings_of(best, trellis, earlier) }
     invariant found.is_empty() == every to: u32 { not best.has(to) }
     invariant every words in found { words.size > 0 }
+    invariant stays_within(best, trellis)
     invariant every node in reached { node < trellis.positions.size }
 
     proof best_is_read(trellis, phrase, phrase.size)
-    search = follow(trellis, phrase) else continue
-    best.offer_all(search.readings)
-    reached.extend(search.reached)
-    found.extend(search.spellings)
+    Trail { words, ends, passed } = follow(trellis, phrase) else continue
+    if found.is_empty() {
+      // Taking these whole is faster than merging them into nothing.
+      best = ends
+      reached = passed
+    } else {
+      best.offer_all(ends.readings())
+      reached.add_all(passed)
+    }
+
+    found.push(words)
   }
 
   if found.is_empty() { return none }
-  in_order = reached.keys().sorted()
-  prove every node in reached { in_order.has(node) }
-  Search { spellings: found, readings: best.readings(), reached: in_order }
-}
-
-// Returns none if the phrase has no reading.
-fn follow(trellis: Trellis, phrase: [Text]) -> Search? {
-  // Each reading that's found is real, and none of the nodes where a real one ends is missed.
-  claim if result is some(search) {
-    search.readings.size > 0 and every reading in search.readings {
-      reads(trellis, phrase, phrase.size, reading.from, reading.to)
-    }
-  }
-
-  claim every from: u32 {
-    every to: u32 {
-      if reads(trellis, phrase, phrase.size, from, to) {
-        result is some(search) and any reading in search.readings { reading.to == to }
-      }
-    }
-  }
-
-  claim if result is some(search) {
-    search.spellings.size == 1
-      and search.spellings[0].size == phrase.size > 0
-      and (every node in search.reached { node < trellis.positions.size })
-      and every reading in search.readings {
-        reading.from < reading.to and search.reached.has(reading.to)
-      }
-  }
-
-  // Where a reading with no shortfall ends, the one that's kept is as good, and no longer.
-  claim if result is some(search) {
-    are_in_node_order(search.readings) and every from: u32 {
-      every to: u32 {
-        if reads_best(trellis, phrase, phrase.size, from, to) {
-          any reading in search.readings { reading.to == to and reading.is_best_from(from) }
-        }
-      }
-    }
-  }
-
-  proof needs_every_word(trellis, phrase, phrase.size)
-  words = try trellis.look_up(phrase)
-  var frontier = begin(trellis, words[0]), reached = Set<u32>()
-  for count in 1..words.size {
-    invariant has_the_readings(frontier, trellis, phrase, count)
-    invariant has_the_best(frontier, trellis, phrase, count)
-    invariant stays_within(frontier, trellis)
-    invariant every node in reached { node < trellis.positions.size }
-
-    frontier = advance(trellis, frontier, words[count], edit reached)
-  }
-
-  readings = frontier.readings()
-  if readings.is_empty() { return none }
+  readings = best.readings()
   for done, reading in readings {
     invariant every node in reached { node < trellis.positions.size }
     invariant every earlier in readings[..done] { reached.has(earlier.to) }
@@ -148,7 +97,46 @@ fn follow(trellis: Trellis, phrase: [Text]) -> Search? {
     reached.add(reading.to)
   }
 
-  Search { spellings: [words], readings, reached: reached.keys().sorted() }
+  in_order = reached.keys().sorted()
+  prove every node in reached { in_order.has(node) }
+  Search { spellings: found, readings, reached: in_order }
+}
+
+// Where one phrase leads.
+data Trail {
+  words: List<u32>,  // The phrase, as positions in the vocabulary.
+  ends: Frontier,    // The best reading of all of it to each node where one ends.
+  passed: Set<u32>,  // The nodes that readings reach before they have its last word.
+}
+
+// Returns none if the phrase has no reading.
+fn follow(trellis: Trellis, phrase: [Text]) -> Trail? {
+  claim (result is not none) == any from: u32 {
+    any to: u32 { reads(trellis, phrase, phrase.size, from, to) }
+  }
+
+  claim if result is some(trail) {
+    trail.words.size == phrase.size > 0
+      and has_the_readings(trail.ends, trellis, phrase, phrase.size)
+      and has_the_best(trail.ends, trellis, phrase, phrase.size)
+      and stays_within(trail.ends, trellis)
+      and every node in trail.passed { node < trellis.positions.size }
+  }
+
+  proof needs_every_word(trellis, phrase, phrase.size)
+  words = try trellis.look_up(phrase)
+  var frontier = begin(trellis, words[0]), passed = Set<u32>()
+  for count in 1..words.size {
+    invariant has_the_readings(frontier, trellis, phrase, count)
+    invariant has_the_best(frontier, trellis, phrase, count)
+    invariant stays_within(frontier, trellis)
+    invariant every node in passed { node < trellis.positions.size }
+
+    frontier = advance(trellis, frontier, words[count], edit passed)
+  }
+
+  if frontier.is_empty() { return none }
+  Trail { words, ends: frontier, passed }
 }
 
 // Starts a reading at each link that has the word.
