@@ -110,12 +110,6 @@ pub fn Index.search_any_words(self, spellings: [List<Text>]) -> Results {
     @get(at.document) is some(lattice) and lattice.says_any_at(spellings, at.span)
   }
 
-  claim every number in 0..@documents.size {
-    if @documents.value_at(number).says_any(spellings) {
-      any at in result.locations { at.document == @documents.key_at(number) }
-    }
-  }
-
   // The locations are just the hits that `find_any` gives, and a count is the sum of a document's.
   claim every at in result.locations { @has_hit(spellings, at) }
   claim every count in result.counts { @has_count(spellings, count) }

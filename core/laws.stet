@@ -93,16 +93,7 @@ pub proof fn best_transcript_is_found(lattice: Lattice, phrase: [Text], first: I
     }
   }
 
-  if lattice.best_transcript() returns words {
-    prove every path: List<u32> {
-      if lattice.is_best_transcript(words, path) and has_phrase(words, first, phrase, span) {
-        lattice.says_best_at(phrase, span)
-      }
-    } by {
-      last_node = u32(lattice.trellis.positions.size - 1)
-      best_way_reads(lattice.trellis, words, path, last_node, first, phrase, phrase.size)
-    }
-  }
+  best_transcript_is_found_among(lattice, [phrase], phrase, first, span)
 }
 
 // So does `find_any`, for each of its spellings, whatever the others are.
