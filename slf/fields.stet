@@ -13,7 +13,7 @@ internal const null_word = "!NULL"
 internal data Field { name: Str, written: [u8], line: Int }
 
 // The fields of one node or link, or of the whole header. `line` is blamed for one that's missing.
-internal type Fields { internal readonly all: List<Field>, line: Int? }
+internal type Fields { all: List<Field>, line: Int? }
 
 internal fn Fields.new() -> Fields { Fields { all: [], line: none } }
 
@@ -37,6 +37,15 @@ internal fn Fields.get(self, name: Str) -> Field? fails SlfProblem {
   }
 
   found
+}
+
+// Unlike `get`, these two don't mind if a field is repeated.
+internal fn Fields.first_named(self, names: [Str]) -> Field? {
+  @all.first_where(field => names.has(field.name))
+}
+
+internal fn Fields.all_named(self, name: Str) -> List<Field> {
+  @all.filter(field => field.name == name)
 }
 
 internal fn Fields.required(self, name: Str) -> Field fails SlfProblem {

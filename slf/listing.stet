@@ -2,30 +2,36 @@
 
 part listing_proof
 
-import ./fields { Field, Fields, blanks }
+import ./fields { Fields, blanks }
 import ./problem { SlfPart, SlfProblem }
 import ./times { keeps_seconds }
 
-internal data Node { position: Int, word: Text? }
+// What a node's line says.
+internal data SlfNode { position: Int, word: Text? }
 
-// Its terms are the fields `a`, `l` and `r`. Its word is its own, and not that of a node.
-internal data Link {
+// What a link's line says. Its terms are the fields `a`, `l` and `r`. Its word is its own, and not
+// that of a node.
+internal data SlfLink {
   from: Int,
   to: Int,
   word: Text?,
   acoustic: F64,
   language: F64,
   pronunciation: F64,
-  scores: Scores,
 }
 
-// Whether a link has any of those terms, or else only scores that aren't read, or none at all.
-internal type Scores = used | unread | absent
+// The fields whose scores are read, and those that hold scores but aren't.
+const terms: [Str] = ["a", "l", "r"]
+const unread_terms: [Str] = ["p", "n", "ngram"]
 
 internal data Numbered<T: Owned> { number: Int, line: Int, item: T }
 
 // Each node and link is at the index that's its number.
-internal data Listing { header: Fields, nodes: List<Numbered<Node>>, links: List<Numbered<Link>> }
+internal data Listing {
+  header: Fields,
+  nodes: List<Numbered<SlfNode>>,
+  links: List<Numbered<SlfLink>>,
+}
 
 data Header { fields: Fields, node_count: Int, link_count: Int }
 
@@ -64,7 +70,8 @@ internal fn Listing.read(text: Str) -> Listing fails SlfProblem {
   check_time_scale(fields)
 
   // The counts may be wrong, so nothing is made room for until its line has been read.
-  var nodes = List<Numbered<Node>>(), links = List<Numbered<Link>>()
+  var nodes = List<Numbered<SlfNode>>(), links = List<Numbered<SlfLink>>()
+  var scores: Scores = :absent
   for index in header_size..lines.size {
     invariant nodes.size + links.size == lines[..index].count(is_in_body)
 
@@ -72,12 +79,18 @@ internal fn Listing.read(text: Str) -> Listing fails SlfProblem {
     match kind_of(lines[index]) {
       :skipped => {}
       :header => fail SlfProblem { line, reason: :late_header }
-      :node => nodes.push(read_node(lines[index], line))
-      :link => links.push(read_link(lines[index], line))
+      :node => nodes.push(read_node(Fields.of_line(lines[index], line), line))
+      :link => {
+        link_fields = Fields.of_line(lines[index], line)
+        links.push(read_link(link_fields, line))
+        scores = scores.after(link_fields)
+      }
     }
   }
 
-  check_scores(links)
+  // If a text's only scores aren't read, its paths would all seem equally likely.
+  if scores is :only_unread(line) { fail SlfProblem { line, reason: :unread_scores } }
+
   Listing {
     header: fields,
     nodes: in_order(nodes, node_count, :node),
@@ -99,53 +112,44 @@ fn read_header(lines: [Str]) -> Header fails SlfProblem {
 }
 
 fn check_time_scale(header: Fields) fails SlfProblem {
-  for field in header.all {
-    if field.name == "tscale" and not keeps_seconds(field.text()) {
-      fail field.problem(:bad_time_scale)
-    }
+  for field in header.all_named("tscale") {
+    if not keeps_seconds(field.text()) { fail field.problem(:bad_time_scale) }
   }
 }
 
-fn read_node(text: Str, line: Int) -> Numbered<Node> fails SlfProblem {
-  fields = Fields.of_line(text, line)
+fn read_node(fields: Fields, line: Int) -> Numbered<SlfNode> fails SlfProblem {
   if fields.get("L") is not none { fail SlfProblem { line, reason: :sublattice } }
-  if fields.all.first_where(is_term) is some(term) { fail term.problem(:score_on_node(term.name)) }
+  if fields.first_named(terms) is some(term) { fail term.problem(:score_on_node(term.name)) }
 
   number = fields.required("I").int()
-  node = Node { position: fields.required("t").milliseconds(), word: fields.word() }
+  node = SlfNode { position: fields.required("t").milliseconds(), word: fields.word() }
   Numbered { number, line, item: node }
 }
 
-fn read_link(text: Str, line: Int) -> Numbered<Link> fails SlfProblem {
-  fields = Fields.of_line(text, line)
+fn read_link(fields: Fields, line: Int) -> Numbered<SlfLink> fails SlfProblem {
   number = fields.required("J").int()
-  link = Link {
+  link = SlfLink {
     from: fields.required("S").int(),
     to: fields.required("E").int(),
     word: fields.word(),
     acoustic: fields.float("a") else 0.0,
     language: fields.float("l") else 0.0,
     pronunciation: fields.float("r") else 0.0,
-    scores: scores_of(fields),
   }
 
   Numbered { number, line, item: link }
 }
 
-fn is_term(field: Field) -> Bool { field.name is "a" | "l" | "r" }
+// What scores the links have had so far. `:only_unread` has the first line with one.
+type Scores = absent | only_unread(Int) | used
 
-fn scores_of(fields: Fields) -> Scores {
-  if fields.all.any(is_term) { return :used }
-  if fields.all.any(field => field.name is "p" | "n" | "ngram") { :unread } else { :absent }
-}
-
-// If a text's only scores aren't read, its paths would all seem equally likely. The links have to
-// be in the order of their lines.
-fn check_scores(links: [Numbered<Link>]) fails SlfProblem {
-  if links.any(link => link.item.scores is :used) { return }
-  if links.first_where(link => link.item.scores is :unread) is some(link) {
-    fail SlfProblem { line: link.line, reason: :unread_scores }
+fn Scores.after(self, link: Fields) -> Scores {
+  if self is :used or link.first_named(terms) is not none { return :used }
+  if self is :absent and link.first_named(unread_terms) is some(unread) {
+    return :only_unread(unread.line)
   }
+
+  self
 }
 
 // Sorts the entries, and checks that each number below `count` is there exactly once.

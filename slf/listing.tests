@@ -16,19 +16,11 @@ fn refusal(before: Str, after: Str) -> Text {
 test "nodes and links come in any order, and keep their lines" {
   listing = Listing.read(small)
   expect listing.nodes == [
-    Numbered { number: 0, line: 5, item: Node { position: 0, word: none } },
-    Numbered { number: 1, line: 3, item: Node { position: 500, word: "yes" } },
+    Numbered { number: 0, line: 5, item: SlfNode { position: 0, word: none } },
+    Numbered { number: 1, line: 3, item: SlfNode { position: 500, word: "yes" } },
   ]
 
-  link = Link {
-    from: 0,
-    to: 1,
-    word: none,
-    acoustic: -1.0,
-    language: 0.0,
-    pronunciation: -3.0,
-    scores: :used,
-  }
+  link = SlfLink { from: 0, to: 1, word: none, acoustic: -1.0, language: 0.0, pronunciation: -3.0 }
 
   expect listing.links == [Numbered { number: 0, line: 4, item: link }]
 }

@@ -61,9 +61,9 @@ pub SlfReason is Shown {
       :bad_base => "the base has to be more than 1"
       :bad_divisor => "the divisor, which by default is lmscale, has to be more than 0"
       :several_starts(first, second) =>
-        "node {first} or {second} could be the start, " + "so the header has to name it"
+        "node {first} or {second} could be the start, so the header has to name it"
       :several_ends(first, second) =>
-        "node {first} or {second} could be the end, " + "so the header has to name it"
+        "node {first} or {second} could be the end, so the header has to name it"
       :word_on_start => "the start node has a word that isn't a silence, which would be lost"
       :lattice(problem) => "{problem}"
     }

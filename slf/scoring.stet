@@ -1,7 +1,7 @@
 // Combines a link's scores into one log weight.
 
 import ./fields { Fields }
-import ./listing { Link }
+import ./listing { SlfLink }
 import ./options { SlfOptions }
 import ./problem { SlfProblem }
 
@@ -51,7 +51,7 @@ fn log_of_base(header: Fields) -> F64 fails SlfProblem {
 }
 
 // Returns none if it overflows, since minus infinity would pass for a weight of zero.
-internal fn Scoring.log_weight(self, link: Link, has_word: Bool) -> F64? {
+internal fn Scoring.log_weight(self, link: SlfLink, has_word: Bool) -> F64? {
   terms = @acscale * link.acoustic + @lmscale * link.language + @prscale * link.pronunciation
   score = if has_word { terms + @wdpenalty } else { terms }
   log_weight = score / @divisor * @log_of_base

@@ -1,13 +1,12 @@
 // Each term has its own decimal place, so that the digits of a score are the scales.
 fn weigh(line: Str, options: SlfOptions = SlfOptions {}, has_word: Bool = true) -> F64? {
-  link = Link {
+  link = SlfLink {
     from: 0,
     to: 1,
     word: none,
     acoustic: 1000.0,
     language: 100.0,
     pronunciation: 10.0,
-    scores: :used,
   }
 
   Scoring.new(Fields.of_line(line, 2), options).log_weight(link, has_word)
