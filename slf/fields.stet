@@ -17,14 +17,10 @@ internal type Fields { all: List<Field>, line: Int? }
 
 internal fn Fields.new() -> Fields { Fields { all: [], line: none } }
 
-internal fn Fields.of_line(text: Str, line: Int) -> Fields fails SlfProblem {
-  Fields { all: split(text, line), line }
-}
+internal fn Fields.append(edit self, take more: Fields) {
+  from more
 
-internal fn Fields.add_line(edit self, text: Str, line: Int) fails SlfProblem {
-  from text
-
-  @all.append(split(text, line))
+  @all.append(more.all)
 }
 
 // Each call looks at every field, so a line with many unknown ones takes no more than its length.
@@ -39,7 +35,9 @@ internal fn Fields.get(self, name: Str) -> Field? fails SlfProblem {
   found
 }
 
-// Unlike `get`, these two don't mind if a field is repeated.
+// Unlike `get`, these three don't mind if a field is repeated.
+internal fn Fields.has(self, name: Str) -> Bool { @all.any(field => field.name == name) }
+
 internal fn Fields.first_named(self, names: [Str]) -> Field? {
   @all.first_where(field => names.has(field.name))
 }
@@ -56,25 +54,26 @@ internal fn Fields.float(self, name: Str) -> F64? fails SlfProblem { (try @get(n
 
 internal fn Fields.word(self) -> Text? fails SlfProblem { (try @get("W")).text() }
 
-fn split(text: Str, line: Int) -> List<Field> fails SlfProblem {
-  var fields = List<Field>(), rest = text.bytes.trim_start_chars(blanks)
+// Cuts a line up, as far as it can. If a field is badly written, it also returns why. That field is
+// then the last, with no value, or is left out if it has no name.
+internal fn split(text: Str, line: Int) -> (Fields, SlfReason?) {
+  var fields = Fields { all: [], line }, rest = text.bytes.trim_start_chars(blanks)
   while not rest.is_empty() {
     decreases rest.size
 
     size = rest.find_in_or_end(name_ends)
-    if size == 0 or rest.get(size) != '=' { fail SlfProblem { line, reason: :not_a_field } }
+    if size == 0 or rest.get(size) != '=' { return (fields, :not_a_field) }
     name = short_name(rest[..size].utf8() else panic("text that's cut at ASCII is still UTF-8"))
-    if name == "SUBLAT" { fail SlfProblem { line, reason: :sublattice } }
-
-    (written, after) = cut_value(rest[size + 1..], name) catch reason {
-      fail SlfProblem { line, reason }
+    (written, after) = cut_value(rest[size + 1..], name) catch flaw {
+      fields.all.push(Field { name, written: [], line })
+      return (fields, flaw)
     }
 
-    fields.push(Field { name, written, line })
+    fields.all.push(Field { name, written, line })
     rest = after.trim_start_chars(blanks)
   }
 
-  fields
+  (fields, none)
 }
 
 fn short_name(name: Str) -> Str {

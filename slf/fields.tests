@@ -1,4 +1,11 @@
-fn value_of(line: Str, name: Str) -> Text { Fields.of_line(line, 7).required(name).text() }
+// The fields of line 7, which has to be written properly.
+fn fields_on(line: Str) -> Fields {
+  (fields, flaw) = split(line, 7)
+  if flaw is some(reason) { fail SlfProblem { line: 7, reason } }
+  fields
+}
+
+fn value_of(line: Str, name: Str) -> Text { fields_on(line).required(name).text() }
 
 fn refusal(line: Str) -> SlfReason? {
   _ = value_of(line, "W") catch problem {
@@ -48,7 +55,17 @@ test refusal {
   `W=caf\351`      => :bad_escape("W")
   `W=a\ b\ c=d`    => :ambiguous_escape("W")
   `x=\ W=a`        => :ambiguous_escape("x")
-  "W=a SUBLAT=b"   => :sublattice
+}
+
+test "a line is cut up as far as its first badly written field, whatever the fields mean" {
+  (line, names, flaw): (Str, Str, SlfReason?) = each(
+    ("W=a SUBLAT=b", "W SUBLAT", none),
+    (`W=a x="b y=c`, "W x", :bad_quotes("x")),
+    ("W=a x y=c", "W", :not_a_field),
+  )
+
+  (fields, found) = split(line, 7)
+  expect fields.all.map(field => field.name).join(" ") == names and found == flaw
 }
 
 test "an unknown field is ignored, even if it's repeated or isn't UTF-8" {
@@ -57,7 +74,7 @@ test "an unknown field is ignored, even if it's repeated or isn't UTF-8" {
 
 // Each field's name and value, or none if the line is refused.
 fn reading_of(line: Str) -> List<(Text, Text)>? {
-  fields = Fields.of_line(line, 7) catch _ { return none }
+  fields = fields_on(line) catch _ { return none }
   fields.all.map(field => ("{field.name}", field.text()))
 }
 
@@ -76,22 +93,19 @@ test "a line is read only if it has the same fields whether or not its backslash
 }
 
 test "a number may be quoted or escaped, and has to be finite" {
-  fields = Fields.of_line(`a="-1.5e2" l=\0552 S=3`, 7)
+  fields = fields_on(`a="-1.5e2" l=\0552 S=3`)
   expect fields.float("a") == -150.0 and fields.float("l") == -2.0 and fields.float("r") is none
   expect fields.required("S").int() == 3
   expect fields.required("a").int() fails SlfProblem { line: 7, reason: :bad_number("a") }
 
   bad = each("", "-2oo", "inf", "-inf", "nan", "1e999", "0x10", "1,5")
-  expect Fields.of_line("a={bad}", 7).float("a") fails SlfProblem {
-    line: 7,
-    reason: :bad_number("a"),
-  }
+  expect fields_on("a={bad}").float("a") fails SlfProblem { line: 7, reason: :bad_number("a") }
 }
 
 test "the fields of several lines each keep their own line" {
   var fields = Fields.new()
-  fields.add_line("N=1", 1)
-  fields.add_line("NODES=1", 3)
+  fields.append(split("N=1", 1).0)
+  fields.append(split("NODES=1", 3).0)
   expect fields.get("N") fails SlfProblem { line: 3, reason: :repeated_field("N") }
   expect fields.required("L") fails SlfProblem { line: none, reason: :missing_field("L") }
 }

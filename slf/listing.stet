@@ -2,7 +2,7 @@
 
 part listing_proof
 
-import ./fields { Fields, blanks }
+import ./fields { Fields, blanks, split }
 import ./problem { SlfPart, SlfProblem }
 import ./times { keeps_seconds }
 
@@ -79,9 +79,9 @@ internal fn Listing.read(text: Str) -> Listing fails SlfProblem {
     match kind_of(lines[index]) {
       :skipped => {}
       :header => fail SlfProblem { line, reason: :late_header }
-      :node => nodes.push(read_node(Fields.of_line(lines[index], line), line))
+      :node => nodes.push(read_node(fields_of(lines[index], line, :node), line))
       :link => {
-        link_fields = Fields.of_line(lines[index], line)
+        link_fields = fields_of(lines[index], line, :link)
         links.push(read_link(link_fields, line))
         scores = scores.after(link_fields)
       }
@@ -98,10 +98,20 @@ internal fn Listing.read(text: Str) -> Listing fails SlfProblem {
   }
 }
 
+// Refuses a line that's badly written, or has either sign of a sublattice. `SUBLAT` begins one, and
+// is reported even if the line goes wrong after that name. A node's `L` stands for one.
+fn fields_of(text: Str, line: Int, kind: Kind) -> Fields fails SlfProblem {
+  (fields, flaw) = split(text, line)
+  if fields.has("SUBLAT") { fail SlfProblem { line, reason: :sublattice } }
+  if flaw is some(reason) { fail SlfProblem { line, reason } }
+  if kind is :node and fields.get("L") is not none { fail SlfProblem { line, reason: :sublattice } }
+  fields
+}
+
 fn read_header(lines: [Str]) -> Header fails SlfProblem {
   var fields = Fields.new()
   for index, text in lines {
-    if kind_of(text) is :header { fields.add_line(text, index + 1) }
+    if kind_of(text) is :header { fields.append(fields_of(text, index + 1, :header)) }
   }
 
   Header {
@@ -118,7 +128,6 @@ fn check_time_scale(header: Fields) fails SlfProblem {
 }
 
 fn read_node(fields: Fields, line: Int) -> Numbered<SlfNode> fails SlfProblem {
-  if fields.get("L") is not none { fail SlfProblem { line, reason: :sublattice } }
   if fields.first_named(terms) is some(term) { fail term.problem(:score_on_node(term.name)) }
 
   number = fields.required("I").int()

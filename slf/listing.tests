@@ -42,7 +42,8 @@ test refusal {
   "N=2", "N=2 SUBLAT=\"inner"            => "line 1: sublattices aren't supported"
   "r=-3", "SUBLAT=a SUBLAT=b c"          => "line 4: sublattices aren't supported"
   "r=-3", "c SUBLAT=a"                   => "line 4: a field isn't written as name=value"
-  "W=yes", "SUBLAT=inner"                => "line 3: sublattices aren't supported"
+  "W=yes", "W=\"yes"                     => "line 3: the quotes in W don't close where its value ends"
+  "W=yes", "W=a SUBLAT=b"                => "line 3: sublattices aren't supported"
   "W=yes", "L=inner c"                   => "line 3: a field isn't written as name=value"
   "W=yes", "L=a L=b"                     => "line 3: L is given twice"
   "W=yes", "r=1 a=1 a=1"                 => "line 3: a node has the score r, which would be lost"

@@ -1,3 +1,5 @@
+import ./fields { split }
+
 // Each term has its own decimal place, so that the digits of a score are the scales.
 fn weigh(line: Str, options: SlfOptions = SlfOptions {}, has_word: Bool = true) -> F64? {
   link = SlfLink {
@@ -9,7 +11,9 @@ fn weigh(line: Str, options: SlfOptions = SlfOptions {}, has_word: Bool = true) 
     pronunciation: 10.0,
   }
 
-  Scoring.new(Fields.of_line(line, 2), options).log_weight(link, has_word)
+  (fields, flaw) = split(line, 2)
+  expect flaw is none
+  Scoring.new(fields, options).log_weight(link, has_word)
 }
 
 const header = "acscale=3 lmscale=2 prscale=5 wdpenalty=4"
