@@ -99,9 +99,8 @@ pub fn Lattice.new(positions: [Int], arcs: [Arc], start: Int, end: Int) -> Latti
     }
   }
 
-  trellis = Trellis.new(positions, arcs, start, end)
-  if find_huge_weight(trellis, arcs) is some(arc) { fail :huge_weight(arc) }
-
+  lattice = Lattice.build(positions, arcs, start, end, owners: [])
+  spec trellis = lattice.trellis
   prove every nodes: List<u32> {
     every phrase: List<Text> {
       every span: Span {
@@ -114,7 +113,7 @@ pub fn Lattice.new(positions: [Int], arcs: [Arc], start: Int, end: Int) -> Latti
     says_the_same(Copied { positions, arcs, start, end, trellis, nodes }, phrase, span)
   }
 
-  Lattice { flow: Flow.new(trellis), trellis }
+  lattice
 }
 
 // Reads text in HTK's Standard Lattice Format. Positions are in milliseconds, and each arc has its
@@ -122,14 +121,13 @@ pub fn Lattice.new(positions: [Int], arcs: [Arc], start: Int, end: Int) -> Latti
 pub fn Lattice.from_slf(text: Str, options: SlfOptions = SlfOptions {}) -> Lattice
     fails SlfProblem {
   contents = Contents.read(text, options)
-  var lattice = Lattice.new(
-    contents.positions, contents.arcs, contents.start, contents.end,
+
+  // Many links may take one long word from a node, so their arcs share it.
+  Lattice.build(
+    contents.positions, contents.arcs, contents.start, contents.end, contents.owners,
   ) catch problem {
     fail contents.locate(problem)
   }
-
-  lattice.trellis.share_words(contents.texts, contents.choices)
-  lattice
 }
 
 // Writes it in HTK's Standard Lattice Format, taking positions as milliseconds. Nodes and arcs get
@@ -330,6 +328,42 @@ pub fn Lattice.find_any(self, spellings: [List<Text>]) -> List<Hit> {
   }
 
   likeliest_first(hits)
+}
+
+// The rest has the helpers of those calls.
+
+// Like `Lattice.new`, but arcs can share their words, as `Trellis.new` describes.
+fn Lattice.build(positions: [Int], arcs: [Arc], start: Int, end: Int, owners: [Size]) -> Lattice
+    fails Problem {
+  proved require every owner in owners { owner < arcs.size }
+
+  // Sharing makes no difference to which lattices are refused.
+  claim if input.has_cycle(arcs) { fails }
+  claim if succeeds { is_valid(positions, arcs, start, end) }
+  claim if succeeds { is_within_limits(arcs, start, end) }
+  claim if is_valid(positions, arcs, start, end)
+      and has_moderate_weights(arcs)
+      and is_within_limits(arcs, start, end) {
+    succeeds
+  }
+
+  claim if fails :huge_weight(arc) {
+    is_valid(positions, arcs, start, end)
+      and not is_within_limits(arcs, start, end)
+      and is_to_blame(arcs, arc, start, end)
+  }
+
+  claim if succeeds {
+    result.trellis.is_weighed_by(arcs)
+      and result.trellis.has_words_of(arcs, owners)
+      and any nodes: List<u32> {
+        result.trellis.has_shape_of(nodes, positions, arcs, start, end)
+      }
+  }
+
+  trellis = Trellis.new(positions, arcs, start, end, owners)
+  if find_huge_weight(trellis, arcs) is some(arc) { fail :huge_weight(arc) }
+  Lattice { flow: Flow.new(trellis), trellis }
 }
 
 fn Lattice.word_on(self, id: Size) -> Word? {

@@ -26,7 +26,7 @@ pub spec fn steps_of(links: [Link], path: [u32]) -> [Int] {
 }
 
 pub proof fn best_path_is_heaviest(copied: Copied, path: [u32]) {
-  require copied.is_faithful(), copied.trellis.is_weighed_by(copied.arcs)
+  require copied.has_same_shape(), copied.trellis.is_weighed_by(copied.arcs)
   require copied.trellis.is_best_way(path, 0, copied.nodes.size - 1)
 
   claim is_heaviest(copied.arcs, steps_of(copied.trellis.links, path), copied.start, copied.end)
@@ -47,7 +47,7 @@ pub proof fn best_path_is_heaviest(copied: Copied, path: [u32]) {
 }
 
 proof fn no_walk_is_heavier(copied: Copied, best: [F64], steps: [Int], to: Int) {
-  require copied.is_faithful(), are_best_weights(best, copied.trellis.links, copied.arcs)
+  require copied.has_same_shape(), are_best_weights(best, copied.trellis.links, copied.arcs)
   require 0 <= to < copied.nodes.size, is_walk(copied.arcs, steps, copied.start, copied.nodes[to])
 
   decreases steps.size

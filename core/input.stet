@@ -59,18 +59,22 @@ pub fn check_node(node: Int, node_count: Size) fails Problem {
 pub fn check_arcs(arcs: [Arc], node_count: Size) fails Problem {
   claim succeeds == every arc in arcs { is_well_formed(arc, node_count) }
 
-  for index, arc in arcs {
-    check_node(arc.from, node_count)
-    check_node(arc.to, node_count)
-    if arc.word == "" { fail :empty_word(index) }
+  for index, arc in arcs { check_arc(arc, index, node_count) }
+}
 
-    is_usable = match arc.weight {
-      :linear(weight) => weight >= 0.0 and weight.is_finite()
-      :log(logarithm) => logarithm < F64.infinity()
-    }
+pub fn check_arc(arc: Arc, index: Int, node_count: Size) fails Problem {
+  claim succeeds == is_well_formed(arc, node_count)
 
-    if not is_usable { fail :bad_weight(index) }
+  check_node(arc.from, node_count)
+  check_node(arc.to, node_count)
+  if arc.word == "" { fail :empty_word(index) }
+
+  is_usable = match arc.weight {
+    :linear(weight) => weight >= 0.0 and weight.is_finite()
+    :log(logarithm) => logarithm < F64.infinity()
   }
+
+  if not is_usable { fail :bad_weight(index) }
 }
 
 // Its nodes exist, its word isn't empty, and its weight isn't negative, infinite or NaN.

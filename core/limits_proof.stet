@@ -3,7 +3,7 @@
 part of limits
 
 spec fn is_copy_of(copied: Copied, trellis: Trellis, arcs: [Arc]) -> Bool {
-  copied.is_faithful() and identical(copied.trellis, trellis) and identical(copied.arcs, arcs)
+  copied.has_same_shape() and identical(copied.trellis, trellis) and identical(copied.arcs, arcs)
 }
 
 // Whether an arc was found just if a limit is passed, and it's one to blame.
@@ -58,7 +58,7 @@ proof fn high_path_settles_it(copied: Copied, path: Walk, index: Int) {
 }
 
 proof fn neither_is_past(copied: Copied, best: Walk, gains: [F64]) {
-  require copied.is_faithful(), copied.trellis.is_weighed_by(copied.arcs)
+  require copied.has_same_shape(), copied.trellis.is_weighed_by(copied.arcs)
   require is_walk(copied.arcs, best.steps, copied.start, copied.end)
   require not is_too_low(copied.arcs, best.steps)
   require are_best_gains(gains, copied.nodes.size, copied.trellis.links, copied.arcs)
@@ -76,7 +76,7 @@ proof fn neither_is_past(copied: Copied, best: Walk, gains: [F64]) {
 }
 
 proof fn no_walk_gains_more(copied: Copied, gains: [F64], steps: [Int], to: Int) {
-  require copied.is_faithful(), copied.trellis.is_weighed_by(copied.arcs)
+  require copied.has_same_shape(), copied.trellis.is_weighed_by(copied.arcs)
   require are_best_gains(gains, copied.nodes.size, copied.trellis.links, copied.arcs)
   require 0 <= to < copied.nodes.size, is_walk(copied.arcs, steps, copied.start, copied.nodes[to])
 

@@ -72,6 +72,10 @@ pub spec fn Copied.is_faithful(self) -> Bool {
   @trellis.is_made_from(@nodes, @positions, @arcs, @start, @end)
 }
 
+pub spec fn Copied.has_same_shape(self) -> Bool {
+  @trellis.has_shape_of(@nodes, @positions, @arcs, @start, @end)
+}
+
 // A trellis has a reading with a span just if a path of the caller's says the phrase there.
 pub proof fn says_the_same(copied: Copied, phrase: [Text], span: Span) {
   require copied.is_faithful()
@@ -249,7 +253,7 @@ proof fn walk_is_read(
 
 // A walk between two of a trellis's nodes is part of a path, so its arcs have links.
 pub proof fn last_step_has_link(copied: Copied, steps: [Int], from: Int, to: Int) {
-  require copied.is_faithful(), 0 <= from < copied.nodes.size, 0 <= to < copied.nodes.size
+  require copied.has_same_shape(), 0 <= from < copied.nodes.size, 0 <= to < copied.nodes.size
   require steps.size > 0, is_walk(copied.arcs, steps, copied.nodes[from], copied.nodes[to])
 
   claim any link in copied.trellis.links { link.arc == steps[steps.size - 1] }

@@ -49,20 +49,33 @@ pub type Trellis {
   claim lists_links_by_start(@outgoing, @links)
   claim lists_links_by_word(@vocabulary, @links)
 
-pub fn Trellis.new(positions: [Int], arcs: [Arc], start: Int, end: Int) -> Trellis fails Problem {
+// Arcs can share a word, so that a long one needn't be copied for each. Arc n then has the word of
+// arc `owners[n]`. If `owners` is empty, each has its own.
+pub fn Trellis.new(
+  positions: [Int],
+  arcs: [Arc],
+  start: Int,
+  end: Int,
+  owners: [Size] = [],
+) -> Trellis fails Problem {
+  proved require every owner in owners { owner < arcs.size }
+
   claim if has_cycle(arcs) { fails }
   claim if succeeds { is_valid(positions, arcs, start, end) }
   claim if is_valid(positions, arcs, start, end) and has_moderate_weights(arcs) { succeeds }
   claim never fails :huge_weight(_)
-  claim if succeeds { result.is_weighed_by(arcs) }
   claim if succeeds {
-    any nodes: List<u32> { result.is_made_from(nodes, positions, arcs, start, end) }
+    result.is_weighed_by(arcs) and result.has_words_of(arcs, owners)
+  }
+
+  claim if succeeds {
+    any nodes: List<u32> { result.has_shape_of(nodes, positions, arcs, start, end) }
   }
 
   order = reading_order(positions, arcs, start, end)
   var links = links_between(order, positions, arcs, start, end)
   set_shortfalls(edit links, arcs, order.size)
-  vocabulary = set_words(edit links, arcs)
+  vocabulary = set_words(edit links, arcs, owners)
 
   // Setting the shortfalls and the words left each link's ends alone.
   prove join_the_nodes(links, order.size)
@@ -89,11 +102,27 @@ pub spec fn Trellis.is_made_from(
   start: Int,
   end: Int,
 ) -> Bool {
+  @has_shape_of(nodes, positions, arcs, start, end)
+    and every link in @links { has_text(link, @vocabulary, arcs[link.arc].word) }
+}
+
+// The same, whatever its words are.
+pub spec fn Trellis.has_shape_of(
+  self,
+  nodes: [u32],
+  positions: [Int],
+  arcs: [Arc],
+  start: Int,
+  end: Int,
+) -> Bool {
   is_reading_order(nodes, positions, arcs, start, end)
     and @positions.size == nodes.size
     and (every number, node in nodes { @positions[number] == positions[node] })
     and are_path_arcs(@links, nodes, arcs, start, end)
-    and every link in @links { has_text(link, @vocabulary, arcs[link.arc].word) }
+}
+
+pub spec fn Trellis.has_words_of(self, arcs: [Arc], owners: [Size]) -> Bool {
+  every link in @links { has_owners_text(link, @vocabulary, arcs, owners) }
 }
 
 // Whether its shortfalls come from these arcs' weights.
@@ -268,63 +297,39 @@ fn node_shortfalls(links: [Link], node_count: Size) -> List<F64> {
   shortfalls
 }
 
-fn set_words(edit links: [Link], arcs: [Arc]) -> Map<Text, List<u32>> {
+// Each owner's word is looked up only once, however many links share it.
+fn set_words(edit links: [Link], arcs: [Arc], owners: [Size]) -> Map<Text, List<u32>> {
   proved require links.size <= 1 << 30, every link in links { link.arc < arcs.size }
+  proved require every owner in owners { owner < arcs.size }
 
   claim result.size <= links.size
   claim lists_links_by_word(result, links)
   claim have_same_ends(links, old links)
   claim every id, link in links { identical(link.shortfall, (old links)[id].shortfall) }
-  claim every link in links { has_text(link, result, arcs[link.arc].word) }
+  claim every link in links { has_owners_text(link, result, arcs, owners) }
 
-  var vocabulary = Map<Text, List<u32>>()
+  var vocabulary = Map<Text, List<u32>>(), known = List<u32?>.filled(arcs.size, none)
   for id in 0..links.size {
     invariant lists_links_by_word(vocabulary, links[..id])
+    invariant every link in links[..id] { has_owners_text(link, vocabulary, arcs, owners) }
+    invariant every arc, entry in known {
+      if entry is some(word) {
+        word < vocabulary.size and arcs[arc].word == vocabulary.key_at(word)
+      }
+    }
 
-    if arcs[links[id].arc].word is some(text) {
-      word = vocabulary.position_or_insert(text, [])
+    owner = owners.get(links[id].arc) else links[id].arc
+    if arcs[owner].word is some(text) {
+      word = known[owner] else u32(vocabulary.position_or_insert(text, []))
+      known[owner] = word
       vocabulary.value_at(word).push(u32(id))
-      links[id].word = u32(word)
+      links[id].word = word
     } else {
       links[id].word = none
     }
   }
 
   vocabulary
-}
-
-// Gives each link the word `texts[choices[link.arc]]`, or a silence if that choice is none. Each
-// text is looked at only once, however many links share it.
-pub fn Trellis.share_words(edit self, texts: [Text], choices: [Size?]) {
-  proved require every link in @links { link.arc < choices.size }
-  proved require every choice in choices {
-    if choice is some(index) { index < texts.size }
-  }
-
-  claim @positions == old @positions, have_same_ends(@links, old @links)
-  claim every id, link in @links { identical(link.shortfall, (old @links)[id].shortfall) }
-  claim every link in @links { has_choice(link, @vocabulary, texts, choices[link.arc]) }
-
-  var known = List<u32?>.filled(texts.size, none)
-  @vocabulary = Map()
-  for id in 0..@links.size {
-    invariant lists_links_by_word(@vocabulary, @links[..id])
-    invariant every link in @links[..id] { has_choice(link, @vocabulary, texts, choices[link.arc]) }
-    invariant every index, entry in known {
-      if entry is some(word) {
-        word < @vocabulary.size and @vocabulary.key_at(word) == texts[index]
-      }
-    }
-
-    if choices[@links[id].arc] is some(index) {
-      word = known[index] else u32(@vocabulary.position_or_insert(texts[index], []))
-      known[index] = word
-      @vocabulary.value_at(word).push(u32(id))
-      @links[id].word = word
-    } else {
-      @links[id].word = none
-    }
-  }
 }
 
 fn group_by_start(links: [Link], node_count: Size) -> graph.Network {

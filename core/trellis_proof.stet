@@ -32,14 +32,14 @@ spec fn has_text(link: Link, vocabulary: Map<Text, List<u32>>, text: Text?) -> B
   }
 }
 
-spec fn has_choice(
+spec fn has_owners_text(
   link: Link,
   vocabulary: Map<Text, List<u32>>,
-  texts: [Text],
-  choice: Size?,
+  arcs: [Arc],
+  owners: [Size],
 ) -> Bool {
-  index = choice else return link.word is none
-  index < texts.size and has_text(link, vocabulary, texts[index])
+  owner = if link.arc < owners.size { owners[link.arc] } else { Int(link.arc) }
+  owner < arcs.size and has_text(link, vocabulary, arcs[owner].word)
 }
 
 // The links are in order of where they end, and no node is a dead end in either direction.

@@ -38,8 +38,8 @@ internal fn Fields.get(self, name: Str) -> Field? fails SlfProblem {
 // Unlike `get`, these three don't mind if a field is repeated.
 internal fn Fields.has(self, name: Str) -> Bool { @all.any(field => field.name == name) }
 
-internal fn Fields.first_named(self, names: [Str]) -> Field? {
-  @all.first_where(field => names.has(field.name))
+internal fn Fields.first_named(self, is_wanted: fn(Str) -> Bool) -> Field? {
+  @all.first_where(field => is_wanted(field.name))
 }
 
 internal fn Fields.all_named(self, name: Str) -> List<Field> {
@@ -141,6 +141,7 @@ internal fn Field.text(self) -> Text fails SlfProblem {
 }
 
 internal fn Field.int(self) -> Int fails SlfProblem {
+  if @written.to_int() is some(plain) { return plain }  // It has no escapes to decode.
   @text().to_int() else fail @problem(:bad_number(@name))
 }
 

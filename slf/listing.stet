@@ -20,10 +20,6 @@ internal data SlfLink {
   pronunciation: F64,
 }
 
-// The fields whose scores are read, and those that hold scores but aren't.
-const terms: [Str] = ["a", "l", "r"]
-const unread_terms: [Str] = ["p", "n", "ngram"]
-
 internal data Numbered<T: Owned> { number: Int, line: Int, item: T }
 
 // Each node and link is at the index that's its number.
@@ -128,7 +124,7 @@ fn check_time_scale(header: Fields) fails SlfProblem {
 }
 
 fn read_node(fields: Fields, line: Int) -> Numbered<SlfNode> fails SlfProblem {
-  if fields.first_named(terms) is some(term) { fail term.problem(:score_on_node(term.name)) }
+  if fields.first_named(is_term) is some(term) { fail term.problem(:score_on_node(term.name)) }
 
   number = fields.required("I").int()
   node = SlfNode { position: fields.required("t").milliseconds(), word: fields.word() }
@@ -149,12 +145,16 @@ fn read_link(fields: Fields, line: Int) -> Numbered<SlfLink> fails SlfProblem {
   Numbered { number, line, item: link }
 }
 
+fn is_term(name: Str) -> Bool { name is "a" | "l" | "r" }
+
+fn is_unread_score(name: Str) -> Bool { name is "p" | "n" | "ngram" }
+
 // What scores the links have had so far. `:only_unread` has the first line with one.
 type Scores = absent | only_unread(Int) | used
 
 fn Scores.after(self, link: Fields) -> Scores {
-  if self is :used or link.first_named(terms) is not none { return :used }
-  if self is :absent and link.first_named(unread_terms) is some(unread) {
+  if self is :used or link.first_named(is_term) is not none { return :used }
+  if self is :absent and link.first_named(is_unread_score) is some(unread) {
     return :only_unread(unread.line)
   }
 

@@ -1,30 +1,27 @@
 // Turns SLF text into what a lattice is made from.
 
-import ../core/input { Arc, Problem }
+import ../core/input { Arc, Problem, check_arc }
 import ./fields { null_word }
 import ./listing { Listing, Numbered, has_body, is_complete }
 import ./options { SlfOptions }
 import ./problem { SlfProblem }
 import ./scoring { Scoring }
 
-// Its arcs have no words, since a copy of a node's word for each link that takes it could be far
-// larger than the text. Arc n's word is `texts[choices[n]]`, and a silence has no choice.
+// Arc n has the word of arc `owners[n]`. Of the links that take their word from one node, only the
+// first has it in its own arc, since a copy for each could be far larger than the text.
 pub type Contents {
   pub readonly positions: List<Int>,
   pub readonly arcs: List<Arc>,
   pub readonly start: Int,
   pub readonly end: Int,
-  pub readonly texts: List<Text>,
-  pub readonly choices: List<Size?>,
+  pub readonly owners: List<Size>,
   lines: List<Int>,  // Where each arc's link is in the text.
 }
-  claim @choices.size == @arcs.size
-  claim every choice in @choices {
-    if choice is some(index) { index < @texts.size and @texts[index] != "" }
-  }
+  claim @owners.size == @arcs.size
+  claim every owner in @owners { owner < @arcs.size }
 
 // What a `W` field means. A marker is a silence, but it pays the word penalty.
-type Label = null | marker | word(Size)
+type Label = null | marker | word(Str)
 
 pub fn Contents.read(text: Str, options: SlfOptions) -> Contents fails SlfProblem {
   claim if succeeds {
@@ -35,40 +32,38 @@ pub fn Contents.read(text: Str, options: SlfOptions) -> Contents fails SlfProble
   scoring = Scoring.new(listing.header, options)
   markers = Set.of(options.markers)
   nodes = listing.nodes
+  node_labels = nodes.map(node => label_of(node.item.word else null_word, markers))
 
-  var texts = List<Text>(), node_labels = List<Label>()
-  for node in nodes {
-    invariant every label in node_labels {
-      if label is :word(index) { index < texts.size }
+  var arcs = List<Arc>(), owners = List<Size>(), first_takers = List<Size?>.filled(nodes.size, none)
+  for number, entry in listing.links {
+    invariant every taker in first_takers {
+      if taker is some(earlier) { earlier < number }
     }
 
-    node_labels.push(label_of(node.item.word else null_word, markers, edit texts))
-  }
-
-  var arcs = List<Arc>(), choices = List<Size?>()
-  for entry in listing.links {
-    invariant every label in node_labels {
-      if label is :word(index) { index < texts.size }
-    }
-
-    Numbered { number, line, item: link } = entry
+    Numbered { line, item: link, .. } = entry
     from = node_at(link.from, nodes.size, line)
     to = node_at(link.to, nodes.size, line)
-    label = if link.word is some(own) {
-      label_of(own, markers, edit texts)
+    (label, owner) = if link.word is some(own) {
+      (label_of(own, markers), number)
     } else {
-      node_labels[to]
+      first = first_takers[to] else number
+      first_takers[to] = first
+      (node_labels[to], first)
     }
 
-    if label is :word(index) and texts[index].is_empty() {
-      fail SlfProblem { line, reason: :lattice(:empty_word(number)) }
+    word: Text? = if owner == number and label is :word(written) { written } else { none }
+
+    // A score that overflows is no number, which is a bad weight.
+    log_weight = scoring.log_weight(link, has_word: label is not :null) else F64.nan()
+    arc = Arc { from, to, word, weight: :log(log_weight) }
+
+    // Left to the lattice, this link's fault would be hidden by any that's found below.
+    check_arc(arc, number, nodes.size) catch problem {
+      fail SlfProblem { line, reason: :lattice(problem) }
     }
 
-    log_weight = scoring.log_weight(link, has_word: label is not :null)
-      else fail SlfProblem { line, reason: :lattice(:bad_weight(number)) }
-
-    arcs.push(Arc { from, to, word: none, weight: :log(log_weight) })
-    choices.push(if label is :word(index) { index } else { none })
+    arcs.push(arc)
+    owners.push(owner)
   }
 
   start = find_terminal(listing, :start)
@@ -77,26 +72,21 @@ pub fn Contents.read(text: Str, options: SlfOptions) -> Contents fails SlfProble
     fail SlfProblem { line: nodes[node].line, reason: :word_on_start }
   }
 
-  // Without a start or an end, there's a cycle or no node at all, and `Lattice.new` says which.
+  // Without a start or an end, there's a cycle or no node at all, and the lattice says which.
   Contents {
     positions: nodes.map(node => node.item.position),
     arcs,
     start: start else 0,
     end: end else 0,
-    texts,
-    choices,
+    owners,
     lines: listing.links.map(link => link.line),
   }
 }
 
-fn label_of(word: Str, markers: Set<Text>, edit texts: List<Text>) -> Label {
-  claim texts.starts_with(old texts)
-  claim if result is :word(index) { index < texts.size }
+fn label_of(word: Str, markers: Set<Text>) -> Label {
+  from word
 
-  if word == null_word { return :null }
-  if markers.has(word) { return :marker }
-  texts.push(word)
-  :word(texts.size - 1)
+  if word == null_word { :null } else if markers.has(word) { :marker } else { :word(word) }
 }
 
 fn node_at(number: Int, node_count: Size, line: Int) -> Size fails SlfProblem {
@@ -137,7 +127,7 @@ fn find_terminal(listing: Listing, terminal: Terminal) -> Size? fails SlfProblem
   }
 }
 
-// Gives a problem that `Lattice.new` found the line of the arc that it names, if it names one.
+// Gives a problem with the lattice the line of the arc that it names, if it names one.
 pub fn Contents.locate(self, take problem: Problem) -> SlfProblem {
   line = match problem {
     :empty_word(arc) | :bad_weight(arc) | :goes_backward(arc) | :huge_weight(arc) => @lines.get(arc)
