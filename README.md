@@ -1,9 +1,22 @@
 # lattices
-A Stet package that searches uncertain transcripts. A speech or handwriting recognizer often
-considers the right word and then picks another. Give this its lattices, and it finds phrases that
-the best guess missed, with a probability for each hit.
+This Stet package searches uncertain transcripts. A speech or handwriting recognizer often considers
+the right word and then picks another. Give the package the recognizer's lattices, and it finds
+phrases that the best guess missed, with a probability for each hit.
 
-Add it to your project with `stet add PATH/TO/THIS/FOLDER search/lattices`, and then:
+A *lattice* is a graph of what may have been said in one document. Each *node* has a position, such
+as a time. Each *arc* joins two nodes, and has a weight and either a word or a silence. Each *path*
+from the start node to the end node is one possible transcript.
+
+## A first search
+Make a project, and add the package to it:
+
+```sh
+stet new finder tool empty
+cd finder
+stet add PATH/TO/THIS/FOLDER search/lattices
+```
+
+Save this as src/main.stet. The recognizer's best guess is "newark", but "new york" is still found.
 
 ```stet
 import search/lattices { Arc, Index, Lattice }
@@ -27,24 +40,60 @@ fn main() {
   }
 }
 ```
-Ship your program with `stet release`. Both `stet add` and the first release prove parts of this
-package again, which can take a minute or two.
 
-demo/main.stet is a longer example. Build it with `stet build demo/main.stet -o tmp/demo`.
+Run it with `stet run src/main.stet`, and ship it with `stet release`, which writes out/main. Both
+`stet add` and the first release prove parts of this package again, which can take a minute or two.
 
-| Call | What it gives |
-|-|-|
-| `Lattice.new(positions, arcs, start, end)` | One document's lattice, or a `Problem` that says what's wrong |
-| `Lattice.from_slf(text, options)` | The same from a recognizer's SLF file, or an `SlfProblem`. The options can be left out |
-| `lattice.to_slf()` | SLF text, or a `ReservedWord` if the lattice has the word `!NULL` |
-| `lattice.words()` | Each word, with its span and the share of the weight that passes through it |
-| `lattice.best_transcript()` | The words on the heaviest path |
-| `lattice.find(words)`, `lattice.contains(words)` | A phrase's ranked hits in one lattice, or whether it has any |
-| `lattice.find_any(spellings)`, `lattice.contains_any(spellings)` | The same for several spellings, each a list of words |
-| `lattice.pruned(beam)` | A smaller lattice, with the arcs of the paths whose log weight is within `beam` of the best |
-| `index.add(name, lattice)`, `index.get(name)` | Adds a document under a new name, or looks one up |
-| `index.search(text)`, `index.search_words(words)` | Ranked `locations`, and `counts`, which has each document's expected number of occurrences |
-| `index.search_any(texts)`, `index.search_any_words(spellings)` | The same for several spellings, each a text or a list of words |
+demo/main.stet is a longer example. From this folder, run it with `stet run demo/main.stet`.
+
+## Searching a recognizer's files
+Many recognizers write HTK's Standard Lattice Format (SLF). This program indexes the files in the
+folder calls/, saves a pruned copy of each in pruned/, and searches them. It logs and skips any file
+that isn't UTF-8 or isn't valid SLF.
+
+```stet
+import io
+import search/lattices { Index, Lattice }
+
+fn main() {
+  var index = Index.new()
+  io.make_folders("pruned")
+  for name in io.list_names("calls") {
+    text = io.read_text("calls/{name}") catch io.Error { reason: :not_utf8, .. } {
+      Log.line("skipped {name}: it isn't UTF-8")
+      continue
+    }
+
+    lattice = Lattice.from_slf(text) catch lattices.SlfProblem(problem) {
+      Log.line("skipped {name}: {problem}")  // Such as "line 16: link 4 is given twice".
+      continue
+    }
+
+    io.save("pruned/{name}", lattice.pruned(beam: 8.0).to_slf())
+    index.add(name, lattice)
+  }
+
+  for at in index.search("new york").locations {
+    Console.print("{at.document}: {at.span.start}-{at.span.end} ms, {at.probability.to_fixed(2)}")
+  }
+}
+```
+
+Before you run it, run `stet needs src/main.stet --fix`, which allows it those two folders. If
+calls/one.slf has this text, the program prints `one.slf: 0-900 ms, 0.91`.
+
+```text
+N=4 L=5
+I=0 t=0
+I=1 t=0.3 W=new
+I=2 t=0.9 W=york
+I=3 t=0.9
+J=0 S=2 E=3
+J=1 S=0 E=2 W=newark l=-3
+J=2 S=0 E=1 l=-1
+J=3 S=0 E=1 l=-2
+J=4 S=1 E=2
+```
 
 ## Several spellings
 A recognizer that writes one thing in several ways splits a mention's weight between them. Search
@@ -71,39 +120,63 @@ fn main() {
 }
 ```
 
-A reading of any spelling is a reading of the search, and words from different spellings are never
-mixed. Their order doesn't matter, one that's listed twice counts once, and one that's empty or
-isn't in a lattice finds nothing there. A hit doesn't say which spelling was heard.
+A path that says any of the spellings counts toward a hit, and words from different spellings are
+never mixed. Their order doesn't matter, one that's listed twice counts once, and one that's empty
+or isn't in a lattice finds nothing there. A hit doesn't say which spelling was heard.
 
-## From files to a search
-If your recognizer writes HTK's Standard Lattice Format (SLF), this indexes a folder of its files,
-saves a pruned copy of each, and searches them:
+## How far you can trust it
+It's proved that a phrase is found only where its words lie along one real path, that every phrase
+in the best transcript is found, and that a lattice with a cycle is refused. The values of the
+probabilities and counts are only tested, and so is the rule that a hit counts each path once. How
+an SLF file's lines become arcs is only tested too. [What's proved](#whats-proved) and
+[What's only tested](#whats-only-tested) have the full lists, and [Limits](#limits) says where an
+answer may surprise you.
 
-```stet
-import io
-import search/lattices { Index, Lattice }
+## The calls
+| Call | What it gives |
+|-|-|
+| `Lattice.new(positions, arcs, start, end)` | One document's lattice, or a `Problem` that says what's wrong |
+| `Lattice.from_slf(text, options)` | The same from a recognizer's SLF file, or an `SlfProblem`. The options can be left out |
+| `lattice.to_slf()` | SLF text, or a `ReservedWord` if the lattice has the word `!NULL` |
+| `lattice.words()` | Each word, with its span and the share of the weight that passes through it |
+| `lattice.best_transcript()` | The words on the heaviest path |
+| `lattice.find(words)`, `lattice.contains(words)` | A phrase's ranked hits in one lattice, or whether it has any |
+| `lattice.find_any(spellings)`, `lattice.contains_any(spellings)` | The same for several spellings, each a list of words |
+| `lattice.pruned(beam)` | A smaller lattice, with the arcs of the paths whose log weight is within `beam` of the best |
+| `index.add(name, lattice)`, `index.get(name)` | Adds a document under a new name, or looks one up |
+| `index.search(text)`, `index.search_words(words)` | Ranked `locations`, and `counts`, which has each document's expected number of occurrences |
+| `index.search_any(texts)`, `index.search_any_words(spellings)` | The same for several spellings, each a text or a list of words |
 
-fn main() {
-  var index = Index.new()
-  io.make_folders("pruned")
-  for name in io.list_names("calls") {
-    lattice = Lattice.from_slf(io.read_text("calls/{name}")) catch lattices.SlfProblem(problem) {
-      Log.line("skipped {name}: {problem}")  // Such as "line 16: link 4 is given twice".
-      continue
-    }
+## What a hit means
+A *reading* is one way that connected arcs say a phrase, with only silences between its words. Its
+*span* runs from the start of its first word to the end of its last. `span.overlaps(other)` says
+whether two spans overlap, which they don't if they only touch.
 
-    io.save("pruned/{name}", lattice.pruned(beam: 8.0).to_slf())
-    index.add(name, lattice)
-  }
+Two spans *cover the same place* when they overlap and share at least half of the shorter one's
+length. Exactly half is enough. So spans that only touch are separate, and those that end together,
+or lie one inside the other, are one place.
 
-  for at in index.search("new york").locations {
-    Console.print("{at.document}: {at.span.start}-{at.span.end} ms, {at.probability.to_fixed(2)}")
-  }
-}
-```
+The best readings of a phrase mark the places, and each place is a hit with that reading's span. A
+reading that covers the same place as none of them marks its own. One that could join several
+chooses between the last of them to end before it does and the next, and goes to the one that it
+overlaps more. So two hits may overlap a little, as 0–300 and 290–600 do, but they never cover the
+same place.
 
-Before you build it, run `stet needs src/main.stet --fix`, which allows it those two folders.
+A hit's probability is the share of all the weight on paths that say the phrase there *at least
+once*. An expected count includes every occurrence. So if 50% of the weight hears "no" and 30% hears
+"no no" in the same place, the hit's probability is 0.8 and the expected count is 1.1.
 
+## Preparing a lattice by hand
+- **Weights** multiply along a path, and needn't add up to 1. Write `:linear(p)`, or `:log(x)` for a
+  natural logarithm. Combine and scale acoustic and language scores first, since raw acoustic
+  scores make nearly every probability 0 or 1.
+- **Positions** are Ints in any unit, and can't decrease along an arc. For writing that runs from
+  right to left, measure from the right.
+- **Words** match exactly, so normalize case and accents in the same way for lattices and phrases.
+  Turn markers such as `<eps>`, `<sil>` and `!NULL` into `word: none`.
+- **If there are several final nodes,** join each to one end by a silence with its final weight.
+
+## Reading and writing SLF
 **Reading.** Positions are the nearest whole milliseconds, and each arc has its link's number, `J`.
 A link with no `W` takes the word of the node that it leads to. Unless the header names the `start`
 and the `end`, only one node may have no link into it, and only one no link out of it. Every line
@@ -141,47 +214,38 @@ score, in `l`, and not the recognizer's own. To get the same answers back, read 
 `SlfOptions { markers: [] }`, since otherwise a word such as `<s>` becomes a silence. Leave out any
 divisor or penalty, which the scores already include.
 
-## Preparing a lattice by hand
-- **Weights** multiply along a path, and needn't add up to 1. Write `:linear(p)`, or `:log(x)` for a
-  natural logarithm. Combine and scale acoustic and language scores first, since raw acoustic
-  scores make nearly every probability 0 or 1.
-- **Positions** are Ints in any unit, and can't decrease along an arc. For writing that runs from
-  right to left, measure from the right.
-- **Words** match exactly, so normalize case and accents in the same way for lattices and phrases.
-  Turn markers such as `<eps>`, `<sil>` and `!NULL` into `word: none`.
-- **If there are several final nodes,** join each to one end by a silence with its final weight.
-
-## What a hit means
-Two spans *cover the same place* when they overlap and share at least half of the shorter one's
-length. Exactly half is enough. So spans that only touch are separate, and those that end together,
-or lie one inside the other, are one place.
-
-The best readings of a phrase mark the places, and each place is a hit with that reading's span. A
-reading that covers the same place as none of them marks its own. One that could join several
-chooses between the last of them to end before it does and the next, and goes to the one that it
-overlaps more. So two hits may overlap a little, as 0–300 and 290–600 do, but they never cover the
-same place.
-
-A hit's probability is the share of all the weight on paths that say the phrase there *at least
-once*. An expected count includes every occurrence. So if 50% of the weight hears "no" and 30% hears
-"no no" in the same place, the hit's probability is 0.8 and the expected count is 1.1.
-
 ## Limits
+### Hits
 - **Readings that end at one node stay together,** and go where the best of them does, even where a
   shorter one lies outside that hit, or a longer one mostly does.
 - **A reading chooses only between the hits on either side of its end,** even if it overlaps another
   more. So moving its end by 1 ms can send it to a different hit.
 - **Even a very unlikely reading can mark a place,** and likelier ones may then join it. So a hit's
   span isn't always that of the likeliest reading in it.
+- **An arc of almost no weight can split a good hit in two,** and pruning first can join it again.
+  With "w" at 0–300 (0.45) and at 100–400 (0.44), there's one hit of 0.89. A path of weight 1e-9
+  with "w" at 170–450 turns that into two hits, of 0.45 and 0.44. A beam of 10 gives one again.
+- **No silence is too long to step over,** so a phrase's words may be far apart.
+- **One reading across a long silence can hide separate mentions inside it.** If the best path has
+  "new" at 0–300, a silence, and "york" at 60000–60300, then "new york" has one hit at 0–60300. A
+  less likely "new york" at 20000–20600 adds to that hit's expected count, and gets none of its own.
 - **A spelling that's part of another is an occurrence of its own.** With "mail" and "e mail", a
   path that says "e mail" adds to the expected count twice, though to a hit's probability only once.
   Leaving out the longer spelling finds the same documents, and counts the mention once.
+
+### Pruning
 - **After pruning, probabilities are shares of what's left,** so they can rise.
+- **Pruning goes by single paths,** so it can remove a likely word whose weight is spread over many
+  arcs. If "x" is on one arc of 0.1, and "w" is on 90 arcs of 0.01 beside it, then "w" has 0.9.
+  After a beam of 2, "w" has no hit, and "x" has 1.
+
+### SLF
 - **In SLF, a node's time is taken as the end of its word.** If your recognizer gives the time when
   a node's word starts, each word gets the span of the one before it.
 - **In SLF, `p`, `n` and `ngram` are ignored if any link has `a`, `l` or `r`.** So if your
   recognizer puts its language scores in `n`, only its other scores count, with no warning.
-- **No silence is too long to step over,** so a phrase's words may be far apart.
+
+### Weights and rounding
 - **Log weights are added up as floats,** so huge ones would drown the choices around them. A
   lattice is refused with `:huge_weight(arc)` if it's past either of these limits:
   - *Too low:* on every path, the log weights add up to less than -1e11. It names the lowest arc on
@@ -202,6 +266,7 @@ once*. An expected count includes every occurrence. So if 50% of the weight hear
   below another that has 1. Hits too unlikely for a float all tie at 0, so one with a log weight of
   -5000 can rank above one with -800.
 
+### Time and memory
 The index is in memory, and isn't saved. Three million arcs in 10,000 documents take about a second
 to index and 500 MB. Searching them takes about a millisecond for a typical phrase, and 150 ms for
 the commonest word. At worst, searching a document takes time and memory that grow as its arcs times
@@ -211,7 +276,16 @@ Each document that's searched costs time for the whole list, so 10,000 spellings
 can take ten seconds, even if the documents are tiny. But beyond its list and its results, a search
 only needs the memory to search one document, and a little for each of the others.
 
-Reading SLF takes time and memory in proportion to the text: under a second for a million links.
+On one long document, a long list of spellings can take much memory. A search for 16,000 spellings
+on a path of 40,000 words took about 760 MB, and one with half of each took about 200 MB.
+
+Reading SLF takes time and memory in proportion to the text. A million links take under a second.
+
+### Releasing your program
+A program that has the line `must terminate` can't be released with this package. Its release
+doesn't find the proofs that three of the package's loops end, though the package's own release
+does. The line `must only panic explicitly` is different, and the first example above is released
+with it.
 
 ## What's proved
 These are about calls that return, and they assume the claims of Stet's own libraries. A *path* is
@@ -319,5 +393,6 @@ test/many_spellings.stet searches for up to 100,000 spellings at once, also with
 test/search_memory.stet searches an index for long lists within a limit on memory.
 
 slow/readme_examples.sh releases each example above as a project of its own, and slow/any_calls.sh
-does that for the table's calls, one at a time and all together. Other mixes of calls aren't tried.
-They take minutes, so run them by hand, from this folder.
+does that for the table's calls, one at a time and all together. Other mixes of calls aren't tried,
+and `must only panic explicitly` is only tried with the first example. The scripts take minutes, so
+run them by hand, from this folder.

@@ -9,22 +9,38 @@ package=$PWD
 work=$(mktemp -d)
 trap 'rm -rf "$work"' EXIT
 
+# Prints the block of README.md that has this language and this number.
+block() {
+  awk -v language="$1" -v wanted="$2" '
+    /^```/ { inside = ($0 == "```" language && ++seen == wanted); next }
+    inside
+  ' "$package/README.md"
+}
+
 # Makes a project from the example with this number, and goes into it.
 start() {
   stet new "$work/example$1" tool empty
   cd "$work/example$1"
-  awk -v wanted="$1" '
-    /^```/ { inside = ($0 == "```stet" && ++seen == wanted); next }
-    inside
-  ' "$package/README.md" > src/main.stet
+  block stet "$1" > src/main.stet
   stet add "$package" search/lattices
 }
 
 release_and_expect() {
   stet release
-  printed=$(out/main)
+  expect_printed "$1"
+}
+
+expect_printed() {
+  printed=$(out/main 2> "$work/log")
   if [ "$printed" != "$1" ]; then
     echo "wrong: it printed '$printed', and not '$1'" >&2
+    exit 1
+  fi
+}
+
+expect_logged() {
+  if ! grep -q "$1" "$work/log"; then
+    echo "wrong: it logged '$(cat "$work/log")', and not '$1'" >&2
     exit 1
   fi
 }
@@ -32,12 +48,19 @@ release_and_expect() {
 start 1
 release_and_expect "call 17: 0-900 ms, 0.40"
 
-start 2
-release_and_expect "call 18: 300-800 ms, 0.60"
+{ printf 'must only panic explicitly\n\n'; block stet 1; } > src/main.stet
+release_and_expect "call 17: 0-900 ms, 0.40"
 
-start 3
+start 2
 stet needs src/main.stet --fix
 mkdir calls
+block text 1 > calls/one.slf
+printf '\351' > calls/bad.slf
+echo "N=1" > calls/short.slf
+release_and_expect "one.slf: 0-900 ms, 0.91"
+expect_logged "skipped .*bad.slf.*: it isn't UTF-8"
+expect_logged "skipped .*short.slf.*L is missing"
+
 cat > calls/one.slf <<END
 lmscale=10
 N=3 L=3
@@ -48,4 +71,7 @@ J=0 S=0 E=1 W=new a=-1
 J=1 S=1 E=2 W=york
 J=2 S=0 E=2 W=newark a=-3
 END
-release_and_expect "one.slf: 0-900 ms, 0.55"
+expect_printed "one.slf: 0-900 ms, 0.55"
+
+start 3
+release_and_expect "call 18: 300-800 ms, 0.60"
