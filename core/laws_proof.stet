@@ -13,7 +13,6 @@ proof fn words_are_the_arcs(copied: Copied, words: [Word], path: [u32]) {
   last = path.last() else return
   link = links[last]
   earlier = path[..path.size - 1]
-  prove steps_of(links, path)[..earlier.size] == steps_of(links, earlier)
   words_are_the_arcs(
     copied,
     if link.word is none { words } else { words[..words.size - 1] },

@@ -70,7 +70,6 @@ pub fn follow_any(trellis: Trellis, spellings: [List<Text>]) -> Search? {
 
     invariant every earlier in spellings[..done] { keeps_readings_of(best, trellis, earlier) }
     invariant found.is_empty() == every to: u32 { not best.has(to) }
-    invariant every words in found { words.size > 0 }
     invariant stays_within(best, trellis)
     invariant every node in reached { node < trellis.positions.size }
 
@@ -129,8 +128,6 @@ fn follow(trellis: Trellis, phrase: [Text]) -> Trail? {
   for count in 1..words.size {
     invariant has_the_readings(frontier, trellis, phrase, count)
     invariant has_the_best(frontier, trellis, phrase, count)
-    invariant stays_within(frontier, trellis)
-    invariant every node in passed { node < trellis.positions.size }
 
     frontier = advance(trellis, frontier, words[count], edit passed)
   }

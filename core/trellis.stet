@@ -311,6 +311,8 @@ fn set_words(edit links: [Link], arcs: [Arc], owners: [Size]) -> Map<Text, List<
   var vocabulary = Map<Text, List<u32>>(), known = List<u32?>.filled(arcs.size, none)
   for id in 0..links.size {
     invariant lists_links_by_word(vocabulary, links[..id])
+
+    // The links so far have their owners' words, and `known` says where each such word is.
     invariant every link in links[..id] { has_owners_text(link, vocabulary, arcs, owners) }
     invariant every arc, entry in known {
       if entry is some(word) {
